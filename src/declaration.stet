@@ -1,0 +1,28 @@
+// What a sender says about a file, and the limits on that.
+import json { Json }
+
+pub const max_length = 64 << 20
+pub const max_block_size = 64 << 10
+
+// Solving takes time in proportion to a file's length times its number of blocks.
+pub const max_blocks = 16_384
+
+const name_characters =
+  ascii_set_where(c => c is 'a'..='z' | 'A'..='Z' | '0'..='9' | '.' | '-' | '_')
+
+const hex_digits = ascii_set("0123456789abcdef")
+
+pub type Name = Text where 1 <= it.size <= 200 and it.bytes.all(c => name_characters.has(c))
+pub type Length = Int where 0 <= it <= max_length
+pub type BlockSize = Int where 1 <= it <= max_block_size
+
+pub type Checksum = Text
+  where it.size == 64 and it.bytes.all(c => hex_digits.has(c)), "must be 64 lower-case hex digits"
+
+// The file is cut into blocks that are numbered from 0, and the last is padded with zeros.
+pub data Declaration { length: Length, block_size: BlockSize, sha256: Checksum }
+  where length <= block_size * max_blocks, "has too many blocks, so use a larger block_size"
+
+pub Declaration is Json
+
+pub fn Declaration.block_count(self) -> Size { @length.ceil_div(@block_size) }
