@@ -38,6 +38,18 @@ pub fn Solver.solution(self, block: Size) -> [u8]? {
   if @is_solved(block) and @rows[block] is some(row) { row.data } else { none }
 }
 
+// Returns all of the blocks, in order.
+pub fn Solver.contents(self) -> List<u8> {
+  require @rank == @rows.size
+
+  var bytes = List<u8>()
+  for block in 0..@rows.size {
+    bytes.extend(@solution(block) else panic("every block is solved at full rank"))
+  }
+
+  bytes
+}
+
 pub fn Solver.add(edit self, packet: Packet) -> Outcome {
   if not packet.is_well_formed(@rows.size, @block_size) { return :malformed }
   news = @reduce(packet)
