@@ -7,8 +7,14 @@ import server/auth
 import server/config
 import server/http
 import server/saved_state
+import server/saved_state_disk
+import server/slots
+import ./declaration
 import ./receiving
 import ./state { database }
+
+// One packet can solve every block, and they're all saved in one change.
+const store_options = saved_state.Options { max_change_bytes: 2 * declaration.max_length }
 
 fn add_routes(edit router: http.Router<Text>) {
   receiving.add_routes(edit router)
@@ -24,7 +30,8 @@ fn main() {
 
   // Check the settings first, since opening the data may upgrade it, and that can't be undone.
   http_config.validate(host)
-  with saved_state.Store = database.open() {
+  with slots.Slots = slots.SlotTable.new(),
+      saved_state.Store = saved_state_disk.open(database, store_options) {
     cores.each(config.core_count(port), _ => {
       http.serve(
         host,

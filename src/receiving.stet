@@ -1,25 +1,63 @@
 // The route that takes batches from the base.
 import error
 import json { Json }
+import uuid
 import server/http { Request, Response, SignedIn }
+import server/slots
+import server/store
 import server/verbs { Verbs }
-import ./declaration { Declaration, Name }
+import ./declaration { Name }
+import ./packet { Batch }
+import ./solver { Outcome }
 import ./state { database, Upload }
+import ./uploads { Summary }
 
-pub fn add_routes(edit router: http.Router<Text>) {
-  router.write("POST /uploads/:name/packets", receive)
+// A batch that has crossed the link is costly to send again, so it's worked on even if its sender
+// has gone, and may wait long for its turn.
+const batch_options = http.Options {
+  max_body: 8 << 20,
+  memory: 1 << 30,
+  cpu: 10s,
+  time_limit: 30m,
+  slow: :finish,
 }
 
-// Every batch carries the declaration, so it doesn't matter which of them arrives first.
-data Batch is Json { file: Declaration }
+const max_wait_for_turn = 15m
+
+pub fn add_routes(edit router: http.Router<Text>) {
+  // allow(mass-assignment): all of a packet is its sender's to set
+  router.with(batch_options, group => group.write("POST /uploads/:name/packets", receive))
+}
+
+data Receipt is Json { outcomes: List<Outcome>, upload: Summary }
 
 fn receive(caller: SignedIn<Text>, request: Request, name: Name, batch: Batch) -> Response {
+  slots.run_when_free(name, () => 1, max_wait_for_turn, () => apply(caller, request, name, batch))
+    else fail error.unavailable("the upload is busy", code: "busy")
+}
+
+fn apply(caller: SignedIn<Text>, request: Request, name: Name, batch: Batch) -> Response {
+  saved = database.state()
+  before = saved.uploads.get(name)
+  upload = (copy before)
+    else Upload { id: uuid.v7(Clock.now(), Random.bytes(16)), file: batch.file }
+  if upload.file != batch.file {
+    fail error.conflict("that name has another declaration", code: "different_file")
+  }
+
+  stored = store.read_state(saved, state => uploads.stored_packets(state, upload))
+  step =
+    request.compute(() => uploads.advance(upload, uploads.restore(upload, stored), batch.packets))
   database.write(request, caller, (state, _) => {
-    if state.uploads.get(name) is some(upload) and upload.file != batch.file {
-      fail error.conflict("that name has another declaration", code: "different_file")
+    // Batches take turns, but an earlier one's change may have outlived its request.
+    if state.uploads.get(name) != before {
+      fail error.unavailable("the upload changed meanwhile", code: "busy")
     }
 
-    state.uploads.put(name, Upload { file: batch.file })
-    http.json_of(200, batch)
+    uploads.save(edit state, name, step)
+    http.json_of(200, Receipt {
+      outcomes: step.outcomes,
+      upload: uploads.summary(name, step.upload),
+    })
   })
 }

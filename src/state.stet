@@ -1,12 +1,32 @@
 // The stored data, and the rules that every change to it has to follow.
+//
+// A solver's rows aren't stored, since one packet can change them all. An upload's solved blocks
+// and waiting packets say the same, and each of those is written just once.
+import uuid { Uuid }
 import server/saved_state { Tx }
 import server/store
 import ./declaration { Declaration }
+import ./packet { Packet }
+import ./progress { Span, Status }
 
-pub data Upload { file: Declaration }
+pub data Upload {
+  id: Uuid,
+  file: Declaration,
+  status: Status = :receiving,
+  solved: List<Span> = [],  // in blocks
+  // How many packets have had each outcome. Only the useful ones are progress.
+  useful: Size = 0,
+  redundant: Size = 0,
+  contradictory: Size = 0,
+  malformed: Size = 0,
+}
 
 pub type State {
   pub uploads: store.Table<Text, Upload> = store.Table(),  // by name
+  // By the file's id and the block's number.
+  pub blocks: store.Table<(Uuid, Int), List<u8>, store.OnDisk> = store.Table(),
+  // The useful packets that named an unsolved block, by the upload's id and in order of arrival.
+  pub waiting: store.Table<(Uuid, Int), Packet, store.OnDisk> = store.Table(),
 }
 
 pub State is store.Tables
@@ -15,14 +35,27 @@ pub const database = saved_state.Database<State>.new()
 
 pub State is saved_state.Stored {
   fn rules(before: State, after: State, edit tx: Tx) {
-    State { uploads } = after
+    State { uploads, blocks, waiting: _ } = after
 
-    same_file = uploads.all_changes(before.uploads, (_, old_upload, new_upload) => {
+    only_advances = uploads.all_changes(before.uploads, (_, old_upload, new_upload) => {
       was = old_upload else return true
       now = new_upload else return true
-      now.file == was.file
+      now.id == was.id
+        and now.file == was.file
+        and now.useful >= was.useful
+        and (was.status is :receiving or now.status == was.status)
     })
 
-    tx.guard_rule("a declaration never changes", same_file)
+    tx.guard_rule("an upload keeps its declaration, progress and verdict", only_advances)
+
+    judged_on_time = uploads.all_changes(before.uploads, (_, _, new_upload) => {
+      upload = new_upload else return true
+      (upload.status is :receiving) == (upload.useful < upload.file.block_count())
+    })
+
+    tx.guard_rule("an upload is judged just when it needs no more packets", judged_on_time)
+
+    is_fixed = blocks.all_changes(before.blocks, (_, was, now) => was is none or now is none)
+    tx.guard_rule("a stored block never changes", is_fixed)
   }
 }

@@ -1,0 +1,57 @@
+// A client for the tests that run the real server on a simulated network, disk and clock.
+import codec
+import json
+import sha256
+import server/scenarios { Reply, TestClient, as_user, power_loss, start }
+import ./declaration { Declaration }
+import ./main
+import ./packet { Batch, Packet }
+
+const token = "a-token-for-the-tests"
+
+pub fn with_server(scenario: fn()) {
+  scenarios.run(main.main, settings: ["TOKENS=base:{token}"], scenario)
+}
+
+pub fn client() -> TestClient {
+  as_user("base").with_header("authorization", "Bearer {token}")
+}
+
+pub fn restart() {
+  power_loss()
+  start([])
+}
+
+pub data Sample { bytes: List<u8>, block_size: Int }
+
+// Its blocks are "aur", "ora", " at", " 03" and "h", with two zeros.
+pub const aurora = Sample { bytes: "aurora at 03h".bytes, block_size: 3 }
+
+pub fn Sample.declaration(self) -> Declaration {
+  checksum = codec.hex(sha256.sha256(@bytes))
+  Declaration { length: @bytes.size, block_size: @block_size, sha256: checksum }
+}
+
+pub fn Sample.packet(self, blocks: [Int]) -> Packet {
+  var data = List.filled(@block_size, u8(0))
+  for at, byte in @bytes {
+    if blocks.has(at / @block_size) { data[at % @block_size] ^= byte }
+  }
+
+  Packet { blocks, data }
+}
+
+// Returns the packet with one bit of its last byte flipped.
+pub fn Sample.damaged_packet(self, blocks: [Int]) -> Packet {
+  var packet = @packet(blocks)
+  packet.data[@block_size - 1] ^= 1
+  packet
+}
+
+pub fn Sample.post(self, packets: [Packet], name: Str = "ice") -> Reply {
+  client().post("/uploads/{name}/packets", json.encode(Batch { file: @declaration(), packets }))
+}
+
+pub fn Sample.send(self, mixes: [List<Int>], name: Str = "ice") -> Reply {
+  @post(mixes.map(blocks => @packet(blocks)), name)
+}

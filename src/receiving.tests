@@ -1,0 +1,109 @@
+import tasks
+import server/scenarios { Reply, anonymous, kill, start }
+import ./helpers { aurora, client, restart, with_server }
+
+with scenarios
+
+fn declare(length: Int, block_size: Int, sha256: Str = "0".repeat(64)) -> Reply {
+  file = json.object().put("length", length).put("block_size", block_size).put("sha256", sha256)
+  client().post("/uploads/ice/packets", json.object().object("file", file).finish())
+}
+
+test "a declaration outlasts a crash, and can be repeated but not changed" {
+  with_server(() => {
+    expect declare(10, 4).status() == 200
+    kill()
+    start([])
+    expect declare(11, 4).text_at("error") == "different_file"
+    expect declare(10, 4).status() == 200
+  })
+}
+
+test "a declaration outside the limits is refused" {
+  with_server(() => {
+    expect declare(-1, 4).status() == 400
+    expect declare(10, 0).status() == 400
+    expect declare(10, 65_537).status() == 400
+    expect declare(16_385, 1).status() == 400
+    expect declare((64 << 20) + 1, 65_536).status() == 400
+    expect declare(10, 4, "abc").status() == 400
+    expect declare(64 << 20, 4096).status() == 200
+  })
+}
+
+test "a stranger is refused" {
+  with_server(() => {
+    expect anonymous().post("/uploads/ice/packets", "\{}").status() == 401
+  })
+}
+
+// None of these has a single block, so substitution alone couldn't even begin.
+const tangle: List<List<Int>> = [[0, 1], [1, 2], [2, 3], [3, 4], [0, 2, 4]]
+
+test "a file is rebuilt by the packet that determines it, even across restarts" {
+  restarts = each(false, true)
+  with_server(() => {
+    for at, blocks in tangle {
+      reply = aurora.send([blocks])
+      expect reply.int_at("upload.packets_needed") == 4 - at
+      expect reply.int_at("upload.solved_blocks") == if at < 4 { 0 } else { 5 }
+      expect reply.text_at("upload.status") == if at < 4 { "receiving" } else { "complete" }
+      if restarts { restart() }
+    }
+
+    expect aurora.send([[1, 4]]).json_at("outcomes") == `["redundant"]`
+  })
+}
+
+test "each packet of a batch has its own outcome, and only a useful one is progress" {
+  with_server(() => {
+    reply = aurora.post([
+      aurora.packet([0, 1]),
+      aurora.packet([5]),
+      aurora.packet([1, 0]),
+      aurora.damaged_packet([0, 1]),
+      aurora.packet([1]),
+    ])
+
+    expect reply.json_at("outcomes")
+      == `["useful","malformed","redundant","contradictory","useful"]`
+    expect reply.json_at("upload.packets")
+      == `{"useful":2,"redundant":1,"contradictory":1,"malformed":1}`
+    expect reply.int_at("upload.packets_needed") == 3
+  })
+}
+
+test "a damaged packet that nothing contradicts keeps the file from being complete" {
+  (bad, status) = each((0, "wrong_checksum"), (4, "wrong_length"))
+  with_server(() => {
+    _ = aurora.post([aurora.damaged_packet([bad])])
+    reply = aurora.send([[0], [1], [2], [3], [4]])
+    expect reply.text_at("outcomes.{bad}") == "contradictory"
+    expect reply.text_at("upload.status") == status
+  })
+}
+
+test "batches that arrive together all count, and a packet that's in each counts once" {
+  with_server(() => {
+    replies = simulate(only: [], () => tasks.map_index(3, i => aurora.send([tangle[i], tangle[3]])))
+    expect replies.count(reply => reply.text_at("outcomes.1") == "useful") == 1
+    reply = aurora.send([tangle[4]])
+    expect reply.text_at("upload.status") == "complete"
+    expect reply.int_at("upload.packets.redundant") == 2
+  })
+}
+
+test "whatever fails, a packet that was answered for is kept" {
+  with_server(() => {
+    _ = aurora.send(tangle[..2])
+    replies = simulate(() => [aurora.send(tangle[2..4]), aurora.send(tangle[4..])])
+    expect aurora.send(tangle[..2]).json_at("outcomes") == `["redundant","redundant"]`
+    for at, mixes in [tangle[2..4], tangle[4..]] {
+      again = aurora.send(mixes)
+      if replies[at].end is :status(200) { expect not again.json_at("outcomes").contains("useful") }
+    }
+
+    restart()
+    expect aurora.send([]).text_at("upload.status") == "complete"
+  })
+}

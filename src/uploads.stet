@@ -1,0 +1,107 @@
+// How a batch moves an upload on, and how its solver is restored from the tables.
+import json { Json }
+import ./declaration { Declaration }
+import ./packet { Packet }
+import ./progress
+import ./solver { Outcome, Solver }
+import ./state { State, Upload }
+
+pub data Summary is Json {
+  name: Text,
+  file: Declaration,
+  status: progress.Status,
+  blocks: Size,
+  solved_blocks: Size,
+  packets_needed: Size,
+  packets: Counts,
+}
+
+pub data Counts { useful: Size, redundant: Size, contradictory: Size, malformed: Size }
+
+pub fn summary(name: Str, upload: Upload) -> Summary {
+  Upload { file, status, useful, redundant, contradictory, malformed, .. } = upload
+  Summary {
+    name,
+    file,
+    status,
+    blocks: file.block_count(),
+    solved_blocks: upload.solved.sum(span => span.to - span.from),
+    packets_needed: file.block_count() - useful,
+    packets: Counts { useful, redundant, contradictory, malformed },
+  }
+}
+
+// What a batch does to an upload. It's worked out before the change that saves it, since other
+// writers wait for a change.
+pub data Step {
+  upload: Upload,
+  solver: Frozen<Solver>,
+  outcomes: List<Outcome>,
+  newly_solved: List<Size>,
+  waiting: List<(Size, Packet)>,
+}
+
+pub fn advance(take upload: Upload, before: Solver, packets: [Packet]) -> Step {
+  var solver = copy before
+  outcomes = packets.map(packet => solver.add(packet))
+
+  var waiting = List<(Size, Packet)>()
+  for at, packet in packets {
+    match outcomes[at] {
+      :useful => {
+        // A packet whose blocks are all solved says no more than they do.
+        if not packet.blocks.all(block => solver.is_solved(block)) {
+          waiting.push((upload.useful, packet))
+        }
+
+        upload.useful += 1
+      }
+      :redundant => upload.redundant += 1
+      :contradictory => upload.contradictory += 1
+      :malformed => upload.malformed += 1
+    }
+  }
+
+  var newly_solved = List<Size>()
+  for block in 0..solver.block_count() {
+    if solver.is_solved(block) and not before.is_solved(block) { newly_solved.push(block) }
+  }
+
+  upload.solved = progress.solved_spans(solver)
+  if upload.status is :receiving { upload.status = progress.status_of(solver, upload.file) }
+  Step { upload, solver: Frozen.of(solver), outcomes, newly_solved, waiting }
+}
+
+pub fn save(edit state: State, name: Str, step: Step) {
+  id = step.upload.id
+  for block in step.newly_solved {
+    bytes = step.solver.solution(block) else panic("a newly solved block is solved")
+    state.blocks.insert((id, block), bytes)
+  }
+
+  for (number, packet) in step.waiting { state.waiting.insert((id, number), packet) }
+  if step.upload.status is not :receiving { _ = state.waiting.remove_range(:under(id)) }
+  state.uploads.put(name, step.upload)
+}
+
+// Returns packets that say all that's known of an upload. The solved blocks come first, since they
+// make the rest cheaper to solve.
+pub fn stored_packets(state: State, upload: Upload) -> List<Packet> {
+  var packets = List<Packet>()
+  for row in state.blocks.all().under(upload.id) {
+    packets.push(Packet { blocks: [row.key().1], data: row.value() })
+  }
+
+  for row in state.waiting.all().under(upload.id) { packets.push(row.value()) }
+  packets
+}
+
+pub fn restore(upload: Upload, stored: [Packet]) -> Solver {
+  var solver = Solver.new(upload.file.block_count(), upload.file.block_size)
+  for packet in stored {
+    if solver.add(packet) is :contradictory | :malformed { panic("stored packets agree") }
+  }
+
+  if solver.rank != upload.useful { panic("stored packets hold all of an upload's progress") }
+  solver
+}
