@@ -11,6 +11,7 @@ import server/saved_state_disk
 import server/slots
 import ./declaration
 import ./receiving
+import ./solver_cache { SolverCache, Solvers }
 import ./state { database }
 
 // One packet can solve every block, and they're all saved in one change.
@@ -30,7 +31,8 @@ fn main() {
 
   // Check the settings first, since opening the data may upgrade it, and that can't be undone.
   http_config.validate(host)
-  with slots.Slots = slots.SlotTable.new(),
+  with Solvers = SolverCache.new(),
+      slots.Slots = slots.SlotTable.new(),
       saved_state.Store = saved_state_disk.open(database, store_options) {
     cores.each(config.core_count(port), _ => {
       http.serve(

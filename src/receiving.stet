@@ -8,8 +8,9 @@ import server/store
 import server/verbs { Verbs }
 import ./declaration { Name }
 import ./packet { Batch }
-import ./solver { Outcome }
-import ./state { database, Upload }
+import ./solver { Outcome, Solver }
+import ./solver_cache { Solvers }
+import ./state { database, State, Upload }
 import ./uploads { Summary }
 
 // A batch that has crossed the link is costly to send again, so it's worked on even if its sender
@@ -45,10 +46,9 @@ fn apply(caller: SignedIn<Text>, request: Request, name: Name, batch: Batch) -> 
     fail error.conflict("that name has another declaration", code: "different_file")
   }
 
-  stored = store.read_state(saved, state => uploads.stored_packets(state, upload))
-  step =
-    request.compute(() => uploads.advance(upload, uploads.restore(upload, stored), batch.packets))
-  database.write(request, caller, (state, _) => {
+  solver = Solvers.find(upload.id, upload.useful) else restore(request, saved, upload)
+  step = request.compute(() => uploads.advance(upload, solver.value, batch.packets))
+  response = database.write(request, caller, (state, _) => {
     // Batches take turns, but an earlier one's change may have outlived its request.
     if state.uploads.get(name) != before {
       fail error.unavailable("the upload changed meanwhile", code: "busy")
@@ -60,4 +60,16 @@ fn apply(caller: SignedIn<Text>, request: Request, name: Name, batch: Batch) -> 
       upload: uploads.summary(name, step.upload),
     })
   })
+
+  // A repeated idempotency key gets the first response, and this step is then not saved.
+  if not response.is_repeat {
+    Solvers.keep(upload.id, step.solver, step.solver.rough_bytes())
+  }
+
+  response
+}
+
+fn restore(request: Request, saved: Frozen<State>, upload: Upload) -> Frozen<Solver> {
+  stored = store.read_state(saved, state => uploads.stored_packets(state, upload))
+  request.compute(() => Frozen.of(uploads.restore(upload, stored)))
 }

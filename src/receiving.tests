@@ -1,5 +1,5 @@
 import tasks
-import server/scenarios { Reply, anonymous, kill, start }
+import server/scenarios { Reply, anonymous, kill, set_disk_fault, start, wait }
 import ./helpers { aurora, client, restart, with_server }
 
 with scenarios
@@ -105,5 +105,17 @@ test "whatever fails, a packet that was answered for is kept" {
 
     restart()
     expect aurora.send([]).text_at("upload.status") == "complete"
+  })
+}
+
+test "a packet that couldn't be saved isn't remembered" {
+  with_server(() => {
+    _ = aurora.send([[0, 1]])
+    set_disk_fault(:full)
+    expect aurora.send([[1, 2]]).status() == 507
+    set_disk_fault(:ok)
+    wait(1m)
+    expect aurora.send([[3, 4]]).json_at("outcomes") == `["useful"]`
+    expect aurora.send([[1, 2]]).json_at("outcomes") == `["useful"]`
   })
 }

@@ -30,6 +30,9 @@ pub fn Solver.new(block_count: Size, block_size: Size) -> Solver {
 
 pub fn Solver.block_count(self) -> Size { @rows.size }
 
+// Estimates how much memory this takes.
+pub fn Solver.rough_bytes(self) -> Size { 64 * @rows.size + @rank * (@block_size + @rows.size / 8) }
+
 pub fn Solver.is_solved(self, block: Size) -> Bool {
   @rows[block] is some(row) and row.blocks.first_from(block + 1) is none
 }
