@@ -37,3 +37,10 @@ pub fn solved_spans(solver: Solver) -> List<Span> {
   if from < solver.block_count() { spans.push(Span { from, to: solver.block_count() }) }
   spans
 }
+
+// Returns the bytes of the file that these blocks hold, which leaves out any padding.
+pub fn bytes_in(blocks: Span, file: Declaration) -> Span {
+  Span { from: blocks.from * file.block_size, to: min(blocks.to * file.block_size, file.length) }
+}
+
+pub fn Span.covers(self, other: Span) -> Bool { @from <= other.from and other.to <= @to }
