@@ -7,7 +7,7 @@ import server/verbs { Verbs }
 import ./declaration { Length, Name }
 import ./paging { Paging }
 import ./progress { Span }
-import ./state { database, State, Upload }
+import ./state { database, Contradiction, State, Upload }
 import ./uploads { Summary }
 
 pub fn add_routes(edit router: http.Router<Text>) {
@@ -15,6 +15,7 @@ pub fn add_routes(edit router: http.Router<Text>) {
   router.read("GET /uploads/:name", show)
   router.read("GET /uploads/:name/bytes", read_range)
   router.read("GET /uploads/:name/content", download)
+  router.read("GET /uploads/:name/contradictions", list_contradictions)
 }
 
 data Uploads { uploads: List<Summary>, next: Text? }
@@ -37,6 +38,23 @@ fn show(_: SignedIn<Text>, request: Request, name: Name) -> Details {
 
 fn readable(upload: Upload) -> List<Span> {
   upload.solved.map(blocks => progress.bytes_in(blocks, upload.file))
+}
+
+data Contradictions { contradictions: List<Contradiction>, next: Text? }
+Contradictions is Json { writes_null = true }
+
+fn list_contradictions(
+  _: SignedIn<Text>,
+  request: Request,
+  name: Name,
+  paging: Paging,
+) -> Contradictions {
+  database.read(request, state => {
+    upload = error.found(state.uploads.get(name))
+    rows = state.contradictions.all().under(upload.id)
+    page = rows.page(paging.cursor, paging.limit, (_, row) => some(copy row))
+    Contradictions { contradictions: page.items, next: page.next }
+  })
 }
 
 data Wanted is http.Query { from: Length, to: Length }

@@ -63,3 +63,34 @@ test "uploads are listed by name, in pages" {
     expect client().get("/uploads/d").status() == 404
   })
 }
+
+test "a contradiction stays on record, and changes no block" {
+  with_server(() => {
+    _ = aurora.send([[0, 1], [1, 2]])
+    _ = aurora.send([[0]], name: "other")
+    _ = aurora.post([aurora.damaged_packet([0, 2])])
+    _ = aurora.send([[2], [3], [4]])
+    _ = aurora.post([aurora.damaged_packet([4])])
+    restart()
+    listed = client().get("/uploads/ice/contradictions")
+    expect listed.int_at("contradictions.size") == 2
+    expect listed.json_at("contradictions.0.blocks") == "[0,2]"
+    expect listed.json_at("contradictions.1.blocks") == "[4]"
+    expect client().get("/uploads/other/contradictions").int_at("contradictions.size") == 0
+    expect client().get("/uploads/ice/content").body == "aurora at 03h"
+  })
+}
+
+test "every contradiction is counted, and the first thousand are listed" {
+  with_server(() => {
+    _ = aurora.send([[0]])
+    reply = aurora.post(List.filled(1001, aurora.damaged_packet([0])))
+    expect reply.int_at("upload.packets.contradictory") == 1001
+    var cursor = ""
+    for number in 1..=5 {
+      page = client().get("/uploads/ice/contradictions?limit=200&cursor={cursor}")
+      expect page.int_at("contradictions.size") == 200
+      if number < 5 { cursor = page.text_at("next") } else { expect page.json_at("next") == "null" }
+    }
+  })
+}

@@ -48,13 +48,13 @@ fn apply(caller: SignedIn<Text>, request: Request, name: Name, batch: Batch) -> 
 
   solver = Solvers.find(upload.id, upload.useful) else restore(request, saved, upload)
   step = request.compute(() => uploads.advance(upload, solver.value, batch.packets))
-  response = database.write(request, caller, (state, _) => {
+  response = database.write(request, caller, (state, tx) => {
     // Batches take turns, but an earlier one's change may have outlived its request.
     if state.uploads.get(name) != before {
       fail error.unavailable("the upload changed meanwhile", code: "busy")
     }
 
-    uploads.save(edit state, name, step)
+    uploads.save(edit state, name, step, tx.now)
     http.json_of(200, Receipt {
       outcomes: step.outcomes,
       upload: uploads.summary(name, step.upload),

@@ -2,6 +2,7 @@
 //
 // A solver's rows aren't stored, since one packet can change them all. An upload's solved blocks
 // and waiting packets say the same, and each of those is written just once.
+import json { Json }
 import uuid { Uuid }
 import server/saved_state { Tx }
 import server/store
@@ -21,12 +22,17 @@ pub data Upload {
   malformed: Size = 0,
 }
 
+// A packet that was left out, since it disagreed with the earlier ones.
+pub data Contradiction is Json { received_at: Moment, blocks: List<Int> }
+
 pub type State {
   pub uploads: store.Table<Text, Upload> = store.Table(),  // by name
   // By the file's id and the block's number.
   pub blocks: store.Table<(Uuid, Int), List<u8>, store.OnDisk> = store.Table(),
   // The useful packets that named an unsolved block, by the upload's id and in order of arrival.
   pub waiting: store.Table<(Uuid, Int), Packet, store.OnDisk> = store.Table(),
+  // By the upload's id and in order of arrival.
+  pub contradictions: store.Table<(Uuid, Int), Contradiction, store.OnDisk> = store.Table(),
 }
 
 pub State is store.Tables
@@ -35,7 +41,7 @@ pub const database = saved_state.Database<State>.new()
 
 pub State is saved_state.Stored {
   fn rules(before: State, after: State, edit tx: Tx) {
-    State { uploads, blocks, waiting: _ } = after
+    State { uploads, blocks, waiting: _, contradictions: _ } = after
 
     only_advances = uploads.all_changes(before.uploads, (_, old_upload, new_upload) => {
       was = old_upload else return true

@@ -4,7 +4,11 @@ import ./declaration { Declaration }
 import ./packet { Packet }
 import ./progress
 import ./solver { Outcome, Solver }
-import ./state { State, Upload }
+import ./state { Contradiction, State, Upload }
+
+// One bad packet can make every later one contradictory. They're all counted, but only the first
+// are listed.
+const max_listed_contradictions = 1000
 
 pub data Summary is Json {
   name: Text,
@@ -39,13 +43,14 @@ pub data Step {
   outcomes: List<Outcome>,
   newly_solved: List<Size>,
   waiting: List<(Size, Packet)>,
+  contradictions: List<(Size, Packet)>,
 }
 
 pub fn advance(take upload: Upload, before: Solver, packets: [Packet]) -> Step {
   var solver = copy before
   outcomes = packets.map(packet => solver.add(packet))
 
-  var waiting = List<(Size, Packet)>()
+  var waiting = List<(Size, Packet)>(), contradictions = List<(Size, Packet)>()
   for at, packet in packets {
     match outcomes[at] {
       :useful => {
@@ -57,7 +62,13 @@ pub fn advance(take upload: Upload, before: Solver, packets: [Packet]) -> Step {
         upload.useful += 1
       }
       :redundant => upload.redundant += 1
-      :contradictory => upload.contradictory += 1
+      :contradictory => {
+        if upload.contradictory < max_listed_contradictions {
+          contradictions.push((upload.contradictory, packet))
+        }
+
+        upload.contradictory += 1
+      }
       :malformed => upload.malformed += 1
     }
   }
@@ -69,10 +80,10 @@ pub fn advance(take upload: Upload, before: Solver, packets: [Packet]) -> Step {
 
   upload.solved = progress.solved_spans(solver)
   if upload.status is :receiving { upload.status = progress.status_of(solver, upload.file) }
-  Step { upload, solver: Frozen.of(solver), outcomes, newly_solved, waiting }
+  Step { upload, solver: Frozen.of(solver), outcomes, newly_solved, waiting, contradictions }
 }
 
-pub fn save(edit state: State, name: Str, step: Step) {
+pub fn save(edit state: State, name: Str, step: Step, now: Moment) {
   id = step.upload.id
   for block in step.newly_solved {
     bytes = step.solver.solution(block) else panic("a newly solved block is solved")
@@ -81,6 +92,13 @@ pub fn save(edit state: State, name: Str, step: Step) {
 
   for (number, packet) in step.waiting { state.waiting.insert((id, number), packet) }
   if step.upload.status is not :receiving { _ = state.waiting.remove_range(:under(id)) }
+  for (number, packet) in step.contradictions {
+    state.contradictions.insert((id, number), Contradiction {
+      received_at: now,
+      blocks: packet.blocks,
+    })
+  }
+
   state.uploads.put(name, step.upload)
 }
 
