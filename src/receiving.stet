@@ -1,4 +1,4 @@
-// The route that takes batches from the base.
+// The routes that change uploads.
 import error
 import json { Json }
 import uuid
@@ -28,6 +28,7 @@ const max_wait_for_turn = 15m
 pub fn add_routes(edit router: http.Router<Text>) {
   // allow(mass-assignment): all of a packet is its sender's to set
   router.with(batch_options, group => group.write("POST /uploads/:name/packets", receive))
+  router.with(http.Options { cpu: 10s }, group => group.write("DELETE /uploads/:name", remove))
 }
 
 data Receipt is Json { outcomes: List<Outcome>, upload: Summary }
@@ -49,7 +50,7 @@ fn apply(caller: SignedIn<Text>, request: Request, name: Name, batch: Batch) -> 
   solver = Solvers.find(upload.id, upload.useful) else restore(request, saved, upload)
   step = request.compute(() => uploads.advance(upload, solver.value, batch.packets))
   response = database.write(request, caller, (state, tx) => {
-    // Batches take turns, but an earlier one's change may have outlived its request.
+    // Batches take turns, but a removal doesn't, and an earlier change may outlive its request.
     if state.uploads.get(name) != before {
       fail error.unavailable("the upload changed meanwhile", code: "busy")
     }
@@ -72,4 +73,11 @@ fn apply(caller: SignedIn<Text>, request: Request, name: Name, batch: Batch) -> 
 fn restore(request: Request, saved: Frozen<State>, upload: Upload) -> Frozen<Solver> {
   stored = store.read_state(saved, state => uploads.stored_packets(state, upload))
   request.compute(() => Frozen.of(uploads.restore(upload, stored)))
+}
+
+fn remove(caller: SignedIn<Text>, request: Request, name: Name) -> Response {
+  database.write(request, caller, (state, _) => {
+    uploads.remove(edit state, name, error.found(state.uploads.get(name)))
+    http.empty(204)
+  })
 }

@@ -1,6 +1,7 @@
 import tasks
 import server/scenarios { Reply, anonymous, kill, set_disk_fault, start, wait }
 import ./helpers { aurora, client, restart, with_server }
+import ./packet { Batch }
 
 with scenarios
 
@@ -117,5 +118,44 @@ test "a packet that couldn't be saved isn't remembered" {
     wait(1m)
     expect aurora.send([[3, 4]]).json_at("outcomes") == `["useful"]`
     expect aurora.send([[1, 2]]).json_at("outcomes") == `["useful"]`
+  })
+}
+
+test "a spoiled upload can be removed and sent again" {
+  with_server(() => {
+    _ = aurora.post([aurora.damaged_packet([0]), aurora.packet([0]), aurora.packet([1, 2])])
+    expect client().delete("/uploads/ice").status() == 204
+    expect client().delete("/uploads/ice").status() == 404
+    _ = aurora.send(tangle[..2])
+    expect aurora.send(tangle[2..]).text_at("upload.status") == "complete"
+    expect client().get("/uploads/ice/contradictions").int_at("contradictions.size") == 0
+  })
+}
+
+test "a batch that races a removal doesn't bring back the packets that were removed" {
+  with_server(() => {
+    _ = aurora.send([[0], [1, 2]])
+    (removal, batch) = simulate(
+      only: [],
+      () => tasks.all(() => client().delete("/uploads/ice"), () => aurora.send([[3]])),
+    )
+    expect removal.status() == 204
+    if batch.status() != 200 { expect batch.text_at("error") == "busy" }
+    expect aurora.send([[0], [1, 2]]).json_at("outcomes") == `["useful","useful"]`
+    expect aurora.send([[2], [3], [4]]).text_at("upload.status") == "complete"
+    expect client().get("/uploads/ice/content").body == "aurora at 03h"
+  })
+}
+
+test "a repeated idempotency key leaves no unsaved packet in memory" {
+  with_server(() => {
+    body = json.encode(Batch { file: aurora.declaration(), packets: [aurora.packet([0, 1])] })
+    keyed = client().with_header("idempotency-key", "first")
+    _ = keyed.post("/uploads/ice/packets", body)
+    _ = client().delete("/uploads/ice")
+    _ = aurora.send([])
+    expect keyed.post("/uploads/ice/packets", body).json_at("outcomes") == `["useful"]`
+    _ = aurora.send([[2]])
+    expect aurora.send([[0, 1]]).json_at("outcomes") == `["useful"]`
   })
 }

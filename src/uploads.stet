@@ -102,6 +102,13 @@ pub fn save(edit state: State, name: Str, step: Step, now: Moment) {
   state.uploads.put(name, step.upload)
 }
 
+pub fn remove(edit state: State, name: Str, upload: Upload) {
+  _ = state.blocks.remove_range(:under(upload.id))
+  _ = state.waiting.remove_range(:under(upload.id))
+  _ = state.contradictions.remove_range(:under(upload.id))
+  state.uploads.remove(name)
+}
+
 // Returns packets that say all that's known of an upload. The solved blocks come first, since they
 // make the rest cheaper to solve.
 pub fn stored_packets(state: State, upload: Upload) -> List<Packet> {
