@@ -10,6 +10,7 @@ import server/saved_state
 import server/saved_state_disk
 import server/slots
 import ./declaration
+import ./outgoing
 import ./reading
 import ./receiving
 import ./solver_cache { SolverCache, Solvers }
@@ -21,6 +22,7 @@ const store_options = saved_state.Options { max_change_bytes: 2 * declaration.ma
 fn add_routes(edit router: http.Router<Text>) {
   receiving.add_routes(edit router)
   reading.add_routes(edit router)
+  outgoing.add_routes(edit router)
   router.health("/healthz", () => true)
 }
 

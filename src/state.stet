@@ -25,9 +25,12 @@ pub data Upload {
 // A packet that was left out, since it disagreed with the earlier ones.
 pub data Contradiction is Json { received_at: Moment, blocks: List<Int> }
 
+pub data Outgoing { id: Uuid, file: Declaration }
+
 pub type State {
-  pub uploads: store.Table<Text, Upload> = store.Table(),  // by name
-  // By the file's id and the block's number.
+  pub uploads: store.Table<Text, Upload> = store.Table(),     // by name
+  pub outgoing: store.Table<Text, Outgoing> = store.Table(),  // by name
+  // By the id of an upload or an outgoing file, and the block's number.
   pub blocks: store.Table<(Uuid, Int), List<u8>, store.OnDisk> = store.Table(),
   // The useful packets that named an unsolved block, by the upload's id and in order of arrival.
   pub waiting: store.Table<(Uuid, Int), Packet, store.OnDisk> = store.Table(),
@@ -41,7 +44,7 @@ pub const database = saved_state.Database<State>.new()
 
 pub State is saved_state.Stored {
   fn rules(before: State, after: State, edit tx: Tx) {
-    State { uploads, blocks, waiting: _, contradictions: _ } = after
+    State { uploads, outgoing: _, blocks, waiting: _, contradictions: _ } = after
 
     only_advances = uploads.all_changes(before.uploads, (_, old_upload, new_upload) => {
       was = old_upload else return true

@@ -1,0 +1,111 @@
+// The routes for files that go to the base.
+import codec
+import error
+import json { Json }
+import random
+import sha256
+import uuid
+import server/http { Created, Request, Response, SignedIn }
+import server/verbs { Verbs }
+import ./declaration { BlockSize, Declaration, Name, max_blocks, max_length }
+import ./mixer
+import ./packet { Batch, Packet, max_batch_packets }
+import ./paging { Paging }
+import ./state { database, Outgoing, State }
+
+// With this much in its packets, a batch is still small enough to be uploaded as it is.
+const max_batch_data = 4 << 20
+
+pub fn add_routes(edit router: http.Router<Text>) {
+  router.read("GET /outgoing", list)
+  router.read("GET /outgoing/:name/packets", fetch)
+  router.with(http.Options { cpu: 10s }, group => group.write("DELETE /outgoing/:name", remove))
+  router.with(http.Options { max_body: max_length, memory: 1 << 30, cpu: 10s }, group => {
+    group.write("PUT /outgoing/:name", publish)
+  })
+}
+
+data Offer is Json { name: Text, file: Declaration, blocks: Size }
+
+fn offer(name: Str, file: Declaration) -> Offer { Offer { name, file, blocks: file.block_count() } }
+
+// The default suits a file of any allowed length.
+data Layout is http.Query { block_size: BlockSize = 4096 }
+
+// A file is never replaced, since the base may hold some of its packets already.
+fn publish(
+  caller: SignedIn<Text>,
+  request: Request,
+  name: Name,
+  layout: Layout,
+  body: http.Body,
+) -> Response {
+  block_size = layout.block_size
+  if body.bytes.size > block_size * max_blocks {
+    fail error.bad_request("use a larger block_size", code: "too_many_blocks")
+  }
+
+  checksum = request.compute(() => codec.hex(sha256.sha256(body.bytes)))
+  file = Declaration { length: body.bytes.size, block_size, sha256: checksum }
+  database.write(request, caller, (state, tx) => {
+    if state.outgoing.get(name) is some(earlier) {
+      if earlier.file == file { return http.json_of(200, offer(name, file)) }
+      fail error.conflict("that name has another file", code: "different_file")
+    }
+
+    id = uuid.v7(tx.now, Random.bytes(16))
+    for number in 0..file.block_count() {
+      var block = copy body.bytes[number * block_size..].first_items(block_size)
+      block.grow_to(block_size, 0)
+      state.blocks.insert((id, number), block)
+    }
+
+    state.outgoing.insert(name, Outgoing { id, file })
+    Created(offer(name, file)).respond()
+  })
+}
+
+data Offers { outgoing: List<Offer>, next: Text? }
+Offers is Json { writes_null = true }
+
+fn list(_: SignedIn<Text>, request: Request, paging: Paging) -> Offers {
+  database.read(request, state => {
+    page = state.outgoing.all()
+      .page(paging.cursor, paging.limit, (name, row) => some(offer(name, row.file)))
+    Offers { outgoing: page.items, next: page.next }
+  })
+}
+
+type PacketCount = Int where 1 <= it <= max_batch_packets
+data Wanted is http.Query { count: PacketCount = 64 }
+
+// The base says only how many packets it wants, and each request gets new ones.
+fn fetch(_: SignedIn<Text>, request: Request, name: Name, wanted: Wanted) -> Batch {
+  seed = Random.below(1 << 62)
+  database.read(request, state => {
+    outgoing = error.found(state.outgoing.get(name))
+    count = min(wanted.count, max_batch_data / outgoing.file.block_size)
+    Batch { file: outgoing.file, packets: draw_packets(state, outgoing, count, seed) }
+  })
+}
+
+fn draw_packets(state: State, outgoing: Outgoing, count: Size, seed: Int) -> List<Packet> {
+  Outgoing { id, file } = outgoing
+  if file.length == 0 { return [] }
+  var rng = random.new(seed)
+  List.filled_by(count, _ => {
+    numbers = mixer.choose_blocks(edit rng, file.block_count())
+    blocks =
+      numbers.map(number => state.blocks.get((id, number)) else panic("every block is stored"))
+    Packet { blocks: numbers, data: mixer.mix(blocks, file.block_size) }
+  })
+}
+
+fn remove(caller: SignedIn<Text>, request: Request, name: Name) -> Response {
+  database.write(request, caller, (state, _) => {
+    outgoing = error.found(state.outgoing.get(name))
+    _ = state.blocks.remove_range(:under(outgoing.id))
+    state.outgoing.remove(name)
+    http.empty(204)
+  })
+}

@@ -1,0 +1,59 @@
+import server/scenarios { Reply }
+import ./helpers { Sample, aurora, client, restart, with_server }
+
+with scenarios
+
+fn put(bytes: [u8], query: Str = "?block_size=3") -> Reply {
+  client().call_with_bytes("PUT", "/outgoing/plan{query}", bytes)
+}
+
+fn get_batch(count: Int) -> Batch {
+  json.decode<Batch>(client().get("/outgoing/plan/packets?count={count}").body)
+}
+
+test "each packet mixes just the blocks that it names" {
+  with_server(() => {
+    expect put(aurora.bytes).status() == 201
+    restart()
+    batch = get_batch(50)
+    expect batch.file == aurora.declaration() and batch.packets.size == 50
+    for packet in batch.packets {
+      expect packet.is_well_formed(5, 3) and packet == aurora.packet(packet.blocks)
+    }
+
+    expect get_batch(50) != batch
+  })
+}
+
+test "an outgoing file's batches can be uploaded as they are" {
+  text = each("", "a", "abc", "a longer file, whose last block is short")
+  with_server(() => {
+    _ = put(text)
+    batch = client().get("/outgoing/plan/packets").body
+    expect client().post("/uploads/copy/packets", batch).text_at("upload.status") == "complete"
+    expect client().get("/uploads/copy/content").body == text
+  })
+}
+
+test "an outgoing file is replaced only by removing it first" {
+  with_server(() => {
+    expect put("one").status() == 201
+    expect put("one").status() == 200
+    expect put("two").text_at("error") == "different_file"
+    expect client().delete("/outgoing/plan").status() == 204
+    expect client().get("/outgoing/plan/packets").status() == 404
+    expect put("two").status() == 201
+    expect get_batch(1).packets[0].data == "two".bytes
+    listed = client().get("/outgoing")
+    expect listed.int_at("outgoing.size") == 1 and listed.text_at("outgoing.0.name") == "plan"
+  })
+}
+
+test "a file with too many blocks is refused, and so is a count outside the limits" {
+  with_server(() => {
+    expect put(List.filled(16_385, u8(1)), "?block_size=1").text_at("error") == "too_many_blocks"
+    expect put("one", "").int_at("file.block_size") == 4096
+    expect client().get("/outgoing/plan/packets?count=0").status() == 400
+    expect client().get("/outgoing/plan/packets?count=4097").status() == 400
+  })
+}
