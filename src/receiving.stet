@@ -26,7 +26,6 @@ const batch_options = http.Options {
 const max_wait_for_turn = 15m
 
 pub fn add_routes(edit router: http.Router<Text>) {
-  // allow(mass-assignment): all of a packet is its sender's to set
   router.with(batch_options, group => group.write("POST /uploads/:name/packets", receive))
   router.with(http.Options { cpu: 10s }, group => group.write("DELETE /uploads/:name", remove))
 }

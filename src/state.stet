@@ -2,6 +2,7 @@
 //
 // A solver's rows aren't stored, since one packet can change them all. An upload's solved blocks
 // and waiting packets say the same, and each of those is written just once.
+import bitset { BitSet }
 import json { Json }
 import uuid { Uuid }
 import server/saved_state { Tx }
@@ -22,6 +23,19 @@ pub data Upload {
   malformed: Size = 0,
 }
 
+// A packet may name thousands of blocks. As lists, one upload's could take gigabytes to restore.
+pub data StoredPacket { blocks: BitSet, data: List<u8> }
+
+pub fn StoredPacket.of(packet: Packet) -> StoredPacket {
+  var blocks = BitSet.new()
+  for block in packet.blocks { blocks.add(block) }
+  StoredPacket { blocks, data: packet.data }
+}
+
+pub fn StoredPacket.packet(self) -> Packet {
+  Packet { blocks: @blocks.list().map(block => Int(block)), data: @data }
+}
+
 // A packet that was left out, since it disagreed with the earlier ones.
 pub data Contradiction is Json { received_at: Moment, blocks: List<Int> }
 
@@ -33,7 +47,7 @@ pub type State {
   // By the id of an upload or an outgoing file, and the block's number.
   pub blocks: store.Table<(Uuid, Int), List<u8>, store.OnDisk> = store.Table(),
   // The useful packets that named an unsolved block, by the upload's id and in order of arrival.
-  pub waiting: store.Table<(Uuid, Int), Packet, store.OnDisk> = store.Table(),
+  pub waiting: store.Table<(Uuid, Int), StoredPacket, store.OnDisk> = store.Table(),
   // By the upload's id and in order of arrival.
   pub contradictions: store.Table<(Uuid, Int), Contradiction, store.OnDisk> = store.Table(),
 }

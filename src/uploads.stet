@@ -1,10 +1,11 @@
 // How a batch moves an upload on, and how its solver is restored from the tables.
+import bitset { BitSet }
 import json { Json }
 import ./declaration { Declaration }
 import ./packet { Packet }
 import ./progress
 import ./solver { Outcome, Solver }
-import ./state { Contradiction, State, Upload }
+import ./state { Contradiction, State, StoredPacket, Upload }
 
 // One bad packet can make every later one contradictory. They're all counted, but only the first
 // are listed.
@@ -42,7 +43,7 @@ pub data Step {
   solver: Frozen<Solver>,
   outcomes: List<Outcome>,
   newly_solved: List<Size>,
-  waiting: List<(Size, Packet)>,
+  waiting: List<(Size, StoredPacket)>,
   contradictions: List<(Size, Packet)>,
 }
 
@@ -50,13 +51,13 @@ pub fn advance(take upload: Upload, before: Solver, packets: [Packet]) -> Step {
   var solver = copy before
   outcomes = packets.map(packet => solver.add(packet))
 
-  var waiting = List<(Size, Packet)>(), contradictions = List<(Size, Packet)>()
+  var waiting = List<(Size, StoredPacket)>(), contradictions = List<(Size, Packet)>()
   for at, packet in packets {
     match outcomes[at] {
       :useful => {
         // A packet whose blocks are all solved says no more than they do.
         if not packet.blocks.all(block => solver.is_solved(block)) {
-          waiting.push((upload.useful, packet))
+          waiting.push((upload.useful, StoredPacket.of(packet)))
         }
 
         upload.useful += 1
@@ -111,20 +112,20 @@ pub fn remove(edit state: State, name: Str, upload: Upload) {
 
 // Returns packets that say all that's known of an upload. The solved blocks come first, since they
 // make the rest cheaper to solve.
-pub fn stored_packets(state: State, upload: Upload) -> List<Packet> {
-  var packets = List<Packet>()
+pub fn stored_packets(state: State, upload: Upload) -> List<StoredPacket> {
+  var packets = List<StoredPacket>()
   for row in state.blocks.all().under(upload.id) {
-    packets.push(Packet { blocks: [row.key().1], data: row.value() })
+    packets.push(StoredPacket { blocks: BitSet.of([row.key().1]), data: row.value() })
   }
 
   for row in state.waiting.all().under(upload.id) { packets.push(row.value()) }
   packets
 }
 
-pub fn restore(upload: Upload, stored: [Packet]) -> Solver {
+pub fn restore(upload: Upload, stored: [StoredPacket]) -> Solver {
   var solver = Solver.new(upload.file.block_count(), upload.file.block_size)
   for packet in stored {
-    if solver.add(packet) is :contradictory | :malformed { panic("stored packets agree") }
+    if solver.add(packet.packet()) is :contradictory | :malformed { panic("stored packets agree") }
   }
 
   if solver.rank != upload.useful { panic("stored packets hold all of an upload's progress") }
