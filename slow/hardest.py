@@ -1,0 +1,47 @@
+#!/usr/bin/env python3
+"""The longest file in the most blocks, which takes minutes. Run it in an empty folder, with the
+built program's path in PROGRAM, a free port in PORT, and that port's http address in URL."""
+import base64, json, pathlib, random, sys, time
+
+sys.dont_write_bytecode = True
+sys.path.insert(0, str(pathlib.Path(__file__).resolve().parent.parent / "test/support"))
+from service import File, Service, lossy_round_trip
+
+BLOCKS, BLOCK_SIZE = 16_384, 4096
+rng = random.Random(2)
+
+# Zeros take as long to solve as any other bytes, and this script needn't mix them.
+zeros = File(bytes(BLOCKS * BLOCK_SIZE), BLOCK_SIZE)
+
+
+def send_dense(service, count, byte=0):
+    """Sends packets that each name about half of the blocks."""
+    data = base64.b64encode(bytes([byte]) * BLOCK_SIZE).decode()
+    choices = [f"{rng.getrandbits(BLOCKS):0{BLOCKS}b}" for _ in range(count)]
+    mixes = [[at for at, bit in enumerate(bits) if bit == "1"] for bits in choices]
+    packets = [{"blocks": blocks, "data": data} for blocks in mixes]
+    return service.send("dense", zeros.declaration, packets)["upload"]
+
+
+with Service() as service:
+    lossy_round_trip(service, BLOCKS * BLOCK_SIZE, BLOCK_SIZE)
+
+    needed = BLOCKS
+    while needed > 1:
+        needed = send_dense(service, min(needed - 1, 150))["packets_needed"]
+
+    # This leaves the most work to be done again.
+    service.restart()
+    began = time.time()
+    assert send_dense(service, 40)["status"] == "complete"
+    print(f"The first batch after the restart took {time.time() - began:.0f} s.")
+
+    for _ in range(7):
+        send_dense(service, 150, byte=1)
+    listed, cursor = 0, ""
+    while cursor is not None:
+        page = json.loads(service.call("GET", f"/uploads/dense/contradictions?cursor={cursor}"))
+        listed, cursor = listed + len(page["contradictions"]), page["next"]
+    assert listed == 1000
+    print(*[line for line in open(f"/proc/{service.process.pid}/status") if "VmHWM" in line])
+    service.call("DELETE", "/uploads/dense")

@@ -1,0 +1,93 @@
+"""Runs the built program for a script, and plays the base."""
+import base64, hashlib, json, os, random, subprocess, time, urllib.error, urllib.request
+
+TOKEN = "a-token-for-the-scripts"
+
+
+class Service:
+    def __enter__(self):
+        self.start()
+        return self
+
+    def __exit__(self, *_):
+        self.kill()
+
+    def start(self):
+        settings = dict(os.environ, TOKENS=f"base:{TOKEN}", DATA="data")
+        self.process = subprocess.Popen([os.environ["PROGRAM"]], env=settings)
+        for _ in range(600):
+            try:
+                return self.call("GET", "/healthz")
+            except OSError:
+                time.sleep(0.1)
+        self.kill()
+        raise SystemExit("the server didn't start")
+
+    def kill(self):
+        self.process.kill()
+        self.process.wait()
+
+    def restart(self):
+        self.kill()
+        self.start()
+
+    def call(self, method, path, body=None):
+        headers = {"authorization": f"Bearer {TOKEN}", "content-type": "application/json"}
+        request = urllib.request.Request(os.environ["URL"] + path, body, headers, method=method)
+        with urllib.request.urlopen(request, timeout=600) as reply:
+            return reply.read()
+
+    def send(self, name, file, packets):
+        body = json.dumps({"file": file, "packets": packets}, separators=(",", ":")).encode()
+        return json.loads(self.call("POST", f"/uploads/{name}/packets", body))
+
+
+class File:
+    def __init__(self, content, block_size):
+        self.block_size = block_size
+        self.declaration = {
+            "length": len(content),
+            "block_size": block_size,
+            "sha256": hashlib.sha256(content).hexdigest(),
+        }
+        # As a little-endian number, a short block is the same as one that's padded with zeros.
+        starts = range(0, len(content), block_size)
+        self.blocks = [int.from_bytes(content[at:at + block_size], "little") for at in starts]
+
+    def packet(self, numbers):
+        mixed = 0
+        for number in numbers:
+            mixed ^= self.blocks[number]
+        data = mixed.to_bytes(self.block_size, "little")
+        return {"blocks": list(numbers), "data": base64.b64encode(data).decode()}
+
+
+def lossy_round_trip(service, length, block_size):
+    """Takes a file out and in again, with crashes, over a link that loses a third of the packets."""
+    rng = random.Random(1)
+    content = rng.randbytes(length)
+    file = File(content, block_size)
+    service.call("PUT", f"/outgoing/survey?block_size={block_size}", content)
+
+    needed, arrived, has_crashed = len(file.blocks), 0, False
+    while needed > 0:
+        batch = json.loads(service.call("GET", "/outgoing/survey/packets?count=4096"))
+        assert batch["file"] == file.declaration
+        assert all(packet == file.packet(packet["blocks"]) for packet in batch["packets"][:20])
+        survivors = [packet for packet in batch["packets"] if rng.random() > 1 / 3][:needed]
+        upload = service.send("survey", file.declaration, survivors)["upload"]
+        arrived += len(survivors)
+        needed = upload["packets_needed"]
+        if arrived > len(file.blocks) / 4 and not has_crashed:
+            service.restart()
+            has_crashed = True
+
+    assert upload["status"] == "complete", upload
+    assert arrived < len(file.blocks) + 40, arrived
+    service.restart()
+    assert service.call("GET", "/uploads/survey/content") == content
+    assert service.call("GET", f"/uploads/survey/bytes?from=1&to={length}") == content[1:]
+    spare = file.packet([0, len(file.blocks) - 1])
+    assert service.send("survey", file.declaration, [spare])["outcomes"] == ["redundant"]
+    service.call("DELETE", "/uploads/survey")
+    service.call("DELETE", "/outgoing/survey")
