@@ -13,11 +13,38 @@ pub type Packets = List<Packet> where it.size <= max_batch_packets, "has too man
 // Every batch carries the declaration, so it doesn't matter which of them arrives first.
 pub data Batch is Json { file: Declaration, packets: Packets = [] }
 
+// Any file that a sender might have, for claims.
+pub spec data File { blocks: List<List<u8>> }
+
+pub spec fn File.byte(self, block: Int, at: Int) -> u8 {
+  if 0 <= block < @blocks.size and 0 <= at < @blocks[block].size { @blocks[block][at] } else { 0 }
+}
+
+// The exclusive-or of byte `at` of each named block that's below `end`.
+pub spec fn File.mix(self, named: [Int], at: Int, end: Int) -> u8 {
+  if end <= 0 { return 0 }
+  @mix(named, at, end - 1) ^ if named.has(end - 1) { @byte(end - 1, at) } else { 0 }
+}
+
+pub spec fn Packet.is_true_of(self, file: File, block_count: Int) -> Bool {
+  every at in 0..@data.size { @data[at] == file.mix(@blocks, at, block_count) }
+}
+
+pub spec fn Packet.has_shape(self, block_count: Int, block_size: Int) -> Bool {
+  @data.size == block_size
+    and @blocks.size > 0
+    and every i, block in @blocks { 0 <= block < block_count and not @blocks[..i].has(block) }
+}
+
 // Returns whether this could be a packet of a file with such blocks.
 pub fn Packet.is_well_formed(self, block_count: Size, block_size: Size) -> Bool {
+  claim result == @has_shape(block_count, block_size)
+
   if @data.size != block_size or @blocks.is_empty() { return false }
   var seen = BitSet.new()
-  for block in @blocks {
+  for done, block in @blocks {
+    invariant every n: Int { seen.has(n) == @blocks[..done].has(n) }
+
     if not (0 <= block < block_count) or seen.has(block) { return false }
     seen.add(block)
   }
@@ -25,8 +52,22 @@ pub fn Packet.is_well_formed(self, block_count: Size, block_size: Size) -> Bool 
   true
 }
 
+pub fn Packet.block_set(self) -> BitSet {
+  claim every n: Int { result.has(n) == @blocks.has(n) }
+
+  var set = BitSet.new()
+  for done, block in @blocks {
+    invariant every n: Int { set.has(n) == @blocks[..done].has(n) }
+
+    set.add(block)
+  }
+
+  set
+}
+
 pub simd fn xor_into(edit target: [u8], other: [u8]) {
   require target.size == other.size
+  claim every at in 0..target.size { target[at] == (old target)[at] ^ other[at] }
 
   for at in 0..target.size { target[at] ^= other[at] }
 }

@@ -3,7 +3,7 @@ import codec
 import json { Json }
 import sha256
 import ./declaration { Declaration }
-import ./solver { Solver }
+import ./solver { Solver, solves_what_is_determined }
 
 pub type Status = receiving | complete | wrong_length | wrong_checksum
 
@@ -11,11 +11,29 @@ pub type Status = receiving | complete | wrong_length | wrong_checksum
 pub data Span is Json { from: Size, to: Size }
 
 pub fn status_of(solver: Solver, file: Declaration) -> Status {
+  claim (result is :receiving)
+    == any block in 0..solver.block_count() { not solver.determines(block) }
+  claim if result is not :receiving {
+    (result is :complete) == is_declared(solver.contents(), file)
+  }
+
+  proof solves_what_is_determined(solver)
   if solver.rank < solver.block_count() { :receiving } else { judge(solver.contents(), file) }
+}
+
+// Whether these blocks hold the declared number of bytes and then only zeros, and those bytes have
+// the declared checksum.
+pub spec fn is_declared(padded: [u8], file: Declaration) -> Bool {
+  padded.size >= file.length
+    and (every at in file.length..padded.size { padded[at] == 0 })
+    and codec.hex_of(sha256.sha256_of(padded[..file.length])) == file.sha256.bytes
 }
 
 // `padded` is all of the blocks, in order.
 fn judge(padded: [u8], file: Declaration) -> Status {
+  claim result is not :receiving
+  claim (result is :complete) == is_declared(padded, file)
+
   if padded.size < file.length or padded[file.length..].any(byte => byte != 0) {
     return :wrong_length
   }
@@ -26,8 +44,26 @@ fn judge(padded: [u8], file: Declaration) -> Status {
 
 // Returns the runs of solved blocks, in order.
 pub fn solved_spans(solver: Solver) -> List<Span> {
+  claim every block in 0..solver.block_count() {
+    solver.determines(block) == any span in result { span.from <= block < span.to }
+  }
+
+  claim every span in result { span.from < span.to <= solver.block_count() }
+
+  // Spans never touch, so a range that's all solved lies inside one of them.
+  claim every at in 1..result.size { result[at - 1].to < result[at].from }
+
+  proof solves_what_is_determined(solver)
   var spans = List<Span>(), from = 0
   for block in 0..solver.block_count() {
+    invariant 0 <= from <= block, every b in from..block { solver.is_solved(b) }
+    invariant every span in spans { span.from < span.to < from }
+    invariant every b in 0..from {
+      solver.is_solved(b) == any span in spans { span.from <= b < span.to }
+    }
+
+    invariant every at in 1..spans.size { spans[at - 1].to < spans[at].from }
+
     if not solver.is_solved(block) {
       if from < block { spans.push(Span { from, to: block }) }
       from = block + 1

@@ -4,8 +4,11 @@
 // that block is then eliminated from all other rows. So rows only ever name blocks that have no
 // row (reduced row echelon form), and the packets determine a block exactly when its row names no
 // other. Substituting a solved block is the cheap case of the same step.
+part proofs/solver
+
 import bitset { BitSet }
-import ./packet { Packet, xor_into }
+import ./declaration { BlockSize }
+import ./packet { File, Packet, xor_into }
 
 pub type Outcome = useful | redundant | contradictory | malformed
 
@@ -13,18 +16,81 @@ pub type Outcome = useful | redundant | contradictory | malformed
 type Equation { blocks: BitSet, data: List<u8> }
 
 fn Equation.mix_in(edit self, other: Equation) {
+  require @data.size == other.data.size
+  claim @is_mix_of(old self, other)
+
   @blocks.toggle_all(other.blocks)
   xor_into(edit @data, other.data)
 }
 
 pub type Solver {
-  pub readonly block_size: Size,
+  pub readonly block_size: BlockSize,
   rows: List<Equation?>,  // by block
   // The number of rows. Every block is solved once each has a row.
   pub readonly rank: Size = 0,
 }
+  claim @rank == @rows.count(row => row is not none)
+  claim is_reduced(@rows, @block_size)
 
-pub fn Solver.new(block_count: Size, block_size: Size) -> Solver {
+// Each row names its own block, and otherwise only later blocks that have no row.
+spec fn is_reduced(rows: [Equation?], block_size: Int) -> Bool {
+  every block in 0..rows.size {
+    if rows[block] is some(row) {
+      row.data.size == block_size and row.blocks.has(block) and every other: Int {
+        if row.blocks.has(other) and other != block {
+          block < other < rows.size and rows[other] is none
+        }
+      }
+    }
+  }
+}
+
+// Whether the packets so far could have come from this file.
+pub spec fn Solver.allows(self, file: File) -> Bool { are_true_of(@rows, file) }
+
+// Whether all of those files have the same bytes in this block.
+pub spec fn Solver.determines(self, block: Int) -> Bool {
+  every a: File {
+    every b: File {
+      if @allows(a) and @allows(b) {
+        every at in 0..@block_size { a.byte(block, at) == b.byte(block, at) }
+      }
+    }
+  }
+}
+
+// Whether all of those files have just these bytes in this block.
+pub spec fn Solver.gives(self, block: Int, bytes: [u8]) -> Bool {
+  bytes.size == @block_size and every file: File {
+    if @allows(file) {
+      every at in 0..@block_size { file.byte(block, at) == bytes[at] }
+    }
+  }
+}
+
+// A block is solved as soon as the packets determine it, and all are once the rank is full.
+pub proof fn solves_what_is_determined(solver: Solver) {
+  claim every block in 0..solver.block_count() {
+    solver.is_solved(block) == solver.determines(block)
+  }
+
+  claim solver.rank <= solver.block_count()
+  claim (solver.rank == solver.block_count())
+    == every block in 0..solver.block_count() { solver.determines(block) }
+
+  prove every block in 0..solver.block_count() {
+    solver.is_solved(block) == solver.determines(block)
+  } by {
+    solved_means_determined(solver, block)
+  }
+
+  full_rank_solves_all(solver)
+}
+
+pub fn Solver.new(block_count: Size, block_size: BlockSize) -> Solver {
+  claim every file: File { result.allows(file) }
+  claim result.block_count() == block_count and result.block_size == block_size and result.rank == 0
+
   Solver { block_size, rows: List.filled(block_count, none) }
 }
 
@@ -38,15 +104,26 @@ pub fn Solver.is_solved(self, block: Size) -> Bool {
 }
 
 pub fn Solver.solution(self, block: Size) -> [u8]? {
+  require block < @rows.size
+  claim if result is some(bytes) { @gives(block, bytes) } else { not @determines(block) }
+
+  proof solved_means_determined(self, block)
   if @is_solved(block) and @rows[block] is some(row) { row.data } else { none }
 }
 
 // Returns all of the blocks, in order.
 pub fn Solver.contents(self) -> List<u8> {
   require @rank == @rows.size
+  claim result.size == @rows.size * @block_size
+  claim every block in 0..@rows.size {
+    @gives(block, result[block * @block_size..(block + 1) * @block_size])
+  }
 
   var bytes = List<u8>()
   for block in 0..@rows.size {
+    invariant bytes.size == block * @block_size
+    invariant every b in 0..block { @gives(b, bytes[b * @block_size..(b + 1) * @block_size]) }
+
     bytes.extend(@solution(block) else panic("every block is solved at full rank"))
   }
 
@@ -54,28 +131,114 @@ pub fn Solver.contents(self) -> List<u8> {
 }
 
 pub fn Solver.add(edit self, packet: Packet) -> Outcome {
+  claim (result is :malformed) == not packet.has_shape(@block_count(), @block_size)
+  claim @block_count() == (old self).block_count() and @block_size == old @block_size
+
+  // Only a useful packet changes anything, or counts as progress.
+  claim if result is :useful { @rank == old @rank + 1 } else { identical(self, old self) }
+
+  // An accepted packet rules out exactly the files that it can't have come from.
+  claim if result is :useful | :redundant {
+    every file: File {
+      @allows(file) == ((old self).allows(file) and packet.is_true_of(file, @block_count()))
+    }
+  }
+
+  // A useful packet does rule one out.
+  claim if result is :useful {
+    any file: File { (old self).allows(file) and not @allows(file) }
+  }
+
+  // A contradictory one would rule them all out.
+  claim if result is :contradictory {
+    every file: File {
+      not (@allows(file) and packet.is_true_of(file, @block_count()))
+    }
+  }
+
+  // Some file is always left, so no accepted packet contradicts the others.
+  claim any file: File { @allows(file) }
+
+  proof has_example(@rows, @block_size, -1)
   if not packet.is_well_formed(@rows.size, @block_size) { return :malformed }
   news = @reduce(packet)
   pivot = news.blocks.first_from(0) else {
+    proof says_zero(news, @rows.size)
     return if news.data.all(byte => byte == 0) { :redundant } else { :contradictory }
+  }
+
+  proof rules_out_a_file(@rows, @block_size, news, pivot)
+  eliminate(edit @rows, news, pivot)
+  @rank += 1
+  proof has_example(@rows, @block_size, -1)
+  :useful
+}
+
+// Makes `news` the row of `pivot`, which is its lowest block, and takes that out of the other rows.
+fn eliminate(edit rows: [Equation?], take news: Equation, pivot: Size) {
+  proved require is_reduced(rows, news.data.size), news.blocks.has(pivot)
+  proved require every n: Int {
+    if news.blocks.has(n) { pivot <= n < rows.size and rows[n] is none }
+  }
+
+  claim is_reduced(rows, (old news).data.size)
+  claim rows.count(row => row is not none) == (old rows).count(row => row is not none) + 1
+  claim every file: File {
+    are_true_of(rows, file)
+      == (are_true_of(old rows, file) and (old news).is_true_of(file, rows.size))
   }
 
   // A row's own block is its lowest, so no later row can name the pivot.
   for block in 0..pivot {
-    if edit @rows[block] is some(row) and row.blocks.has(pivot) { row.mix_in(news) }
+    invariant is_cleared(rows, old rows, news, pivot, block)
+    invariant rows.count(row => row is not none) == (old rows).count(row => row is not none)
+
+    if edit rows[block] is some(row) and row.blocks.has(pivot) { row.mix_in(news) }
   }
 
-  @rows[pivot] = news
-  @rank += 1
-  :useful
+  proof clearing_keeps_truth(rows, old rows, news, pivot)
+  rows[pivot] = news
 }
 
 // Returns what a packet says about the blocks that have no row.
 fn Solver.reduce(self, packet: Packet) -> Equation {
-  var rest = Equation { blocks: BitSet.new(), data: packet.data }
-  for block in packet.blocks { rest.blocks.add(block) }
-  for block in packet.blocks {
-    if @rows[block] is some(row) { rest.mix_in(row) }
+  proved require packet.has_shape(@rows.size, @block_size)
+  claim result.data.size == @block_size
+  claim every n: Int {
+    if result.blocks.has(n) { 0 <= n < @rows.size and @rows[n] is none }
+  }
+
+  claim every file: File {
+    if @allows(file) {
+      result.is_true_of(file, @rows.size) == packet.is_true_of(file, @rows.size)
+    }
+  }
+
+  var rest = Equation { blocks: packet.block_set(), data: packet.data }
+  proof same_equation(rest, packet, @rows.size)
+  for done, block in packet.blocks {
+    invariant rest.data.size == @block_size
+    invariant every n: Int {
+      if rest.blocks.has(n) { 0 <= n < @rows.size }
+    }
+
+    invariant every n in 0..@rows.size {
+      if @rows[n] is not none {
+        rest.blocks.has(n) == (packet.blocks.has(n) and not packet.blocks[..done].has(n))
+      }
+    }
+
+    invariant every file: File {
+      if @allows(file) {
+        rest.is_true_of(file, @rows.size) == packet.is_true_of(file, @rows.size)
+      }
+    }
+
+    if @rows[block] is some(row) {
+      spec before = rest
+      rest.mix_in(row)
+      proof mixing_keeps_truth(rest, before, row, @rows.size)
+    }
   }
 
   rest

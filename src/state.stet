@@ -27,9 +27,7 @@ pub data Upload {
 pub data StoredPacket { blocks: BitSet, data: List<u8> }
 
 pub fn StoredPacket.of(packet: Packet) -> StoredPacket {
-  var blocks = BitSet.new()
-  for block in packet.blocks { blocks.add(block) }
-  StoredPacket { blocks, data: packet.data }
+  StoredPacket { blocks: packet.block_set(), data: packet.data }
 }
 
 pub fn StoredPacket.packet(self) -> Packet {
