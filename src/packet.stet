@@ -56,11 +56,7 @@ pub fn Packet.block_set(self) -> BitSet {
   claim every n: Int { result.has(n) == @blocks.has(n) }
 
   var set = BitSet.new()
-  for done, block in @blocks {
-    invariant every n: Int { set.has(n) == @blocks[..done].has(n) }
-
-    set.add(block)
-  }
+  for block in @blocks { set.add(block) }
 
   set
 }

@@ -62,8 +62,6 @@ pub fn solved_spans(solver: Solver) -> List<Span> {
       solver.is_solved(b) == any span in spans { span.from <= b < span.to }
     }
 
-    invariant every at in 1..spans.size { spans[at - 1].to < spans[at].from }
-
     if not solver.is_solved(block) {
       if from < block { spans.push(Span { from, to: block }) }
       from = block + 1

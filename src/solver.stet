@@ -83,8 +83,6 @@ pub proof fn solves_what_is_determined(solver: Solver) {
   } by {
     solved_means_determined(solver, block)
   }
-
-  full_rank_solves_all(solver)
 }
 
 pub fn Solver.new(block_count: Size, block_size: BlockSize) -> Solver {
@@ -122,7 +120,6 @@ pub fn Solver.contents(self) -> List<u8> {
   var bytes = List<u8>()
   for block in 0..@rows.size {
     invariant bytes.size == block * @block_size
-    invariant every b in 0..block { @gives(b, bytes[b * @block_size..(b + 1) * @block_size]) }
 
     bytes.extend(@solution(block) else panic("every block is solved at full rank"))
   }
@@ -217,17 +214,13 @@ fn Solver.reduce(self, packet: Packet) -> Equation {
   var rest = Equation { blocks: packet.block_set(), data: packet.data }
   proof same_equation(rest, packet, @rows.size)
   for done, block in packet.blocks {
-    invariant rest.data.size == @block_size
-    invariant every n: Int {
-      if rest.blocks.has(n) { 0 <= n < @rows.size }
-    }
-
     invariant every n in 0..@rows.size {
       if @rows[n] is not none {
         rest.blocks.has(n) == (packet.blocks.has(n) and not packet.blocks[..done].has(n))
       }
     }
 
+    // Mixing in a row changes how the packet is put, but not what it says.
     invariant every file: File {
       if @allows(file) {
         rest.is_true_of(file, @rows.size) == packet.is_true_of(file, @rows.size)

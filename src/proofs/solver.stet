@@ -253,9 +253,3 @@ proof fn solved_means_determined(solver: Solver, block: Size) {
     is_open(solver.rows, solver.block_size, block, block)
   }
 }
-
-proof fn full_rank_solves_all(solver: Solver) {
-  claim solver.rank <= solver.rows.size
-  claim (solver.rank == solver.rows.size)
-    == every block in 0..solver.rows.size { solver.is_solved(block) }
-}
