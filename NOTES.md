@@ -15,3 +15,13 @@
 7. A packet of an outgoing file is the exclusive-or of just the blocks that it names.
 
 ## Other rules
+- A packet is malformed if it names no block, names one twice or outside the file, or has data of the wrong size. The rest of its batch still counts.
+- A batch whose declaration differs from the one that its name already has gets 409, and none of its packets count.
+- Packets that arrive after the verdict are still judged redundant or contradictory, and the verdict stands.
+- Every contradictory packet is counted and reported to its sender. Only an upload's first 1,000 are listed.
+- A batch that's sent again adds to the counts of redundant, contradictory and malformed packets, unless it repeats an `idempotency-key`.
+- A batch that arrives after its upload was removed starts a new one.
+- An empty file is judged as soon as it's declared, and has no packets.
+- An outgoing file is never replaced. Offering the same one again is fine, and another under its name gets 409.
+- An outgoing batch has at most 4 MiB of data, so it may have fewer packets than were asked for.
+- Files stay until someone removes them. The only quota is the disk.
