@@ -25,4 +25,9 @@ pub data Declaration { length: Length, block_size: BlockSize, sha256: Checksum }
 
 pub Declaration is Json
 
-pub fn Declaration.block_count(self) -> Size { @length.ceil_div(@block_size) }
+pub fn Declaration.block_count(self) -> Size {
+  // The blocks hold the whole file, and none of them is only padding.
+  claim (result - 1) * @block_size < @length <= result * @block_size
+
+  @length.ceil_div(@block_size)
+}

@@ -1,4 +1,3 @@
-import ./packet { Packet }
 import ./solver { Solver }
 
 test "a few spare packets are enough, whatever the number of blocks" {
@@ -9,7 +8,7 @@ test "a few spare packets are enough, whatever the number of blocks" {
     var solver = Solver.new(count, 2)
     while solver.rank < count {
       chosen = choose_blocks(edit rng, count)
-      outcome = solver.add(Packet { blocks: chosen, data: mix(chosen.map(at => blocks[at]), 2) })
+      outcome = solver.add(mix(chosen, chosen.map(at => blocks[at]), 2))
       expect outcome is :useful | :redundant
       if outcome is :redundant { spares += 1 }
       expect spares <= 40  // in all ten files

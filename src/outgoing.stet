@@ -2,14 +2,14 @@
 import codec
 import error
 import json { Json }
-import random
+import random { Rng }
 import sha256
 import uuid
 import server/http { Created, Request, Response, SignedIn }
 import server/verbs { Verbs }
 import ./declaration { BlockSize, Declaration, Name, max_blocks, max_length }
 import ./mixer
-import ./packet { Batch, Packet, max_batch_packets }
+import ./packet { Batch, File, Packet, max_batch_packets }
 import ./paging { Paging }
 import ./state { database, Outgoing, State }
 
@@ -90,15 +90,37 @@ fn fetch(_: SignedIn<Text>, request: Request, name: Name, wanted: Wanted) -> Bat
 }
 
 fn draw_packets(state: State, outgoing: Outgoing, count: Size, seed: Int) -> List<Packet> {
+  claim result.size == if outgoing.file.length == 0 { 0 } else { count }
+  claim every packet in result { is_packet_of(packet, state, outgoing) }
+
+  if outgoing.file.length == 0 { return [] }
+  var rng = random.new(seed), packets = List<Packet>()
+  for _ in 0..count { packets.push(draw_packet(state, outgoing, edit rng)) }
+  packets
+}
+
+// Whether a packet is well formed, and is the exclusive-or of just the stored blocks that it names.
+spec fn is_packet_of(packet: Packet, state: State, outgoing: Outgoing) -> Bool {
+  count = outgoing.file.block_count()
+  packet.has_shape(count, outgoing.file.block_size) and every file: File {
+    if state.has_blocks_of(outgoing.id, file) { packet.is_true_of(file, count) }
+  }
+}
+
+fn draw_packet(state: State, outgoing: Outgoing, edit rng: Rng) -> Packet {
+  claim is_packet_of(result, state, outgoing)
+
   Outgoing { id, file } = outgoing
-  if file.length == 0 { return [] }
-  var rng = random.new(seed)
-  List.filled_by(count, _ => {
-    numbers = mixer.choose_blocks(edit rng, file.block_count())
-    blocks =
-      numbers.map(number => state.blocks.get((id, number)) else panic("every block is stored"))
-    Packet { blocks: numbers, data: mixer.mix(blocks, file.block_size) }
-  })
+  numbers = mixer.choose_blocks(edit rng, file.block_count())
+  blocks = numbers.map(number => state.blocks.get((id, number)) else panic("every block is stored"))
+  prove every i, number in numbers { state.blocks.row((id, number)) == some(blocks[i]) }
+  prove every sent: File {
+    if state.has_blocks_of(id, sent) {
+      every i, number in numbers { sent.has_block(number, blocks[i]) }
+    }
+  }
+
+  mixer.mix(numbers, blocks, file.block_size)
 }
 
 fn remove(caller: SignedIn<Text>, request: Request, name: Name) -> Response {

@@ -20,6 +20,10 @@ pub spec fn File.byte(self, block: Int, at: Int) -> u8 {
   if 0 <= block < @blocks.size and 0 <= at < @blocks[block].size { @blocks[block][at] } else { 0 }
 }
 
+pub spec fn File.has_block(self, block: Int, bytes: [u8]) -> Bool {
+  every at in 0..bytes.size { @byte(block, at) == bytes[at] }
+}
+
 // The exclusive-or of byte `at` of each named block that's below `end`.
 pub spec fn File.mix(self, named: [Int], at: Int, end: Int) -> u8 {
   if end <= 0 { return 0 }
@@ -34,6 +38,12 @@ pub spec fn Packet.has_shape(self, block_count: Int, block_size: Int) -> Bool {
   @data.size == block_size
     and @blocks.size > 0
     and every i, block in @blocks { 0 <= block < block_count and not @blocks[..i].has(block) }
+}
+
+pub spec fn is_ascending(numbers: [Int]) -> Bool {
+  every later in 0..numbers.size {
+    every earlier in 0..later { numbers[earlier] < numbers[later] }
+  }
 }
 
 // Returns whether this could be a packet of a file with such blocks.

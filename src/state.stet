@@ -8,7 +8,7 @@ import uuid { Uuid }
 import server/saved_state { Tx }
 import server/store
 import ./declaration { Declaration }
-import ./packet { Packet }
+import ./packet { File, Packet }
 import ./progress { Span, Status }
 
 pub data Upload {
@@ -51,6 +51,13 @@ pub type State {
 }
 
 pub State is store.Tables
+
+// Whether each block that's stored under this id is the file's.
+pub spec fn State.has_blocks_of(self, id: Uuid, file: File) -> Bool {
+  every block: Int {
+    if @blocks.row((id, block)) is some(bytes) { file.has_block(block, bytes) }
+  }
+}
 
 pub const database = saved_state.Database<State>.new()
 
