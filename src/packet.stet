@@ -1,7 +1,7 @@
 // Packets, which are the same in both directions.
 import bitset { BitSet }
 import json { Json }
-import ./declaration { Declaration }
+import ./declaration { BlockSize, Declaration }
 
 pub const max_batch_packets = 4096
 
@@ -22,6 +22,32 @@ pub spec fn File.byte(self, block: Int, at: Int) -> u8 {
 
 pub spec fn File.has_block(self, block: Int, bytes: [u8]) -> Bool {
   every at in 0..bytes.size { @byte(block, at) == bytes[at] }
+}
+
+// The bytes from `from` up to `to`, when the blocks are laid end to end.
+pub spec fn File.bytes(self, block_size: BlockSize, from: Int, to: Int) -> [u8] {
+  range_list(from, to).map(at => @byte(at / block_size, at % block_size))
+}
+
+// A range that ends inside a block goes on with that block's bytes.
+pub proof fn bytes_of_block(
+  file: File,
+  size: BlockSize,
+  block: Size,
+  bytes: [u8],
+  from: Size,
+  start: Size,
+  end: Size,
+) {
+  require file.has_block(block, bytes),
+    start <= end <= bytes.size == size,
+    from <= block * size + start
+  claim file.bytes(size, from, block * size + end)
+    == file.bytes(size, from, block * size + start) + bytes[start..end]
+
+  prove every at in start..end {
+    (block * size + at) / size == block and (block * size + at) % size == at
+  }
 }
 
 // The exclusive-or of byte `at` of each named block that's below `end`.

@@ -3,6 +3,7 @@ import codec
 import json { Json }
 import sha256
 import ./declaration { Declaration }
+import ./packet { File }
 import ./solver { Solver, solves_what_is_determined }
 
 pub type Status = receiving | complete | wrong_length | wrong_checksum
@@ -17,8 +18,22 @@ pub fn status_of(solver: Solver, file: Declaration) -> Status {
     (result is :complete) == is_declared(solver.contents(), file)
   }
 
+  claim if result is not :receiving and solver.has_layout_of(file) {
+    every sent: File {
+      if solver.allows(sent) { is_verdict_on(result, sent, file) }
+    }
+  }
+
   proof solves_what_is_determined(solver)
   if solver.rank < solver.block_count() { :receiving } else { judge(solver.contents(), file) }
+}
+
+// Whether this is the right verdict on a file that was sent with this declaration.
+pub spec fn is_verdict_on(status: Status, sent: File, file: Declaration) -> Bool {
+  padded = sent.bytes(file.block_size, 0, file.block_count() * file.block_size)
+  status is not :receiving
+    and (status is :complete) == is_declared(padded, file)
+    and (status is :wrong_length) == any at in file.length..padded.size { padded[at] != 0 }
 }
 
 // Whether these blocks hold the declared number of bytes and then only zeros, and those bytes have
@@ -33,6 +48,8 @@ pub spec fn is_declared(padded: [u8], file: Declaration) -> Bool {
 fn judge(padded: [u8], file: Declaration) -> Status {
   claim result is not :receiving
   claim (result is :complete) == is_declared(padded, file)
+  claim (result is :wrong_length)
+    == (padded.size < file.length or any at in file.length..padded.size { padded[at] != 0 })
 
   if padded.size < file.length or padded[file.length..].any(byte => byte != 0) {
     return :wrong_length

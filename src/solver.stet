@@ -7,8 +7,8 @@
 part proofs/solver
 
 import bitset { BitSet }
-import ./declaration { BlockSize }
-import ./packet { File, Packet, xor_into }
+import ./declaration { BlockSize, Declaration }
+import ./packet { File, Packet, bytes_of_block, xor_into }
 
 pub type Outcome = useful | redundant | contradictory | malformed
 
@@ -94,6 +94,10 @@ pub fn Solver.new(block_count: Size, block_size: BlockSize) -> Solver {
 
 pub fn Solver.block_count(self) -> Size { @rows.size }
 
+pub fn Solver.has_layout_of(self, file: Declaration) -> Bool {
+  @rows.size == file.block_count() and @block_size == file.block_size
+}
+
 // Estimates how much memory this takes.
 pub fn Solver.rough_bytes(self) -> Size { 64 * @rows.size + @rank * (@block_size + @rows.size / 8) }
 
@@ -117,11 +121,29 @@ pub fn Solver.contents(self) -> List<u8> {
     @gives(block, result[block * @block_size..(block + 1) * @block_size])
   }
 
+  claim every file: File {
+    if @allows(file) {
+      result == file.bytes(@block_size, 0, @rows.size * @block_size)
+    }
+  }
+
   var bytes = List<u8>()
   for block in 0..@rows.size {
     invariant bytes.size == block * @block_size
+    invariant every file: File {
+      if @allows(file) { bytes == file.bytes(@block_size, 0, block * @block_size) }
+    }
 
-    bytes.extend(@solution(block) else panic("every block is solved at full rank"))
+    solved = @solution(block) else panic("every block is solved at full rank")
+    prove every file: File {
+      if @allows(file) {
+        bytes + solved == file.bytes(@block_size, 0, (block + 1) * @block_size)
+      }
+    } by {
+      bytes_of_block(file, @block_size, block, solved, 0, 0, @block_size)
+    }
+
+    bytes.extend(solved)
   }
 
   bytes
