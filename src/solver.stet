@@ -193,6 +193,79 @@ pub fn Solver.add(edit self, packet: Packet) -> Outcome {
   :useful
 }
 
+// Whether this is the right outcome for a packet, given the files that were still possible.
+pub spec fn Solver.is_outcome_of(self, packets: [Packet], outcomes: [Outcome], at: Int) -> Bool {
+  if not (0 <= at < packets.size and at < outcomes.size) { return false }
+  count = @block_count()
+  if not packets[at].has_shape(count, @block_size) { return outcomes[at] is :malformed }
+  fits_one = any file: File {
+    @allows_after(packets, outcomes, at, file) and packets[at].is_true_of(file, count)
+  }
+
+  fits_all = every file: File {
+    if @allows_after(packets, outcomes, at, file) { packets[at].is_true_of(file, count) }
+  }
+
+  match outcomes[at] {
+    :useful => fits_one and not fits_all
+    :redundant => fits_one and fits_all
+    :contradictory => not fits_one
+    :malformed => false
+  }
+}
+
+// Whether the file is still possible once the useful packets before `end` are taken.
+pub spec fn Solver.allows_after(
+  self,
+  packets: [Packet],
+  outcomes: [Outcome],
+  end: Int,
+  file: File,
+) -> Bool {
+  @allows(file) and every at, packet in packets {
+    if at < end and at < outcomes.size and outcomes[at] is :useful {
+      packet.is_true_of(file, @block_count())
+    }
+  }
+}
+
+// Adds the packets in order, and returns their outcomes.
+pub fn Solver.add_all(edit self, packets: [Packet]) -> List<Outcome> {
+  claim @block_count() == (old self).block_count() and @block_size == old @block_size
+  claim result.size == packets.size
+  claim every at in 0..packets.size { (old self).is_outcome_of(packets, result, at) }
+  claim @rank == old @rank + result.count(outcome => outcome is :useful)
+  claim if @rank == old @rank { identical(self, old self) }
+  claim every file: File {
+    @allows(file) == (old self).allows_after(packets, result, packets.size, file)
+  }
+
+  var outcomes = List<Outcome>()
+  for done, packet in packets {
+    invariant @block_count() == (old self).block_count() and @block_size == old @block_size
+    invariant outcomes.size == done
+    invariant every at in 0..done { (old self).is_outcome_of(packets, outcomes, at) }
+    invariant @rank == old @rank + outcomes.count(outcome => outcome is :useful)
+    invariant if @rank == old @rank { identical(self, old self) }
+    invariant every file: File {
+      @allows(file) == (old self).allows_after(packets, outcomes, done, file)
+    }
+
+    spec earlier = outcomes
+    outcomes.push(@add(packet))
+    prove every at in 0..=done {
+      every file: File {
+        (old self).allows_after(packets, outcomes, at, file)
+          == (old self).allows_after(packets, earlier, at, file)
+      }
+    }
+
+    prove (old self).is_outcome_of(packets, outcomes, done)
+  }
+
+  outcomes
+}
+
 // Makes `news` the row of `pivot`, which is its lowest block, and takes that out of the other rows.
 fn eliminate(edit rows: [Equation?], take news: Equation, pivot: Size) {
   proved require is_reduced(rows, news.data.size), news.blocks.has(pivot)

@@ -49,7 +49,7 @@ pub data Step {
 
 pub fn advance(take upload: Upload, before: Solver, packets: [Packet]) -> Step {
   var solver = copy before
-  outcomes = packets.map(packet => solver.add(packet))
+  outcomes = solver.add_all(packets)
 
   var waiting = List<(Size, StoredPacket)>(), contradictions = List<(Size, Packet)>()
   for at, packet in packets {
