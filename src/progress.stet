@@ -59,16 +59,20 @@ fn judge(padded: [u8], file: Declaration) -> Status {
   if is_same { :complete } else { :wrong_checksum }
 }
 
+// Whether these spans are in order, and inside 0..end. None is empty, and no two touch.
+pub spec fn are_apart(spans: [Span], end: Int) -> Bool {
+  (every span in spans { span.from < span.to <= end })
+    and every at in 1..spans.size { spans[at - 1].to < spans[at].from }
+}
+
 // Returns the runs of solved blocks, in order.
 pub fn solved_spans(solver: Solver) -> List<Span> {
   claim every block in 0..solver.block_count() {
     solver.determines(block) == any span in result { span.from <= block < span.to }
   }
 
-  claim every span in result { span.from < span.to <= solver.block_count() }
-
   // Spans never touch, so a range that's all solved lies inside one of them.
-  claim every at in 1..result.size { result[at - 1].to < result[at].from }
+  claim are_apart(result, solver.block_count())
 
   proof solves_what_is_determined(solver)
   var spans = List<Span>(), from = 0

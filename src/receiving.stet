@@ -11,6 +11,7 @@ import ./packet { Batch }
 import ./solver { Outcome, Solver }
 import ./solver_cache { Solvers }
 import ./state { database, State, Upload }
+import ./step { advance }
 import ./uploads { Summary }
 
 // A batch that has crossed the link is costly to send again, so it's worked on even if its sender
@@ -47,7 +48,7 @@ fn apply(caller: SignedIn<Text>, request: Request, name: Name, batch: Batch) -> 
   }
 
   solver = Solvers.find(upload.id, upload.useful) else restore(request, saved, upload)
-  step = request.compute(() => uploads.advance(upload, solver.value, batch.packets))
+  step = request.compute(() => advance(upload, solver.value, batch.packets))
   response = database.write(request, caller, (state, tx) => {
     // Batches take turns, but a removal doesn't, and an earlier change may outlive its request.
     if state.uploads.get(name) != before {

@@ -9,7 +9,8 @@ import server/saved_state { Tx }
 import server/store
 import ./declaration { Declaration }
 import ./packet { File, Packet }
-import ./progress { Span, Status }
+import ./progress { Span, Status, are_apart }
+import ./solver { Solver }
 
 pub data Upload {
   id: Uuid,
@@ -21,6 +22,20 @@ pub data Upload {
   redundant: Size = 0,
   contradictory: Size = 0,
   malformed: Size = 0,
+}
+
+// Whether the upload shows this block as solved.
+pub spec fn Upload.lists(self, block: Int) -> Bool {
+  any span in @solved { span.from <= block < span.to }
+}
+
+// Whether the upload shows just this solver's progress.
+pub spec fn Upload.matches(self, solver: Solver) -> Bool {
+  solver.has_layout_of(@file)
+    and @useful == solver.rank
+    and (@status is :receiving or @useful == solver.block_count())
+    and are_apart(@solved, solver.block_count())
+    and every block in 0..solver.block_count() { @lists(block) == solver.determines(block) }
 }
 
 // A packet may name thousands of blocks. As lists, one upload's could take gigabytes to restore.

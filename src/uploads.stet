@@ -1,15 +1,11 @@
-// How a batch moves an upload on, and how its solver is restored from the tables.
+// How an upload is summed up and saved, and how its solver is restored from the tables.
 import bitset { BitSet }
 import json { Json }
 import ./declaration { Declaration }
-import ./packet { Packet }
 import ./progress
-import ./solver { Outcome, Solver }
+import ./solver { Solver }
 import ./state { Contradiction, State, StoredPacket, Upload }
-
-// One bad packet can make every later one contradictory. They're all counted, but only the first
-// are listed.
-const max_listed_contradictions = 1000
+import ./step { Step }
 
 pub data Summary is Json {
   name: Text,
@@ -34,54 +30,6 @@ pub fn summary(name: Str, upload: Upload) -> Summary {
     packets_needed: file.block_count() - useful,
     packets: Counts { useful, redundant, contradictory, malformed },
   }
-}
-
-// What a batch does to an upload. It's worked out before the change that saves it, since other
-// writers wait for a change.
-pub data Step {
-  upload: Upload,
-  solver: Frozen<Solver>,
-  outcomes: List<Outcome>,
-  newly_solved: List<Size>,
-  waiting: List<(Size, StoredPacket)>,
-  contradictions: List<(Size, Packet)>,
-}
-
-pub fn advance(take upload: Upload, before: Solver, packets: [Packet]) -> Step {
-  var solver = copy before
-  outcomes = solver.add_all(packets)
-
-  var waiting = List<(Size, StoredPacket)>(), contradictions = List<(Size, Packet)>()
-  for at, packet in packets {
-    match outcomes[at] {
-      :useful => {
-        // A packet whose blocks are all solved says no more than they do.
-        if not packet.blocks.all(block => solver.is_solved(block)) {
-          waiting.push((upload.useful, StoredPacket.of(packet)))
-        }
-
-        upload.useful += 1
-      }
-      :redundant => upload.redundant += 1
-      :contradictory => {
-        if upload.contradictory < max_listed_contradictions {
-          contradictions.push((upload.contradictory, packet))
-        }
-
-        upload.contradictory += 1
-      }
-      :malformed => upload.malformed += 1
-    }
-  }
-
-  var newly_solved = List<Size>()
-  for block in 0..solver.block_count() {
-    if solver.is_solved(block) and not before.is_solved(block) { newly_solved.push(block) }
-  }
-
-  upload.solved = progress.solved_spans(solver)
-  if upload.status is :receiving { upload.status = progress.status_of(solver, upload.file) }
-  Step { upload, solver: Frozen.of(solver), outcomes, newly_solved, waiting, contradictions }
 }
 
 pub fn save(edit state: State, name: Str, step: Step, now: Moment) {

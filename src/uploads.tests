@@ -1,4 +1,6 @@
 import uuid
+import ./packet { Packet }
+import ./step { advance }
 
 fn add(edit state: State, name: Str, id_byte: u8) -> Upload {
   file = Declaration { length: 3, block_size: 1, sha256: "0".repeat(64) }
