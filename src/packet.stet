@@ -56,6 +56,18 @@ pub spec fn File.mix(self, named: [Int], at: Int, end: Int) -> u8 {
   @mix(named, at, end - 1) ^ if named.has(end - 1) { @byte(end - 1, at) } else { 0 }
 }
 
+// A mix depends only on which blocks are named, and on their bytes.
+pub proof fn mixes_alike(a: File, a_named: [Int], b: File, b_named: [Int], at: Int, end: Int) {
+  require every block in 0..end {
+    a_named.has(block) == b_named.has(block)
+      and if a_named.has(block) { a.byte(block, at) == b.byte(block, at) }
+  }
+
+  claim a.mix(a_named, at, end) == b.mix(b_named, at, end)
+
+  if end > 0 { mixes_alike(a, a_named, b, b_named, at, end - 1) }
+}
+
 pub spec fn Packet.is_true_of(self, file: File, block_count: Int) -> Bool {
   every at in 0..@data.size { @data[at] == file.mix(@blocks, at, block_count) }
 }

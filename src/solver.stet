@@ -68,6 +68,70 @@ pub spec fn Solver.gives(self, block: Int, bytes: [u8]) -> Bool {
   }
 }
 
+// The bytes of a block, if the packets determine it.
+pub spec fn Solver.solved_block(self, block: Int) -> [u8]? {
+  if 0 <= block < @rows.size and @determines(block) and @rows[block] is some(row) {
+    row.data
+  } else {
+    none
+  }
+}
+
+// Whether each block that's solved is the file's.
+pub spec fn Solver.has_blocks_of(self, file: File) -> Bool {
+  every block in 0..@rows.size {
+    if @solved_block(block) is some(bytes) { file.has_block(block, bytes) }
+  }
+}
+
+pub proof fn knows_solved_blocks(solver: Solver) {
+  claim any file: File { solver.allows(file) }
+  claim every block in 0..solver.block_count() {
+    if solver.solved_block(block) is some(bytes) {
+      solver.gives(block, bytes)
+    } else {
+      not solver.determines(block)
+    }
+  }
+
+  claim every file: File {
+    if solver.allows(file) { solver.has_blocks_of(file) }
+  }
+
+  // Once every block is solved, the blocks say all that the packets did.
+  claim every file: File {
+    if solver.rank == solver.block_count() and solver.has_blocks_of(file) { solver.allows(file) }
+  }
+
+  has_example(solver.rows, solver.block_size, -1)
+  solves_what_is_determined(solver)
+  prove every block in 0..solver.block_count() {
+    if solver.solved_block(block) is some(bytes) {
+      solver.gives(block, bytes)
+    } else {
+      not solver.determines(block)
+    }
+  } by {
+    solved_means_determined(solver, block)
+  }
+
+  prove every file: File {
+    if solver.rank == solver.block_count() and solver.has_blocks_of(file) { solver.allows(file) }
+  } by {
+    prove every block in 0..solver.rows.size {
+      if solver.rows[block] is some(row) { row.is_true_of(file, solver.rows.size) }
+    } by {
+      if solver.rows[block] is some(row) {
+        prove every at in 0..row.data.size {
+          row.data[at] == mix(row.blocks, file, at, solver.rows.size)
+        } by {
+          mix_of_two(row.blocks, file, at, solver.rows.size, block, -1)
+        }
+      }
+    }
+  }
+}
+
 // A block is solved as soon as the packets determine it, and all are once the rank is full.
 pub proof fn solves_what_is_determined(solver: Solver) {
   claim every block in 0..solver.block_count() {
@@ -108,6 +172,7 @@ pub fn Solver.is_solved(self, block: Size) -> Bool {
 pub fn Solver.solution(self, block: Size) -> [u8]? {
   require block < @rows.size
   claim if result is some(bytes) { @gives(block, bytes) } else { not @determines(block) }
+  claim result == @solved_block(block)
 
   proof solved_means_determined(self, block)
   if @is_solved(block) and @rows[block] is some(row) { row.data } else { none }

@@ -8,7 +8,7 @@ import uuid { Uuid }
 import server/saved_state { Tx }
 import server/store
 import ./declaration { Declaration }
-import ./packet { File, Packet }
+import ./packet { File, Packet, is_ascending, mixes_alike }
 import ./progress { Span, Status, are_apart }
 import ./solver { Solver }
 
@@ -42,11 +42,49 @@ pub spec fn Upload.matches(self, solver: Solver) -> Bool {
 pub data StoredPacket { blocks: BitSet, data: List<u8> }
 
 pub fn StoredPacket.of(packet: Packet) -> StoredPacket {
+  claim result.is_form_of(packet)
+
   StoredPacket { blocks: packet.block_set(), data: packet.data }
 }
 
 pub fn StoredPacket.packet(self) -> Packet {
+  claim @is_form_of(result) and is_ascending(result.blocks)
+
   Packet { blocks: @blocks.list().map(block => Int(block)), data: @data }
+}
+
+pub spec fn StoredPacket.is_form_of(self, packet: Packet) -> Bool {
+  @data == packet.data and every block: Int { @blocks.has(block) == packet.blocks.has(block) }
+}
+
+pub spec fn StoredPacket.has_shape(self, block_count: Int, block_size: Int) -> Bool {
+  @data.size == block_size and (any block: Int { @blocks.has(block) }) and every block: Int {
+    if @blocks.has(block) { 0 <= block < block_count }
+  }
+}
+
+pub spec fn StoredPacket.is_true_of(self, file: File, block_count: Size) -> Bool {
+  every at in 0..@data.size { @data[at] == file.mix(@named(block_count), at, block_count) }
+}
+
+spec fn StoredPacket.named(self, block_count: Size) -> [Int] {
+  claim every block in 0..block_count { result.has(block) == @blocks.has(block) }
+
+  range_list(0, block_count).filter(block => @blocks.has(block))
+}
+
+pub proof fn forms_agree(stored: StoredPacket, packet: Packet, block_count: Size) {
+  require stored.is_form_of(packet)
+  claim every file: File {
+    stored.is_true_of(file, block_count) == packet.is_true_of(file, block_count)
+  } by {
+    prove every at in 0..packet.data.size {
+      file.mix(stored.named(block_count), at, block_count)
+        == file.mix(packet.blocks, at, block_count)
+    } by {
+      mixes_alike(file, stored.named(block_count), file, packet.blocks, at, block_count)
+    }
+  }
 }
 
 // A packet that was left out, since it disagreed with the earlier ones.
@@ -72,6 +110,32 @@ pub spec fn State.has_blocks_of(self, id: Uuid, file: File) -> Bool {
   every block: Int {
     if @blocks.row((id, block)) is some(bytes) { file.has_block(block, bytes) }
   }
+}
+
+// Whether each packet that's waiting for this upload is true of the file.
+pub spec fn State.has_packets_of(self, upload: Upload, file: File) -> Bool {
+  every number: Int {
+    if @waiting.row((upload.id, number)) is some(packet) {
+      packet.is_true_of(file, upload.file.block_count())
+    }
+  }
+}
+
+// Whether the upload's rows say just what this solver knows. Its solved blocks are stored, and no
+// others, and with the waiting packets they allow the same files as it does.
+pub spec fn State.holds(self, upload: Upload, solver: Solver) -> Bool {
+  upload.matches(solver)
+    and (every block: Int {
+      @blocks.row((upload.id, block)) == solver.solved_block(block)
+    })
+    and (every number: Int {
+      if @waiting.row((upload.id, number)) is some(packet) {
+        packet.has_shape(solver.block_count(), solver.block_size)
+      }
+    })
+    and every file: File {
+      solver.allows(file) == (solver.has_blocks_of(file) and @has_packets_of(upload, file))
+    }
 }
 
 pub const database = saved_state.Database<State>.new()

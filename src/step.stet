@@ -1,9 +1,11 @@
 // What a batch does to an upload. It's worked out before the change that saves it, since other
 // writers wait for a change.
-import ./packet { File, Packet }
+part proofs/step
+
+import ./packet { File, Packet, mixes_alike }
 import ./progress { is_verdict_on, solved_spans }
-import ./solver { Outcome, Solver, solves_what_is_determined }
-import ./state { StoredPacket, Upload }
+import ./solver { Outcome, Solver, knows_solved_blocks, solves_what_is_determined }
+import ./state { StoredPacket, Upload, forms_agree }
 
 // One bad packet can make every later one contradictory. They're all counted, but only the first
 // are listed.
@@ -42,6 +44,24 @@ pub type Step {
     @newly_solved.has(block) == (@upload.lists(block) and not @old_upload.lists(block))
   }
   claim if @upload.useful == @old_upload.useful { @newly_solved.is_empty() and @waiting.is_empty() }
+  // A solved block keeps its bytes.
+  claim every block: Int {
+    if @old_solver.solved_block(block) is some(bytes) { @solver.solved_block(block) == bytes }
+  }
+  // The solved blocks and the waiting packets say all that the batch added, and no more.
+  claim every (_, packet) in @waiting {
+    packet.has_shape(@solver.block_count(), @solver.block_size)
+  }
+  claim every file: File {
+    @solver.allows(file)
+      == (@old_solver.allows(file)
+        and @solver.has_blocks_of(file)
+        and are_true_of(@waiting, file, @solver.block_count()))
+  }
+
+pub spec fn are_true_of(waiting: [(Size, StoredPacket)], file: File, block_count: Size) -> Bool {
+  every (_, packet) in waiting { packet.is_true_of(file, block_count) }
+}
 
 pub fn advance(old_upload: Upload, before: Solver, packets: [Packet]) -> Step {
   // The solver may come from the cache, so this is tested on every call.
@@ -77,6 +97,8 @@ pub fn advance(old_upload: Upload, before: Solver, packets: [Packet]) -> Step {
   outcomes = solver.add_all(packets)
   proof solves_what_is_determined(before)
   proof solves_what_is_determined(solver)
+  proof knows_solved_blocks(solver)
+  proof keeps_solved_blocks(before, solver)
   upload = Upload {
     ..old_upload,
     status: if old_upload.status is :receiving {
@@ -146,17 +168,46 @@ fn still_waiting(
   first: Size,
 ) -> List<(Size, StoredPacket)> {
   require outcomes.size == packets.size
+  proved require every at, packet in packets {
+    if outcomes[at] is :useful { packet.has_shape(solver.block_count(), solver.block_size) }
+  }
+
+  proved require every file: File {
+    if solver.allows(file) {
+      useful_are_true_of(packets, outcomes, packets.size, file, solver.block_count())
+    }
+  }
+
   claim result.size <= outcomes.count(it => it is :useful)
+  claim every (_, packet) in result { packet.has_shape(solver.block_count(), solver.block_size) }
+  claim every file: File {
+    if solver.has_blocks_of(file) {
+      are_true_of(result, file, solver.block_count())
+        == useful_are_true_of(packets, outcomes, packets.size, file, solver.block_count())
+    }
+  }
 
   var waiting = List<(Size, StoredPacket)>(), number = first
   for at, packet in packets {
     invariant waiting.size <= outcomes[..at].count(it => it is :useful)
+    invariant every (_, kept) in waiting { kept.has_shape(solver.block_count(), solver.block_size) }
+    invariant every file: File {
+      if solver.has_blocks_of(file) {
+        are_true_of(waiting, file, solver.block_count())
+          == useful_are_true_of(packets, outcomes, at, file, solver.block_count())
+      }
+    }
 
     if outcomes[at] is not :useful { continue }
 
     // A packet whose blocks are all solved says no more than they do.
     if not packet.blocks.all(block => solver.is_solved(block)) {
-      waiting.push((number, StoredPacket.of(packet)))
+      stored = StoredPacket.of(packet)
+      proof forms_agree(stored, packet, solver.block_count())
+      prove stored.blocks.has(packet.blocks[0])
+      waiting.push((number, stored))
+    } else {
+      proof follows_from_blocks(solver, packet)
     }
 
     number += 1
