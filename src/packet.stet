@@ -68,6 +68,13 @@ pub proof fn mixes_alike(a: File, a_named: [Int], b: File, b_named: [Int], at: I
   if end > 0 { mixes_alike(a, a_named, b, b_named, at, end - 1) }
 }
 
+pub proof fn mix_of_one(file: File, named: [Int], block: Size, at: Int, end: Int) {
+  require every n in 0..end { named.has(n) == (n == block) }
+  claim file.mix(named, at, end) == if block < end { file.byte(block, at) } else { 0 }
+
+  if end > 0 { mix_of_one(file, named, block, at, end - 1) }
+}
+
 pub spec fn Packet.is_true_of(self, file: File, block_count: Int) -> Bool {
   every at in 0..@data.size { @data[at] == file.mix(@blocks, at, block_count) }
 }

@@ -8,6 +8,7 @@ import server/store
 import server/verbs { Verbs }
 import ./declaration { Name }
 import ./packet { Batch }
+import ./restoring
 import ./solver { Outcome, Solver }
 import ./solver_cache { Solvers }
 import ./state { database, State, Upload }
@@ -71,8 +72,10 @@ fn apply(caller: SignedIn<Text>, request: Request, name: Name, batch: Batch) -> 
 }
 
 fn restore(request: Request, saved: Frozen<State>, upload: Upload) -> Frozen<Solver> {
-  stored = store.read_state(saved, state => uploads.stored_packets(state, upload))
-  request.compute(() => Frozen.of(uploads.restore(upload, stored)))
+  stored = store.read_state(saved, state => restoring.stored_packets(state, upload))
+  request.compute(() => {
+    Frozen.of(restoring.restore(upload, stored) else panic("the rows hold the upload's progress"))
+  })
 }
 
 fn remove(caller: SignedIn<Text>, request: Request, name: Name) -> Response {

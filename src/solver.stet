@@ -149,6 +149,23 @@ pub proof fn solves_what_is_determined(solver: Solver) {
   }
 }
 
+// A solver's progress depends only on which files it allows, and not on the packets that led there.
+pub proof fn same_files_same_progress(a: Solver, b: Solver) {
+  require a.block_count() == b.block_count(), a.block_size == b.block_size
+  require every file: File { a.allows(file) == b.allows(file) }
+  claim a.rank == b.rank
+  claim every block: Int { a.solved_block(block) == b.solved_block(block) }
+
+  knows_solved_blocks(a)
+  knows_solved_blocks(b)
+  prove every block in 0..a.rows.size { (a.rows[block] is none) == (b.rows[block] is none) } by {
+    stays_free(a, b, block)
+    stays_free(b, a, block)
+  }
+
+  counts_alike(a.rows, b.rows)
+}
+
 pub fn Solver.new(block_count: Size, block_size: BlockSize) -> Solver {
   claim every file: File { result.allows(file) }
   claim result.block_count() == block_count and result.block_size == block_size and result.rank == 0

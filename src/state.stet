@@ -8,7 +8,7 @@ import uuid { Uuid }
 import server/saved_state { Tx }
 import server/store
 import ./declaration { Declaration }
-import ./packet { File, Packet, is_ascending, mixes_alike }
+import ./packet { File, Packet, is_ascending, mix_of_one, mixes_alike }
 import ./progress { Span, Status, are_apart }
 import ./solver { Solver }
 
@@ -83,6 +83,19 @@ pub proof fn forms_agree(stored: StoredPacket, packet: Packet, block_count: Size
         == file.mix(packet.blocks, at, block_count)
     } by {
       mixes_alike(file, stored.named(block_count), file, packet.blocks, at, block_count)
+    }
+  }
+}
+
+pub proof fn gives_one_block(stored: StoredPacket, block: Size, block_count: Size) {
+  require block < block_count, every n: Int { stored.blocks.has(n) == (n == block) }
+  claim every file: File {
+    stored.is_true_of(file, block_count) == file.has_block(block, stored.data)
+  } by {
+    prove every at in 0..stored.data.size {
+      file.mix(stored.named(block_count), at, block_count) == file.byte(block, at)
+    } by {
+      mix_of_one(file, stored.named(block_count), block, at, block_count)
     }
   }
 }

@@ -1,12 +1,11 @@
-// How an upload is summed up and saved, and how its solver is restored from the tables.
-import bitset { BitSet }
+// How an upload is summed up, saved and removed.
 import json { Json }
 import uuid { Uuid }
 import ./declaration { Declaration }
 import ./packet { File }
 import ./progress
 import ./solver { Solver, knows_solved_blocks, solves_what_is_determined }
-import ./state { Contradiction, State, StoredPacket, Upload }
+import ./state { Contradiction, State, Upload }
 import ./step { Step, are_true_of }
 
 pub data Summary is Json {
@@ -152,26 +151,4 @@ pub fn remove(edit state: State, name: Str, upload: Upload) {
   _ = state.waiting.remove_range(:under(upload.id))
   _ = state.contradictions.remove_range(:under(upload.id))
   state.uploads.remove(name)
-}
-
-// Returns packets that say all that's known of an upload. The solved blocks come first, since they
-// make the rest cheaper to solve.
-pub fn stored_packets(state: State, upload: Upload) -> List<StoredPacket> {
-  var packets = List<StoredPacket>()
-  for row in state.blocks.all().under(upload.id) {
-    packets.push(StoredPacket { blocks: BitSet.of([row.key().1]), data: row.value() })
-  }
-
-  for row in state.waiting.all().under(upload.id) { packets.push(row.value()) }
-  packets
-}
-
-pub fn restore(upload: Upload, stored: [StoredPacket]) -> Solver {
-  var solver = Solver.new(upload.file.block_count(), upload.file.block_size)
-  for packet in stored {
-    if solver.add(packet.packet()) is :contradictory | :malformed { panic("stored packets agree") }
-  }
-
-  if solver.rank != upload.useful { panic("stored packets hold all of an upload's progress") }
-  solver
 }

@@ -253,3 +253,54 @@ proof fn solved_means_determined(solver: Solver, block: Size) {
     is_open(solver.rows, solver.block_size, block, block)
   }
 }
+
+// Two of the files that `a` allows differ in a block that has no row, and in no later one. A row
+// for that block would rule one of them out.
+proof fn stays_free(a: Solver, b: Solver, block: Size) {
+  require block < a.rows.size == b.rows.size, a.block_size == b.block_size
+  require every file: File {
+    if a.allows(file) { b.allows(file) }
+  }
+
+  claim if a.rows[block] is none { b.rows[block] is none }
+
+  if a.rows[block] is none and b.rows[block] is some(row) {
+    has_example(a.rows, a.block_size, -1)
+    has_example(a.rows, a.block_size, block)
+    plain = example(a.rows, a.block_size, -1)
+    marked = example(a.rows, a.block_size, block)
+    prove b.allows(plain) and b.allows(marked)
+    prove row.is_true_of(plain, b.rows.size) and row.is_true_of(marked, b.rows.size)
+    mixes_differ(row.blocks, plain, marked, 0, b.rows.size, block)
+  }
+}
+
+proof fn mixes_differ(set: BitSet, a: File, b: File, at: Int, end: Int, block: Size) {
+  require set.has(block)
+  require every n in 0..end {
+    if set.has(n) { (a.byte(n, at) != b.byte(n, at)) == (n == block) }
+  }
+
+  claim (mix(set, a, at, end) != mix(set, b, at, end)) == (block < end)
+
+  if end > 0 {
+    mixes_differ(set, a, b, at, end - 1, block)
+    cancel(
+      mix(set, a, at, end - 1),
+      mix(set, b, at, end - 1),
+      a.byte(end - 1, at),
+      b.byte(end - 1, at),
+    )
+  }
+}
+
+proof fn cancel(a: u8, b: u8, x: u8, y: u8) {
+  claim if a == b or x == y { ((a ^ x) == (b ^ y)) == (a == b and x == y) }
+}
+
+proof fn counts_alike(a: [Equation?], b: [Equation?]) {
+  require a.size == b.size, every block in 0..a.size { (a[block] is none) == (b[block] is none) }
+  claim a.count(row => row is not none) == b.count(row => row is not none)
+
+  if a.size > 0 { counts_alike(a[..a.size - 1], b[..b.size - 1]) }
+}
