@@ -1,17 +1,16 @@
 // The routes for files that go to the base.
-import codec
 import error
 import json { Json }
 import random { Rng }
-import sha256
-import uuid
+import uuid { Uuid }
 import server/http { Created, Request, Response, SignedIn }
 import server/verbs { Verbs }
+import ./cutting { CutFile, has_all }
 import ./declaration { BlockSize, Declaration, Name, max_blocks, max_length }
 import ./mixer
 import ./packet { Batch, File, Packet, max_batch_packets }
 import ./paging { Paging }
-import ./state { database, Outgoing, State }
+import ./state { database, Outgoing, State, others_stay_valid }
 
 // With this much in its packets, a batch is still small enough to be uploaded as it is.
 const max_batch_data = 4 << 20
@@ -45,24 +44,46 @@ fn publish(
     fail error.bad_request("use a larger block_size", code: "too_many_blocks")
   }
 
-  checksum = request.compute(() => codec.hex(sha256.sha256(body.bytes)))
-  file = Declaration { length: body.bytes.size, block_size, sha256: checksum }
+  cut = request.compute(() => Frozen.of(cutting.cut(body.bytes, block_size)))
+  file = cut.file
   database.write(request, caller, (state, tx) => {
     if state.outgoing.get(name) is some(earlier) {
       if earlier.file == file { return http.json_of(200, offer(name, file)) }
       fail error.conflict("that name has another file", code: "different_file")
     }
 
-    id = uuid.v7(tx.now, Random.bytes(16))
-    for number in 0..file.block_count() {
-      var block = copy body.bytes[number * block_size..].first_items(block_size)
-      block.grow_to(block_size, 0)
-      state.blocks.insert((id, number), block)
-    }
-
-    state.outgoing.insert(name, Outgoing { id, file })
+    save(edit state, name, uuid.v7(tx.now, Random.bytes(16)), cut.value)
     Created(offer(name, file)).respond()
   })
+}
+
+fn save(edit state: State, name: Str, id: Uuid, cut: CutFile) {
+  claim if (old state).is_valid() { state.is_valid() }
+  claim state.outgoing.row(name) == Outgoing { id, file: cut.file }
+  claim every number, block in cut.blocks { state.blocks.row((id, number)) == block }
+  claim every other: Uuid {
+    if other != id { state.has_same_rows(old state, other) }
+  }
+
+  if not state.is_unused(id) { panic("a random id is new") }
+  for number, block in cut.blocks {
+    invariant every n in 0..number { state.blocks.row((id, n)) == cut.blocks[n] }
+    invariant every other: Uuid {
+      if other != id { state.has_same_rows(old state, other) }
+    }
+
+    state.blocks.insert((id, number), block)
+  }
+
+  state.outgoing.insert(name, Outgoing { id, file: cut.file })
+  prove every stored: File {
+    if state.has_blocks_of(id, stored) { has_all(stored, cut.blocks) }
+  }
+
+  prove state.has_whole_file(id, cut.file, :complete)
+  prove if (old state).is_valid() { state.is_valid() } by {
+    others_stay_valid(old state, state, id)
+  }
 }
 
 data Offers { outgoing: List<Offer>, next: Text? }
@@ -125,9 +146,21 @@ fn draw_packet(state: State, outgoing: Outgoing, edit rng: Rng) -> Packet {
 
 fn remove(caller: SignedIn<Text>, request: Request, name: Name) -> Response {
   database.write(request, caller, (state, _) => {
-    outgoing = error.found(state.outgoing.get(name))
-    _ = state.blocks.remove_range(:under(outgoing.id))
-    state.outgoing.remove(name)
+    withdraw(edit state, name, error.found(state.outgoing.get(name)))
     http.empty(204)
   })
+}
+
+fn withdraw(edit state: State, name: Str, outgoing: Outgoing) {
+  proved require state.outgoing.row(name) == outgoing
+  claim if (old state).is_valid() { state.is_valid() }
+  claim every id: Uuid {
+    if id != outgoing.id { state.has_same_rows(old state, id) }
+  }
+
+  _ = state.blocks.remove_range(:under(outgoing.id))
+  state.outgoing.remove(name)
+  prove if (old state).is_valid() { state.is_valid() } by {
+    others_stay_valid(old state, state, outgoing.id)
+  }
 }

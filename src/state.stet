@@ -2,6 +2,8 @@
 //
 // A solver's rows aren't stored, since one packet can change them all. An upload's solved blocks
 // and waiting packets say the same, and each of those is written just once.
+part proofs/state
+
 import bitset { BitSet }
 import json { Json }
 import uuid { Uuid }
@@ -9,7 +11,7 @@ import server/saved_state { Tx }
 import server/store
 import ./declaration { Declaration }
 import ./packet { File, Packet, is_ascending, mix_of_one, mixes_alike }
-import ./progress { Span, Status, are_apart }
+import ./progress { Span, Status, are_apart, is_verdict_on }
 import ./solver { Solver }
 
 pub data Upload {
@@ -73,41 +75,27 @@ spec fn StoredPacket.named(self, block_count: Size) -> [Int] {
   range_list(0, block_count).filter(block => @blocks.has(block))
 }
 
-pub proof fn forms_agree(stored: StoredPacket, packet: Packet, block_count: Size) {
-  require stored.is_form_of(packet)
-  claim every file: File {
-    stored.is_true_of(file, block_count) == packet.is_true_of(file, block_count)
-  } by {
-    prove every at in 0..packet.data.size {
-      file.mix(stored.named(block_count), at, block_count)
-        == file.mix(packet.blocks, at, block_count)
-    } by {
-      mixes_alike(file, stored.named(block_count), file, packet.blocks, at, block_count)
-    }
-  }
-}
-
-pub proof fn gives_one_block(stored: StoredPacket, block: Size, block_count: Size) {
-  require block < block_count, every n: Int { stored.blocks.has(n) == (n == block) }
-  claim every file: File {
-    stored.is_true_of(file, block_count) == file.has_block(block, stored.data)
-  } by {
-    prove every at in 0..stored.data.size {
-      file.mix(stored.named(block_count), at, block_count) == file.byte(block, at)
-    } by {
-      mix_of_one(file, stored.named(block_count), block, at, block_count)
-    }
-  }
-}
-
 // A packet that was left out, since it disagreed with the earlier ones.
 pub data Contradiction is Json { received_at: Moment, blocks: List<Int> }
 
 pub data Outgoing { id: Uuid, file: Declaration }
 
+pub data UploadsById { id: store.Index<Uuid> }
+
+pub UploadsById is store.Indexes<Text, Upload> {
+  fn add_keys(edit self, _name: Text, upload: Upload) { @id.add(upload.id) }
+}
+
+pub data OutgoingById { id: store.Index<Uuid> }
+
+pub OutgoingById is store.Indexes<Text, Outgoing> {
+  fn add_keys(edit self, _name: Text, outgoing: Outgoing) { @id.add(outgoing.id) }
+}
+
 pub type State {
-  pub uploads: store.Table<Text, Upload> = store.Table(),     // by name
-  pub outgoing: store.Table<Text, Outgoing> = store.Table(),  // by name
+  pub uploads: store.Table<Text, Upload, store.InMemory, UploadsById> = store.Table(),  // by name
+  // by name
+  pub outgoing: store.Table<Text, Outgoing, store.InMemory, OutgoingById> = store.Table(),
   // By the id of an upload or an outgoing file, and the block's number.
   pub blocks: store.Table<(Uuid, Int), List<u8>, store.OnDisk> = store.Table(),
   // The useful packets that named an unsolved block, by the upload's id and in order of arrival.
@@ -151,6 +139,86 @@ pub spec fn State.holds(self, upload: Upload, solver: Solver) -> Bool {
     }
 }
 
+// Whether an upload's spans and verdict are true of its stored blocks.
+pub spec fn State.bears_out(self, upload: Upload) -> Bool {
+  are_apart(upload.solved, upload.file.block_count())
+    and (upload.status is :receiving) == (upload.useful < upload.file.block_count())
+    and (every block: Int {
+      if @blocks.row((upload.id, block)) is some(bytes) {
+        upload.lists(block) and bytes.size == upload.file.block_size
+      } else {
+        not upload.lists(block)
+      }
+    })
+    and if upload.status is not :receiving {
+      @has_whole_file(upload.id, upload.file, upload.status)
+        and every number: Int { @waiting.row((upload.id, number)) is none }
+    }
+}
+
+// Whether all of a file's blocks are stored under this id, and deserve this verdict.
+pub spec fn State.has_whole_file(self, id: Uuid, file: Declaration, verdict: Status) -> Bool {
+  (every block in 0..file.block_count() {
+    @blocks.row((id, block)) is some(bytes) and bytes.size == file.block_size
+  })
+    and every stored: File {
+      if @has_blocks_of(id, stored) { is_verdict_on(verdict, stored, file) }
+    }
+}
+
+pub spec fn State.is_valid(self) -> Bool {
+  (every name: Text {
+    if @uploads.row(name) is some(upload) { @bears_out(upload) }
+  })
+    and (every name: Text {
+      if @outgoing.row(name) is some(offer) { @has_whole_file(offer.id, offer.file, :complete) }
+    })
+    and @has_distinct_ids()
+}
+
+pub spec fn State.has_distinct_ids(self) -> Bool {
+  every a: Text {
+    every b: Text {
+      (if @uploads.row(a) is some(x) and @uploads.row(b) is some(y) and x.id == y.id { a == b })
+        and (if @outgoing.row(a) is some(x) and @outgoing.row(b) is some(y) and x.id == y.id {
+          a == b
+        })
+        and if @uploads.row(a) is some(x) and @outgoing.row(b) is some(y) { x.id != y.id }
+    }
+  }
+}
+
+pub proof fn new_state_is_valid() { claim State {}.is_valid() }
+
+// Returns true if no file has this id, and no row is under it.
+pub fn State.is_unused(self, id: Uuid) -> Bool {
+  claim if result { @has_no_rows_under(id) }
+  claim if result {
+    every name: Text {
+      @uploads.row(name)?.id != id and @outgoing.row(name)?.id != id
+    }
+  }
+
+  @uploads.count_by(it => it.id, id) == 0
+    and @outgoing.count_by(it => it.id, id) == 0
+    and @blocks.count_under(id) == 0
+    and @waiting.count_under(id) == 0
+}
+
+pub spec fn State.has_no_rows_under(self, id: Uuid) -> Bool {
+  every n: Int {
+    @blocks.row((id, n)) is none and @waiting.row((id, n)) is none
+  }
+}
+
+// Whether the blocks and waiting packets under this id are as they were.
+pub spec fn State.has_same_rows(self, before: State, id: Uuid) -> Bool {
+  every n: Int {
+    identical(@blocks.row((id, n)), before.blocks.row((id, n)))
+      and identical(@waiting.row((id, n)), before.waiting.row((id, n)))
+  }
+}
+
 pub const database = saved_state.Database<State>.new()
 
 pub State is saved_state.Stored {
@@ -177,5 +245,10 @@ pub State is saved_state.Stored {
 
     is_fixed = blocks.all_changes(before.blocks, (_, was, now) => was is none or now is none)
     tx.guard_rule("a stored block never changes", is_fixed)
+
+    // This is proved of every change, and never run, since it would have to hash whole files.
+    if not tx.skips_proof {
+      proved require if before.is_valid() { after.is_valid() }
+    }
   }
 }

@@ -1,11 +1,13 @@
 // How an upload is summed up, saved and removed.
+part proofs/uploads
+
 import json { Json }
 import uuid { Uuid }
 import ./declaration { Declaration }
 import ./packet { File }
 import ./progress
 import ./solver { Solver, knows_solved_blocks, solves_what_is_determined }
-import ./state { Contradiction, State, Upload }
+import ./state { Contradiction, State, Upload, others_stay_valid, stays_whole }
 import ./step { Step, are_true_of }
 
 pub data Summary is Json {
@@ -37,10 +39,7 @@ pub fn summary(name: Str, upload: Upload) -> Summary {
 // does.
 pub proof fn starts_with_nothing(state: State, id: Uuid, file: Declaration, solver: Solver) {
   require solver.has_layout_of(file), solver.rank == 0
-  require every n: Int {
-    state.blocks.row((id, n)) is none and state.waiting.row((id, n)) is none
-  }
-
+  require state.has_no_rows_under(id)
   claim state.holds(Upload { id, file }, solver)
 
   solves_what_is_determined(solver)
@@ -48,6 +47,7 @@ pub proof fn starts_with_nothing(state: State, id: Uuid, file: Declaration, solv
 
 pub fn save(edit state: State, name: Str, step: Step, now: Moment) {
   claim state.uploads.row(name) == step.upload
+  claim if (old state).is_valid() { state.is_valid() }
 
   // If the rows said what the solver knew before the batch, they now say what it knows after it.
   claim if (old state).holds(step.old_upload, step.old_solver) {
@@ -58,8 +58,63 @@ pub fn save(edit state: State, name: Str, step: Step, now: Moment) {
     state.contradictions.row((step.upload.id, number))?.blocks == packet.blocks
   }
 
+  if not is_start_of(state, name, step) { panic("a step starts from what's stored") }
   save_blocks(edit state, step)
   save_waiting(edit state, step)
+  save_contradictions(edit state, step, now)
+  state.uploads.put(name, step.upload)
+  prove if (old state).holds(step.old_upload, step.old_solver) {
+    state.holds(step.upload, step.solver.value)
+  } by {
+    saving_keeps_knowledge(old state, state, step)
+  }
+
+  prove if (old state).is_valid() { state.is_valid() } by {
+    saving_keeps_valid(old state, state, name, step)
+  }
+}
+
+// Returns whether the step was worked out from this name's upload, or starts a new one.
+fn is_start_of(state: State, name: Str, step: Step) -> Bool {
+  claim if result { starts_from(state, name, step) }
+
+  was = step.old_upload
+  stored = state.uploads.get(name)
+    else return was == Upload { id: was.id, file: was.file } and state.is_unused(was.id)
+
+  // The verdict was reached on the solver's blocks, but it's the stored ones that will be served.
+  stored == was
+    and (step.upload.status == was.status or has_solver_blocks(state, was, step.solver.value))
+}
+
+// Returns whether the blocks that the upload lists have the same bytes in the solver.
+fn has_solver_blocks(state: State, upload: Upload, solver: Solver) -> Bool {
+  claim if result { shares_blocks(state, upload, solver) }
+
+  for done, span in upload.solved {
+    invariant every earlier in upload.solved[..done] {
+      every n in earlier.from..earlier.to {
+        state.blocks.row((upload.id, n)) == solver.solved_block(n)
+      }
+    }
+
+    for block in span.from..span.to {
+      invariant every n in span.from..block {
+        state.blocks.row((upload.id, n)) == solver.solved_block(n)
+      }
+
+      if state.blocks.get((upload.id, block)) != solver.solution(block) { return false }
+    }
+  }
+
+  true
+}
+
+fn save_contradictions(edit state: State, step: Step, now: Moment) {
+  claim every (number, packet) in step.contradictions {
+    state.contradictions.row((step.upload.id, number))?.blocks == packet.blocks
+  }
+
   for done, (number, packet) in step.contradictions {
     invariant every (earlier, listed) in step.contradictions[..done] {
       state.contradictions.row((step.upload.id, earlier))?.blocks == listed.blocks
@@ -70,27 +125,16 @@ pub fn save(edit state: State, name: Str, step: Step, now: Moment) {
       blocks: packet.blocks,
     })
   }
-
-  state.uploads.put(name, step.upload)
-  proof knows_solved_blocks(step.solver.value)
-  proof knows_solved_blocks(step.old_solver)
 }
 
 fn save_blocks(edit state: State, step: Step) {
-  claim every id: Uuid {
-    every block: Int {
-      state.blocks.row((id, block))
-        == if id == step.upload.id
-            and step.upload.lists(block)
-            and not step.old_upload.lists(block) {
-              step.solver.solved_block(block)
-            } else {
-              (old state).blocks.row((id, block))
-            }
-    }
-  }
+  claim has_new_blocks(old state, state, step)
 
   for done, block in step.newly_solved {
+    invariant every n in step.newly_solved[..done] {
+      (old state).blocks.row((step.upload.id, n)) is none
+    }
+
     invariant every id: Uuid {
       every n: Int {
         state.blocks.row((id, n))
@@ -108,27 +152,9 @@ fn save_blocks(edit state: State, step: Step) {
 }
 
 fn save_waiting(edit state: State, step: Step) {
+  claim has_new_packets(old state, state, step)
+
   spec count = step.solver.block_count()
-  claim if step.upload.status is :receiving {
-    every file: File {
-      state.has_packets_of(step.upload, file)
-        == ((old state).has_packets_of(step.upload, file)
-          and are_true_of(step.waiting, file, count))
-    }
-  } else {
-    every number: Int { state.waiting.row((step.upload.id, number)) is none }
-  }
-
-  claim every id: Uuid {
-    every number: Int {
-      identical(state.waiting.row((id, number)), (old state).waiting.row((id, number)))
-        or (id == step.upload.id
-          and if state.waiting.row((id, number)) is some(packet) {
-            packet.has_shape(count, step.solver.block_size)
-          })
-    }
-  }
-
   id = step.upload.id
   if step.upload.status is not :receiving {
     _ = state.waiting.remove_range(:under(id))
@@ -147,8 +173,15 @@ fn save_waiting(edit state: State, step: Step) {
 }
 
 pub fn remove(edit state: State, name: Str, upload: Upload) {
+  claim if (old state).is_valid() and (old state).uploads.row(name) == upload { state.is_valid() }
+
   _ = state.blocks.remove_range(:under(upload.id))
   _ = state.waiting.remove_range(:under(upload.id))
   _ = state.contradictions.remove_range(:under(upload.id))
   state.uploads.remove(name)
+  prove if (old state).is_valid() and (old state).uploads.row(name) == upload {
+    state.is_valid()
+  } by {
+    others_stay_valid(old state, state, upload.id)
+  }
 }

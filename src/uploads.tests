@@ -2,8 +2,9 @@ import uuid
 import ./packet { Packet }
 import ./step { advance }
 
+const file = Declaration { length: 3, block_size: 1, sha256: "0".repeat(64) }
+
 fn add(edit state: State, name: Str, id_byte: u8) -> Upload {
-  file = Declaration { length: 3, block_size: 1, sha256: "0".repeat(64) }
   packets = [
     Packet { blocks: [0], data: [1] },
     Packet { blocks: [0], data: [2] },
@@ -24,4 +25,32 @@ test "a removal frees all of that upload's rows, and no others" {
   expect state.blocks.all().keys() == [(kept.id, 0)]
   expect state.waiting.all().keys() == [(kept.id, 1)]
   expect state.contradictions.all().keys() == [(kept.id, 0)]
+}
+
+// Each packet holds one block, and they're numbered from `first`.
+fn step_with(upload: Upload, solver: Solver, first: Int, bytes: [u8]) -> Step {
+  packets = List.filled_by(bytes.size, at => Packet { blocks: [first + at], data: [bytes[at]] })
+  advance(upload, solver, packets)
+}
+
+test "a step can't be saved over later progress, or start an upload under an id that's in use" {
+  var state = State {}
+  first = step_with(Upload { id: uuid.v4([1; 16]), file }, Solver.new(3, 1), 0, [])
+  second = step_with(first.upload, first.solver.value, 0, [1])
+  expect is_start_of(state, "ice", first)
+  save(edit state, "ice", first, Moment.epoch())
+  expect not is_start_of(state, "snow", first)
+  expect is_start_of(state, "ice", second)
+  save(edit state, "ice", second, Moment.epoch())
+  expect not is_start_of(state, "ice", second)
+}
+
+test "a verdict can't be saved if it was reached on other bytes than the stored ones" {
+  var state = State {}
+  upload = Upload { id: uuid.v4([1; 16]), file }
+  stored = step_with(upload, Solver.new(3, 1), 0, [1, 2])
+  stale = step_with(upload, Solver.new(3, 1), 0, [1, 9])
+  save(edit state, "ice", stored, Moment.epoch())
+  expect is_start_of(state, "ice", step_with(stored.upload, stored.solver.value, 2, [3]))
+  expect not is_start_of(state, "ice", step_with(stored.upload, stale.solver.value, 2, [3]))
 }
