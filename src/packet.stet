@@ -40,7 +40,7 @@ pub proof fn bytes_of_block(
   end: Size,
 ) {
   require file.has_block(block, bytes),
-    start <= end <= bytes.size == size,
+    start <= end <= min(bytes.size, size),
     from <= block * size + start
   claim file.bytes(size, from, block * size + end)
     == file.bytes(size, from, block * size + start) + bytes[start..end]

@@ -95,7 +95,36 @@ pub fn solved_spans(solver: Solver) -> List<Span> {
 
 // Returns the bytes of the file that these blocks hold, which leaves out any padding.
 pub fn bytes_in(blocks: Span, file: Declaration) -> Span {
+  claim every at: Int {
+    (result.from <= at < result.to)
+      == (0 <= at < file.length and blocks.from <= at / file.block_size < blocks.to)
+  }
+
   Span { from: blocks.from * file.block_size, to: min(blocks.to * file.block_size, file.length) }
 }
 
 pub fn Span.covers(self, other: Span) -> Bool { @from <= other.from and other.to <= @to }
+
+// Spans that don't touch have a gap between them, so a run with no gap lies inside one span.
+pub proof fn run_is_in_one_span(spans: [Span], end: Int, first: Int, last: Int) {
+  require are_apart(spans, end), first <= last
+  require every n in first..=last {
+    any span in spans { span.from <= n < span.to }
+  }
+
+  claim any span in spans { span.from <= first and last < span.to }
+
+  in_order(spans, end)
+  if spans.find_where(span => span.from <= first < span.to) is some(at) and spans[at].to <= last {
+    prove any span in spans { span.from <= spans[at].to < span.to }
+  }
+}
+
+proof fn in_order(spans: [Span], end: Int) {
+  require are_apart(spans, end)
+  claim every later in 0..spans.size {
+    every earlier in 0..later { spans[earlier].to < spans[later].from }
+  }
+
+  if spans.size > 1 { in_order(spans[..spans.size - 1], end) }
+}

@@ -1,12 +1,17 @@
 // The routes by which scientists follow uploads and read them.
+part proofs/reading
+
+import codec
 import error
 import format { Flat }
 import json { Json }
+import sha256
 import server/http { Request, Response, SignedIn }
 import server/verbs { Verbs }
 import ./declaration { Length, Name }
+import ./packet { File, bytes_of_block }
 import ./paging { Paging }
-import ./progress { Span }
+import ./progress { Span, are_apart, is_declared, is_verdict_on, run_is_in_one_span }
 import ./state { database, Contradiction, State, Upload }
 import ./uploads { Summary }
 
@@ -37,6 +42,11 @@ fn show(_: SignedIn<Text>, request: Request, name: Name) -> Details {
 }
 
 fn readable(upload: Upload) -> List<Span> {
+  claim every at: Int {
+    (any span in result { span.from <= at < span.to })
+      == (0 <= at < upload.file.length and upload.lists(at / upload.file.block_size))
+  }
+
   upload.solved.map(blocks => progress.bytes_in(blocks, upload.file))
 }
 
@@ -64,37 +74,114 @@ fn read_range(_: SignedIn<Text>, request: Request, name: Name, wanted: Wanted) -
   range = Span { from: wanted.from, to: wanted.to }
   database.read(request, state => {
     upload = error.found(state.uploads.get(name))
-    if not (range.from < range.to <= upload.file.length) {
-      fail error.bad_request("the range is empty, or goes past the end", code: "bad_range")
-    }
-
-    if not readable(upload).any(span => span.covers(range)) {
-      fail error.conflict("some of the range isn't solved yet", code: "not_readable")
-    }
-
-    http.download(name, stored_bytes(state, upload, range))
-      .header("upload-status", upload.status.name)
+    http.download(name, range_of(state, upload, range)).header("upload-status", upload.status.name)
   })
+}
+
+fn range_of(state: State, upload: Upload, range: Span) -> List<u8> {
+  // A range is refused just when it's empty, goes past the end, or has a block that isn't stored.
+  claim if state.bears_out(upload) {
+    succeeds
+      == (range.from < range.to <= upload.file.length and every at in range.from..range.to {
+        state.blocks.row((upload.id, at / upload.file.block_size)) is not none
+      })
+  }
+
+  claim if succeeds { are_stored(result, state, upload, range) }
+
+  if not (range.from < range.to <= upload.file.length) {
+    fail error.bad_request("the range is empty, or goes past the end", code: "bad_range")
+  }
+
+  if not is_readable(upload, range) {
+    fail error.conflict("some of the range isn't solved yet", code: "not_readable")
+  }
+
+  stored_bytes(state, upload, range)
+}
+
+fn is_readable(upload: Upload, range: Span) -> Bool {
+  require range.from < range.to <= upload.file.length
+  claim if are_apart(upload.solved, upload.file.block_count()) {
+    result == every at in range.from..range.to { upload.lists(at / upload.file.block_size) }
+  }
+
+  prove if are_apart(upload.solved, upload.file.block_count())
+      and (every at in range.from..range.to { upload.lists(at / upload.file.block_size) }) {
+    any span in upload.solved {
+      span.from * upload.file.block_size <= range.from
+        and range.to <= span.to * upload.file.block_size
+    }
+  } by {
+    range_is_in_one_span(upload, range)
+  }
+
+  readable(upload).any(span => span.covers(range))
 }
 
 fn download(_: SignedIn<Text>, request: Request, name: Name) -> Response {
-  database.read(request, state => {
-    upload = error.found(state.uploads.get(name))
-    if upload.status is not :complete {
-      fail error.conflict("the upload isn't complete", code: "not_complete")
-    }
+  database.read(request, state => http.download(name, content(state, name)))
+}
 
-    http.download(name, stored_bytes(state, upload, Span { from: 0, to: upload.file.length }))
-  })
+fn content(state: State, name: Str) -> List<u8> {
+  claim succeeds == (state.uploads.row(name)?.status == :complete)
+
+  // Whatever is served as a whole file has the declared length and checksum.
+  claim if succeeds and state.is_valid() and state.uploads.row(name) is some(upload) {
+    result.size == upload.file.length
+      and codec.hex_of(sha256.sha256_of(result)) == upload.file.sha256.bytes
+  }
+
+  upload = error.found(state.uploads.get(name))
+  if upload.status is not :complete {
+    fail error.conflict("the upload isn't complete", code: "not_complete")
+  }
+
+  bytes = stored_bytes(state, upload, Span { from: 0, to: upload.file.length })
+  prove if state.is_valid() {
+    bytes.size == upload.file.length and is_declared(bytes, upload.file)
+  } by {
+    whole_file_is_declared(state, upload, bytes)
+  }
+
+  bytes
+}
+
+// Whether these bytes are that range of every file that has the upload's stored blocks.
+spec fn are_stored(bytes: [u8], state: State, upload: Upload, range: Span) -> Bool {
+  every file: File {
+    if state.has_blocks_of(upload.id, file) {
+      bytes == file.bytes(upload.file.block_size, range.from, range.to)
+    }
+  }
 }
 
 fn stored_bytes(state: State, upload: Upload, range: Span) -> List<u8> {
+  require range.from <= range.to
+  claim are_stored(result, state, upload, range)
+
   size = upload.file.block_size
   var bytes = List<u8>()
   for number in range.from / size..range.to.ceil_div(size) {
+    invariant every file: File {
+      if state.has_blocks_of(upload.id, file) {
+        bytes == file.bytes(size, range.from, min(max(number * size, range.from), range.to))
+      }
+    }
+
     block = state.blocks.get((upload.id, number)) else panic("a solved block is stored")
     start = number * size
-    bytes.extend(block[max(range.from - start, 0)..min(range.to - start, size)])
+    (from, to) = (max(range.from - start, 0), min(range.to - start, size))
+    part = block[from..to]
+    prove every file: File {
+      if state.has_blocks_of(upload.id, file) {
+        bytes + part == file.bytes(size, range.from, start + to)
+      }
+    } by {
+      bytes_of_block(file, size, number, block, range.from, from, to)
+    }
+
+    bytes.extend(part)
   }
 
   bytes
