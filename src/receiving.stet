@@ -3,6 +3,7 @@ import error
 import json { Json }
 import uuid
 import server/http { Request, Response, SignedIn }
+import server/saved_state
 import server/slots
 import server/store
 import server/verbs { Verbs }
@@ -40,6 +41,12 @@ fn receive(caller: SignedIn<Text>, request: Request, name: Name, batch: Batch) -
 }
 
 fn apply(caller: SignedIn<Text>, request: Request, name: Name, batch: Batch) -> Response {
+  // Nothing is answered for, or put in the cache, until it's saved.
+  claim if succeeds { saved_state.Database.write returned _ }
+  claim before Solvers.keep(_, _, _) {
+    last saved_state.Database.write returned response and not response.is_repeat
+  }
+
   saved = database.state()
   before = saved.uploads.get(name)
   upload = (copy before)

@@ -219,6 +219,21 @@ pub spec fn State.has_same_rows(self, before: State, id: Uuid) -> Bool {
   }
 }
 
+// Whether each upload that's still there has kept what it knew. The cache of solvers relies on the
+// last part: an upload's rows only change when it gains a useful packet.
+pub spec fn State.keeps_packets_of(self, before: State) -> Bool {
+  every name: Text {
+    if before.uploads.row(name) is some(was) and @uploads.row(name) is some(now) {
+      (every n: Int {
+        (if before.blocks.row((was.id, n)) is some(bytes) { @blocks.row((now.id, n)) == bytes })
+          and if now.status is :receiving and before.waiting.row((was.id, n)) is some(packet) {
+            identical(@waiting.row((now.id, n)), some(packet))
+          }
+      }) and if now.useful == was.useful { @has_same_rows(before, was.id) }
+    }
+  }
+}
+
 pub const database = saved_state.Database<State>.new()
 
 pub State is saved_state.Stored {
@@ -234,21 +249,27 @@ pub State is saved_state.Stored {
         and (was.status is :receiving or now.status == was.status)
     })
 
-    tx.guard_rule("an upload keeps its declaration, progress and verdict", only_advances)
+    kept_only_advances =
+      tx.keeps_rule("an upload keeps its declaration, progress and verdict", only_advances)
+    proved require kept_only_advances
 
     judged_on_time = uploads.all_changes(before.uploads, (_, _, new_upload) => {
       upload = new_upload else return true
       (upload.status is :receiving) == (upload.useful < upload.file.block_count())
     })
 
-    tx.guard_rule("an upload is judged just when it needs no more packets", judged_on_time)
+    kept_judged_on_time =
+      tx.keeps_rule("an upload is judged just when it needs no more packets", judged_on_time)
+    proved require kept_judged_on_time
 
     is_fixed = blocks.all_changes(before.blocks, (_, was, now) => was is none or now is none)
-    tx.guard_rule("a stored block never changes", is_fixed)
+    kept_is_fixed = tx.keeps_rule("a stored block never changes", is_fixed)
+    proved require kept_is_fixed
 
-    // This is proved of every change, and never run, since it would have to hash whole files.
+    // These are proved of every change, and never run, since they would have to read whole files.
     if not tx.skips_proof {
       proved require if before.is_valid() { after.is_valid() }
+      proved require if before.is_valid() { after.keeps_packets_of(before) }
     }
   }
 }
