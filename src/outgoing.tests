@@ -1,3 +1,4 @@
+import tasks
 import server/scenarios { Reply }
 import ./helpers { Sample, aurora, client, restart, with_server }
 
@@ -46,6 +47,31 @@ test "an outgoing file is replaced only by removing it first" {
     expect get_batch(1).packets[0].data == "two".bytes
     listed = client().get("/outgoing")
     expect listed.int_at("outgoing.size") == 1 and listed.text_at("outgoing.0.name") == "plan"
+  })
+}
+
+test "whatever fails, a file is either on offer whole, or not at all" {
+  with_server(() => {
+    reply = simulate(() => put(aurora.bytes))
+    restart()
+    if reply.end is :status(201) { expect put(aurora.bytes).status() == 200 }
+    if client().get("/outgoing").int_at("outgoing.size") == 0 {
+      expect put(aurora.bytes).status() == 201
+    }
+
+    expect get_batch(20).packets.all(packet => packet == aurora.packet(packet.blocks))
+  })
+}
+
+test "of two files that are offered together under one name, only one is sent" {
+  with_server(() => {
+    files = [aurora, Sample { bytes: "no aurora".bytes, block_size: 3 }]
+    statuses = simulate(only: [], () => tasks.map_index(2, i => put(files[i].bytes).status()))
+    expect statuses.sorted() == [201, 409]
+    offered = files[if statuses[0] == 201 { 0 } else { 1 }]
+    batch = get_batch(20)
+    expect batch.file == offered.declaration()
+    expect batch.packets.all(packet => packet == offered.packet(packet.blocks))
   })
 }
 

@@ -102,6 +102,19 @@ test "batches that arrive together all count, and a packet that's in each counts
   })
 }
 
+test "of two contradictory packets that arrive together, one stands and the other is reported" {
+  with_server(() => {
+    _ = aurora.send([[1]])
+    packets = [aurora.packet([0, 1]), aurora.damaged_packet([0, 1])]
+    replies = simulate(only: [], () => tasks.map_index(2, i => aurora.post([packets[i]])))
+    outcomes = replies.map(reply => reply.text_at("outcomes.0"))
+    expect outcomes.sorted() == ["contradictory", "useful"]
+    expect client().get("/uploads/ice/contradictions").int_at("contradictions.size") == 1
+    expect client().get("/uploads/ice/bytes?from=0&to=3").body
+      == if outcomes[0] == "useful" { "aur" } else { "aus" }
+  })
+}
+
 test "whatever fails, a packet that was answered for is kept" {
   with_server(() => {
     _ = aurora.send(tangle[..2])
@@ -114,6 +127,7 @@ test "whatever fails, a packet that was answered for is kept" {
 
     restart()
     expect aurora.send([]).text_at("upload.status") == "complete"
+    expect client().get("/uploads/ice/content").body == "aurora at 03h"
   })
 }
 

@@ -1,0 +1,189 @@
+// The whole server against a model that does no algebra. It lists every file of 4 blocks with 2
+// bits in each, and strikes out those that a packet rules out.
+import json
+import server/scenarios { kill, start }
+import ./helpers { Sample, client, restart, with_server }
+import ./packet { Packet }
+import ./progress { Span, Status }
+import ./solver { Outcome }
+
+with scenarios
+
+// Each block's two bits are the low bits of its two bytes. The last byte is padding.
+const declared = Sample { bytes: [1, 0, 0, 1, 1, 1, 1], block_size: 2 }
+
+type Choice = Int where 0 <= it < 16  // which blocks a packet names
+type Damage = intact | first_byte | second_byte
+
+// The two uploads have the same declaration, so that a mix-up between them can go unrefused.
+type Site = ice | snow
+type Sent = List<(Choice, Damage)> where it.size <= 5
+
+type Action =
+  | send(Site, Sent)
+  | send_intact(Site, Choice, Choice)
+  | remove(Site)
+  | crash
+  | power_cut
+
+type Actions = List<Action> where it.size <= 10
+
+data Model {
+  // Bit n of a file is its byte n.
+  possible: List<Int> = List.filled_by(256, file => file),
+  outcomes: List<Outcome> = [],
+  contradictions: List<List<Int>> = [],
+}
+
+fn byte_of(file: Int, at: Int) -> u8 { u8((file >> at) & 1) }
+
+fn could_send(file: Int, packet: Packet) -> Bool {
+  [0, 1].all(at => packet.blocks.count(n => byte_of(file, 2 * n + at) == 1) % 2 == packet.data[at])
+}
+
+fn Model.add(edit self, packet: Packet) -> Outcome {
+  left = @possible.filter(file => could_send(file, packet))
+  outcome: Outcome = if packet.blocks.is_empty() {
+    :malformed
+  } else if left.is_empty() {
+    :contradictory
+  } else if left.size == @possible.size {
+    :redundant
+  } else {
+    :useful
+  }
+
+  if outcome is :useful { @possible = left }
+  if outcome is :contradictory { @contradictions.push(packet.blocks) }
+  @outcomes.push(outcome)
+  outcome
+}
+
+fn Model.knows(self, at: Int) -> Bool {
+  @possible.all(file => byte_of(file, at) == byte_of(@possible[0], at))
+}
+
+fn Model.bytes(self, from: Int, to: Int) -> List<u8> {
+  List.filled_by(to - from, at => byte_of(@possible[0], from + at))
+}
+
+fn Model.status(self) -> Status {
+  if @possible.size > 1 { return :receiving }
+  if byte_of(@possible[0], 7) != 0 { return :wrong_length }
+  if @bytes(0, 7) == declared.bytes { :complete } else { :wrong_checksum }
+}
+
+fn Model.readable(self) -> List<Span> {
+  var spans = List<Span>()
+  for at in 0..7 {
+    if not @knows(at) { continue }
+    from = if at > 0 and @knows(at - 1) {
+      (spans.pop() else panic("a span is open")).from
+    } else {
+      at
+    }
+
+    spans.push(Span { from, to: at + 1 })
+  }
+
+  spans
+}
+
+fn make_packet(choice: Choice, damage: Damage) -> Packet {
+  var packet = declared.packet([3, 0, 2, 1].filter(block => ((choice >> block) & 1) == 1))
+  if damage is :first_byte { packet.data[0] ^= 1 }
+  if damage is :second_byte { packet.data[1] ^= 1 }
+  packet
+}
+
+fn send(edit slot: Model?, site: Site, sent: [(Choice, Damage)]) {
+  var model = slot.take() else Model {}
+  packets = sent.map(((choice, damage)) => make_packet(choice, damage))
+  expected = packets.map(packet => model.add(packet))
+  expect declared.post(packets, site.name).json_at("outcomes")
+    == json.encode(expected.map(it => it.name))
+  slot = model
+}
+
+fn expect_same(model: Model, path: Str) {
+  shown = client().get(path)
+  expect shown.text_at("status") == model.status().name
+  expect shown.json_at("readable") == json.encode(model.readable())
+  expect shown.int_at("solved_blocks") == [0, 2, 4, 6].count(at => model.knows(at))
+  expect 1 << (2 * shown.int_at("packets_needed")) == model.possible.size
+  for outcome in Outcome.all {
+    expect shown.int_at("packets.{outcome.name}") == model.outcomes.count(it => it == outcome)
+  }
+
+  for (from, to) in [(0, 1), (1, 3), (3, 4), (3, 7), (5, 6), (6, 7), (0, 7)] {
+    reply = client().get("{path}/bytes?from={from}&to={to}")
+    if model.readable().any(span => span.from <= from and to <= span.to) {
+      expect reply.bytes() == model.bytes(from, to)
+      expect reply.header("upload-status") == model.status().name
+    } else {
+      expect reply.text_at("error") == "not_readable"
+    }
+  }
+
+  whole = client().get("{path}/content")
+  if model.status() is :complete {
+    expect whole.bytes() == declared.bytes
+  } else {
+    expect whole.text_at("error") == "not_complete"
+  }
+
+  listed = client().get("{path}/contradictions")
+  expect listed.int_at("contradictions.size") == model.contradictions.size
+  for at, blocks in model.contradictions {
+    expect listed.json_at("contradictions.{at}.blocks") == json.encode(blocks)
+  }
+}
+
+fn play(actions: [Action]) {
+  with_server(() => {
+    var models = List<Model?>.filled(2, none)
+    for action in actions {
+      match action {
+        :send(site, sent) => send(edit models[Int(site)], site, sent)
+        :send_intact(site, a, b) => send(edit models[Int(site)], site, [(a, :intact), (b, :intact)])
+        :remove(site) => {
+          status = if models[Int(site)].take() is none { 404 } else { 204 }
+          expect client().delete("/uploads/{site.name}").status() == status
+        }
+        :crash => {
+          kill()
+          start([])
+        }
+        :power_cut => restart()
+      }
+
+      for site in Site.all {
+        path = "/uploads/{site.name}"
+        if models[Int(site)] is some(model) {
+          expect_same(model, path)
+        } else {
+          expect client().get(path).status() == 404
+        }
+      }
+    }
+  })
+}
+
+test "the server agrees with a list of all possible files" (actions: Actions) {
+  set_time_limit(120s)
+  play(actions)
+}
+
+test "each verdict agrees with that list, when a restart comes between any two packets" {
+  set_time_limit(120s)
+  damage = each(Damage.all)
+  packets: List<(Choice, Damage)> = [
+    (0b0111, :intact),
+    (0b0110, :intact),
+    (0b0001, :first_byte),
+    (0b1000, damage),
+    (0b0011, :intact),
+    (0b0100, :intact),
+  ]
+  play(packets.flat_map(packet => [Action.send(:ice, [packet]), :power_cut]))
+}
