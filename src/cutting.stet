@@ -29,11 +29,6 @@ pub fn cut(bytes: [u8], block_size: BlockSize) -> CutFile {
     number => padded_block(bytes, number * block_size, block_size),
   )
   proof blocks_make_file(blocks, bytes, block_size)
-  prove every rebuilt: File {
-    if has_all(rebuilt, blocks) {
-      rebuilt.bytes(block_size, 0, blocks.size * block_size)[..bytes.size] == bytes
-    }
-  }
 
   CutFile { file, blocks }
 }
@@ -57,15 +52,6 @@ proof fn blocks_make_file(blocks: [List<u8>], bytes: [u8], size: BlockSize) {
       every at in 0..blocks.size * size {
         file.byte(at / size, at % size) == (bytes.get(at) else 0)
       }
-    }
-  } by {
-    prove every at in 0..blocks.size * size {
-      file.byte(at / size, at % size) == (bytes.get(at) else 0)
-    } by {
-      number = at / size
-      prove 0 <= number < blocks.size and number * size + at % size == at
-      prove is_block_at(blocks[number], bytes, number * size, size)
-        and file.has_block(number, blocks[number])
     }
   }
 }

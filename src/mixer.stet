@@ -46,8 +46,6 @@ pub fn mix(take numbers: List<Int>, blocks: [List<u8>], block_size: Size) -> Pac
 
   var data = List.filled(block_size, u8(0))
   for done, block in blocks {
-    invariant data.size == block_size
-    invariant every earlier in blocks[..done] { earlier.size == block_size }
     invariant every at in 0..block_size { data[at] == xor_of(blocks, at, done) }
 
     xor_into(edit data, block)

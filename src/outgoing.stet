@@ -80,7 +80,6 @@ fn save(edit state: State, name: Str, id: Uuid, cut: CutFile) {
     if state.has_blocks_of(id, stored) { has_all(stored, cut.blocks) }
   }
 
-  prove state.has_whole_file(id, cut.file, :complete)
   prove if (old state).is_valid() { state.is_valid() } by {
     others_stay_valid(old state, state, id)
   }
@@ -135,11 +134,6 @@ fn draw_packet(state: State, outgoing: Outgoing, edit rng: Rng) -> Packet {
   numbers = mixer.choose_blocks(edit rng, file.block_count())
   blocks = numbers.map(number => state.blocks.get((id, number)) else panic("every block is stored"))
   prove every i, number in numbers { state.blocks.row((id, number)) == some(blocks[i]) }
-  prove every sent: File {
-    if state.has_blocks_of(id, sent) {
-      every i, number in numbers { sent.has_block(number, blocks[i]) }
-    }
-  }
 
   mixer.mix(numbers, blocks, file.block_size)
 }

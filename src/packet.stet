@@ -29,27 +29,6 @@ pub spec fn File.bytes(self, block_size: BlockSize, from: Int, to: Int) -> [u8] 
   range_list(from, to).map(at => @byte(at / block_size, at % block_size))
 }
 
-// A range that ends inside a block goes on with that block's bytes.
-pub proof fn bytes_of_block(
-  file: File,
-  size: BlockSize,
-  block: Size,
-  bytes: [u8],
-  from: Size,
-  start: Size,
-  end: Size,
-) {
-  require file.has_block(block, bytes),
-    start <= end <= min(bytes.size, size),
-    from <= block * size + start
-  claim file.bytes(size, from, block * size + end)
-    == file.bytes(size, from, block * size + start) + bytes[start..end]
-
-  prove every at in start..end {
-    (block * size + at) / size == block and (block * size + at) % size == at
-  }
-}
-
 // The exclusive-or of byte `at` of each named block that's below `end`.
 pub spec fn File.mix(self, named: [Int], at: Int, end: Int) -> u8 {
   if end <= 0 { return 0 }

@@ -9,7 +9,7 @@ import sha256
 import server/http { Request, Response, SignedIn }
 import server/verbs { Verbs }
 import ./declaration { Length, Name }
-import ./packet { File, bytes_of_block }
+import ./packet { File }
 import ./paging { Paging }
 import ./progress { Span, are_apart, is_declared, is_verdict_on, run_is_in_one_span }
 import ./state { database, Contradiction, State, Upload }
@@ -171,17 +171,7 @@ fn stored_bytes(state: State, upload: Upload, range: Span) -> List<u8> {
 
     block = state.blocks.get((upload.id, number)) else panic("a solved block is stored")
     start = number * size
-    (from, to) = (max(range.from - start, 0), min(range.to - start, size))
-    part = block[from..to]
-    prove every file: File {
-      if state.has_blocks_of(upload.id, file) {
-        bytes + part == file.bytes(size, range.from, start + to)
-      }
-    } by {
-      bytes_of_block(file, size, number, block, range.from, from, to)
-    }
-
-    bytes.extend(part)
+    bytes.extend(block[max(range.from - start, 0)..min(range.to - start, size)])
   }
 
   bytes

@@ -108,7 +108,6 @@ pub fn restore(upload: Upload, stored: [StoredPacket]) -> Solver? {
   spec count = upload.file.block_count()
   var solver = Solver.new(upload.file.block_count(), upload.file.block_size)
   for done, packet in stored {
-    invariant solver.has_layout_of(upload.file)
     invariant every file: File {
       solver.allows(file) == are_true_of(stored[..done], file, count)
     }

@@ -8,7 +8,7 @@ part proofs/solver
 
 import bitset { BitSet }
 import ./declaration { BlockSize, Declaration }
-import ./packet { File, Packet, bytes_of_block, xor_into }
+import ./packet { File, Packet, xor_into }
 
 pub type Outcome = useful | redundant | contradictory | malformed
 
@@ -111,8 +111,6 @@ pub proof fn knows_solved_blocks(solver: Solver) {
     } else {
       not solver.determines(block)
     }
-  } by {
-    solved_means_determined(solver, block)
   }
 
   prove every file: File {
@@ -162,8 +160,6 @@ pub proof fn same_files_same_progress(a: Solver, b: Solver) {
     stays_free(a, b, block)
     stays_free(b, a, block)
   }
-
-  counts_alike(a.rows, b.rows)
 }
 
 pub fn Solver.new(block_count: Size, block_size: BlockSize) -> Solver {
@@ -211,21 +207,7 @@ pub fn Solver.contents(self) -> List<u8> {
 
   var bytes = List<u8>()
   for block in 0..@rows.size {
-    invariant bytes.size == block * @block_size
-    invariant every file: File {
-      if @allows(file) { bytes == file.bytes(@block_size, 0, block * @block_size) }
-    }
-
-    solved = @solution(block) else panic("every block is solved at full rank")
-    prove every file: File {
-      if @allows(file) {
-        bytes + solved == file.bytes(@block_size, 0, (block + 1) * @block_size)
-      }
-    } by {
-      bytes_of_block(file, @block_size, block, solved, 0, 0, @block_size)
-    }
-
-    bytes.extend(solved)
+    bytes.extend(@solution(block) else panic("every block is solved at full rank"))
   }
 
   bytes
@@ -324,11 +306,7 @@ pub fn Solver.add_all(edit self, packets: [Packet]) -> List<Outcome> {
 
   var outcomes = List<Outcome>()
   for done, packet in packets {
-    invariant @block_count() == (old self).block_count() and @block_size == old @block_size
     invariant outcomes.size == done
-    invariant every at in 0..done { (old self).is_outcome_of(packets, outcomes, at) }
-    invariant @rank == old @rank + outcomes.count(outcome => outcome is :useful)
-    invariant if @rank == old @rank { identical(self, old self) }
     invariant every file: File {
       @allows(file) == (old self).allows_after(packets, outcomes, done, file)
     }

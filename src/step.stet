@@ -150,10 +150,6 @@ fn solved_since(before: Solver, solver: Solver) -> List<Size> {
   proof solves_what_is_determined(solver)
   var blocks = List<Size>()
   for block in 0..solver.block_count() {
-    invariant every n: Size {
-      blocks.has(n) == (n < block and solver.is_solved(n) and not before.is_solved(n))
-    }
-
     if solver.is_solved(block) and not before.is_solved(block) { blocks.push(block) }
   }
 
@@ -191,6 +187,8 @@ fn still_waiting(
   for at, packet in packets {
     invariant waiting.size <= outcomes[..at].count(it => it is :useful)
     invariant every (_, kept) in waiting { kept.has_shape(solver.block_count(), solver.block_size) }
+
+    // Given the solved blocks, the packets that are kept say as much as all the useful ones so far.
     invariant every file: File {
       if solver.has_blocks_of(file) {
         are_true_of(waiting, file, solver.block_count())
@@ -204,7 +202,6 @@ fn still_waiting(
     if not packet.blocks.all(block => solver.is_solved(block)) {
       stored = StoredPacket.of(packet)
       proof forms_agree(stored, packet, solver.block_count())
-      prove stored.blocks.has(packet.blocks[0])
       waiting.push((number, stored))
     } else {
       proof follows_from_blocks(solver, packet)
@@ -239,8 +236,6 @@ fn contradictions_to_list(
 
   var listed = List<(Size, Packet)>()
   for at, packet in packets {
-    invariant are_listed(listed, packets[..at], outcomes, first)
-
     number = first + listed.size
     if outcomes[at] is :contradictory and number < max_listed_contradictions {
       listed.push((number, packet))

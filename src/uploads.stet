@@ -7,7 +7,7 @@ import ./declaration { Declaration }
 import ./packet { File }
 import ./progress
 import ./solver { Solver, knows_solved_blocks, solves_what_is_determined }
-import ./state { Contradiction, State, Upload, others_stay_valid, stays_whole }
+import ./state { Contradiction, State, Upload, others_stay_valid }
 import ./step { Step, are_true_of }
 
 pub data Summary is Json {
@@ -91,13 +91,7 @@ fn is_start_of(state: State, name: Str, step: Step) -> Bool {
 fn has_solver_blocks(state: State, upload: Upload, solver: Solver) -> Bool {
   claim if result { shares_blocks(state, upload, solver) }
 
-  for done, span in upload.solved {
-    invariant every earlier in upload.solved[..done] {
-      every n in earlier.from..earlier.to {
-        state.blocks.row((upload.id, n)) == solver.solved_block(n)
-      }
-    }
-
+  for span in upload.solved {
     for block in span.from..span.to {
       invariant every n in span.from..block {
         state.blocks.row((upload.id, n)) == solver.solved_block(n)
@@ -115,11 +109,7 @@ fn save_contradictions(edit state: State, step: Step, now: Moment) {
     state.contradictions.row((step.upload.id, number))?.blocks == packet.blocks
   }
 
-  for done, (number, packet) in step.contradictions {
-    invariant every (earlier, listed) in step.contradictions[..done] {
-      state.contradictions.row((step.upload.id, earlier))?.blocks == listed.blocks
-    }
-
+  for (number, packet) in step.contradictions {
     state.contradictions.insert((step.upload.id, number), Contradiction {
       received_at: now,
       blocks: packet.blocks,

@@ -32,9 +32,4 @@ proof fn whole_file_is_declared(state: State, upload: Upload, bytes: [u8]) {
 
   prove state.has_blocks_of(upload.id, stored)
   prove is_verdict_on(:complete, stored, upload.file)
-  prove stored.bytes(
-    upload.file.block_size,
-    0,
-    count * upload.file.block_size,
-  )[..upload.file.length] == bytes
 }

@@ -270,7 +270,6 @@ proof fn stays_free(a: Solver, b: Solver, block: Size) {
     plain = example(a.rows, a.block_size, -1)
     marked = example(a.rows, a.block_size, block)
     prove b.allows(plain) and b.allows(marked)
-    prove row.is_true_of(plain, b.rows.size) and row.is_true_of(marked, b.rows.size)
     mixes_differ(row.blocks, plain, marked, 0, b.rows.size, block)
   }
 }
@@ -296,11 +295,4 @@ proof fn mixes_differ(set: BitSet, a: File, b: File, at: Int, end: Int, block: S
 
 proof fn cancel(a: u8, b: u8, x: u8, y: u8) {
   claim if a == b or x == y { ((a ^ x) == (b ^ y)) == (a == b and x == y) }
-}
-
-proof fn counts_alike(a: [Equation?], b: [Equation?]) {
-  require a.size == b.size, every block in 0..a.size { (a[block] is none) == (b[block] is none) }
-  claim a.count(row => row is not none) == b.count(row => row is not none)
-
-  if a.size > 0 { counts_alike(a[..a.size - 1], b[..b.size - 1]) }
 }

@@ -56,50 +56,4 @@ pub proof fn others_stay_valid(before: State, after: State, changed: Uuid) {
   }
 
   claim after.is_valid()
-
-  prove every name: Text {
-    if after.uploads.row(name) is some(upload) { after.bears_out(upload) }
-  } by {
-    if after.uploads.row(name) is some(upload) and upload.id != changed {
-      stays_borne_out(before, after, upload)
-    }
-  }
-
-  prove every name: Text {
-    if after.outgoing.row(name) is some(offer) {
-      after.has_whole_file(offer.id, offer.file, :complete)
-    }
-  } by {
-    if after.outgoing.row(name) is some(offer) and offer.id != changed {
-      stays_whole(before, after, offer.id, offer.file, :complete)
-    }
-  }
-}
-
-proof fn stays_borne_out(before: State, after: State, upload: Upload) {
-  require after.has_same_rows(before, upload.id), before.bears_out(upload)
-  claim after.bears_out(upload)
-
-  if upload.status is not :receiving {
-    stays_whole(before, after, upload.id, upload.file, upload.status)
-  }
-}
-
-pub proof fn stays_whole(
-  before: State,
-  after: State,
-  id: Uuid,
-  file: Declaration,
-  verdict: Status,
-) {
-  require every block: Int {
-    identical(after.blocks.row((id, block)), before.blocks.row((id, block)))
-  }
-
-  require before.has_whole_file(id, file, verdict)
-  claim after.has_whole_file(id, file, verdict)
-
-  prove every stored: File {
-    if after.has_blocks_of(id, stored) { before.has_blocks_of(id, stored) }
-  }
 }

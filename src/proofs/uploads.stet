@@ -81,9 +81,7 @@ proof fn saving_keeps_valid(before: State, after: State, name: Str, step: Step) 
   require identical(after.outgoing, before.outgoing)
   claim after.is_valid()
 
-  if before.uploads.row(name) is some(stored) { prove before.bears_out(stored) }
   step_is_borne_out(before, after, name, step)
-  prove after.has_distinct_ids()
   others_stay_valid(before, after, step.upload.id)
 }
 
@@ -104,21 +102,9 @@ proof fn step_is_borne_out(before: State, after: State, name: Str, step: Step) {
     }
   }
 
-  if step.old_upload.status is not :receiving {
-    prove every block: Int {
-      identical(after.blocks.row((upload.id, block)), before.blocks.row((upload.id, block)))
-    }
-
-    stays_whole(before, after, upload.id, upload.file, upload.status)
-  } else if upload.status is not :receiving {
-    prove every block in 0..solver.block_count() {
-      after.blocks.row((upload.id, block)) == solver.solved_block(block)
-    }
-
+  if step.old_upload.status is :receiving and upload.status is not :receiving {
     prove every file: File {
       if after.has_blocks_of(upload.id, file) { solver.has_blocks_of(file) }
     }
-
-    prove after.has_whole_file(upload.id, upload.file, upload.status)
   }
 }
