@@ -131,3 +131,18 @@ pub fn restore(upload: Upload, stored: [StoredPacket]) -> Solver? {
 
   if solver.rank == upload.useful { solver } else { none }
 }
+
+// A restored solver is as good a start for the next `save` as the one that was lost.
+pub proof fn stands_in_for_lost(
+  state: State,
+  upload: Upload,
+  stored: [StoredPacket],
+  lost: Solver,
+  restored: Solver,
+) {
+  require state.holds(upload, lost), stand_for(stored, lost)
+  require upload.matches(restored), stand_for(stored, restored)
+  claim state.holds(upload, restored)
+
+  same_files_same_progress(lost, restored)
+}

@@ -234,6 +234,31 @@ pub spec fn State.keeps_packets_of(self, before: State) -> Bool {
   }
 }
 
+// A cached solver stays right through any change that gives its upload no useful packet.
+pub proof fn cached_solver_stays_right(
+  before: State,
+  after: State,
+  name: Str,
+  was: Upload,
+  now: Upload,
+  solver: Solver,
+) {
+  require before.is_valid(), after.is_valid(), after.keeps_packets_of(before)
+  require before.uploads.row(name) == was, after.uploads.row(name) == now
+  require now.id == was.id, now.file == was.file, now.useful == was.useful
+  require before.holds(was, solver)
+  claim after.holds(now, solver)
+
+  prove before.bears_out(was) and after.bears_out(now) and after.has_same_rows(before, was.id)
+  prove every block: Int { now.lists(block) == was.lists(block) } by {
+    prove identical(after.blocks.row((now.id, block)), before.blocks.row((was.id, block)))
+  }
+
+  prove every file: File {
+    after.has_packets_of(now, file) == before.has_packets_of(was, file)
+  }
+}
+
 pub const database = saved_state.Database<State>.new()
 
 pub State is saved_state.Stored {
