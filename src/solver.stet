@@ -105,13 +105,6 @@ pub proof fn knows_solved_blocks(solver: Solver) {
 
   has_example(solver.rows, solver.block_size, -1)
   solves_what_is_determined(solver)
-  prove every block in 0..solver.block_count() {
-    if solver.solved_block(block) is some(bytes) {
-      solver.gives(block, bytes)
-    } else {
-      not solver.determines(block)
-    }
-  }
 
   prove every file: File {
     if solver.rank == solver.block_count() and solver.has_blocks_of(file) { solver.allows(file) }
@@ -307,18 +300,13 @@ pub fn Solver.add_all(edit self, packets: [Packet]) -> List<Outcome> {
   var outcomes = List<Outcome>()
   for done, packet in packets {
     invariant outcomes.size == done
+
+    // Each packet is judged against the useful ones before it.
     invariant every file: File {
       @allows(file) == (old self).allows_after(packets, outcomes, done, file)
     }
 
-    spec earlier = outcomes
     outcomes.push(@add(packet))
-    prove every at in 0..=done {
-      every file: File {
-        (old self).allows_after(packets, outcomes, at, file)
-          == (old self).allows_after(packets, earlier, at, file)
-      }
-    }
 
     prove (old self).is_outcome_of(packets, outcomes, done)
   }

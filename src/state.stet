@@ -248,15 +248,6 @@ pub proof fn cached_solver_stays_right(
   require now.id == was.id, now.file == was.file, now.useful == was.useful
   require before.holds(was, solver)
   claim after.holds(now, solver)
-
-  prove before.bears_out(was) and after.bears_out(now) and after.has_same_rows(before, was.id)
-  prove every block: Int { now.lists(block) == was.lists(block) } by {
-    prove identical(after.blocks.row((now.id, block)), before.blocks.row((was.id, block)))
-  }
-
-  prove every file: File {
-    after.has_packets_of(now, file) == before.has_packets_of(was, file)
-  }
 }
 
 pub const database = saved_state.Database<State>.new()

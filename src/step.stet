@@ -186,7 +186,6 @@ fn still_waiting(
   var waiting = List<(Size, StoredPacket)>(), number = first
   for at, packet in packets {
     invariant waiting.size <= outcomes[..at].count(it => it is :useful)
-    invariant every (_, kept) in waiting { kept.has_shape(solver.block_count(), solver.block_size) }
 
     // Given the solved blocks, the packets that are kept say as much as all the useful ones so far.
     invariant every file: File {
