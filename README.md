@@ -52,12 +52,40 @@ A name has up to 200 letters, digits, dots, hyphens and underscores. A file may 
 
 ## What's proved, and what's tested
 
-These are proved of the solver, for any file and any packets in any order (src/solver.stet and src/progress.stet):
+The proofs take the libraries' word for tables, bit sets and SHA-256. They're about calls that return, so they don't rule out a request that fails with 500.
+
+**The solver,** for any file and any packets in any order (src/solver.stet and src/progress.stet):
 - It solves a block exactly when the accepted packets determine it, and gives the only bytes that they allow. The runs of solved blocks that it lists are just those blocks.
 - It gives its verdict on a file exactly when they determine every block.
 - A packet is useful only if it tells something new, redundant only if it follows from the earlier ones, and contradictory exactly when no file could give both it and them. Only a useful packet changes the solver, or counts as progress.
-- The verdict is `complete` exactly when the rebuilt blocks have only zeros after the declared length, and the bytes before that have the declared SHA-256.
+- The verdict is `complete` exactly when the rebuilt blocks have only zeros after the declared length, and the bytes before that have the declared SHA-256. It's `wrong_length` exactly when something else follows that length.
 
-These are checked at every change to the stored data: a stored block never changes, an upload keeps its declaration, progress and verdict, and it has a verdict just when it needs no more packets.
+**A batch** (src/step.stet):
+- Each packet gets the right outcome, given the useful ones before it, and adds one to that outcome's count. The contradictory ones are listed in order, up to an upload's first 1,000.
+- Afterward the upload's progress and solved blocks are its solver's. It gets its verdict as soon as every block is determined, and no solved block changes.
+- If all of the packets are true of one file, that file is never ruled out, and none is called contradictory.
 
-The rest is only tested: saving and restoring a solver, the cache of solvers, the counts and the list of contradictions, turning blocks into ranges of bytes and serving them, outgoing packets, and sign-in. The tests include crashes, power failures, a full disk and batches that race, and they compare the solver with a list of all possible small files. test/largest.py takes a 64 MiB file through the built program. slow/hardest.py does that with the most blocks and dense packets, and is run by hand.
+**Saving and restoring** (src/uploads.stet, src/restoring.stet and src/receiving.stet):
+- A new upload's rows say just what its solver knows. If they did before a batch, they do after it, although some useful packets aren't stored.
+- Restoring from such rows doesn't give up, and makes a solver that allows the same files and has the same progress.
+- A batch is answered for, and its solver is cached, only after the store has accepted its change.
+
+**The stored data,** after every change by any route (`State.rules` in src/state.stet):
+- An upload's stored blocks are just those that it lists as solved. If it has a verdict, they're all there, and the verdict is right for those stored bytes.
+- An outgoing file's blocks are all there, and have its declared length and checksum.
+- Until an upload is removed it loses no block, and until its verdict it loses no waiting packet. Neither changes unless it gains a useful packet.
+- A stored block never changes. An upload keeps its declaration, progress and verdict, and has a verdict just when it needs no more packets. These are also checked at every change.
+
+That starts from an empty data folder. Nothing checks that rows from an earlier version or a backup obey it.
+
+**What's served** from such data (src/reading.stet, src/outgoing.stet and src/cutting.stet):
+- The readable ranges are just the bytes of the solved blocks, without padding. A range is refused exactly when it's empty, goes past the end or touches another block. Otherwise it's those stored bytes.
+- A whole file is served only if it's complete, and what's served has the declared length and SHA-256.
+- An outgoing file's blocks are the bytes that were offered. Each of its packets is well formed, and is the exclusive-or of just the stored blocks that it names.
+
+**Checked at run time.** No proof follows a solver through the cache, or from reading the rows to the change that saves the batch. So that a batch starts from the right solver is only tested, and the proofs about the stored data rest on these checks instead. If one fails, the request gets 500 and saves nothing.
+- On every batch, the solver has the upload's layout, progress and solved blocks, and the stored upload is the one that the batch started from.
+- Before a verdict is saved, the blocks that were stored earlier are compared with the solver's.
+- A new file's random id isn't in use.
+
+**Only tested:** the cache; that the routes pass these functions the right values and send their answers, with the summary and the pages of lists; that listed contradictions stay listed; that a saved change outlasts a crash; that about two spare outgoing packets are enough; and sign-in. The tests include crashes, power failures, a full disk and requests that race. They compare the solver, and the whole server across restarts, with a list of all possible small files. test/largest.py takes 64 MiB files through the built program. slow/hardest.py does that with the most blocks and dense packets, and is run by hand.
