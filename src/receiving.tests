@@ -181,3 +181,17 @@ test "a repeated idempotency key leaves no unsaved packet in memory" {
     expect aurora.send([[0, 1]]).json_at("outcomes") == `["useful"]`
   })
 }
+
+fn post_json(packets: [Text]) -> Reply {
+  file = json.encode(aurora.declaration())
+  client().post("/uploads/ice/packets", "\{\"file\":{file},\"packets\":[{packets.join(",")}]}")
+}
+
+test "a packet whose data was cut short doesn't take its batch with it" {
+  with_server(() => {
+    reply = post_json([`{"blocks":[0],"data":"YXVy"}`, `{"blocks":[1],"data":"b3J"}`])
+    expect reply.status() == 200
+    expect reply.json_at("outcomes") == `["useful","malformed"]`
+    expect client().get("/uploads/ice/bytes?from=0&to=3").body == "aur"
+  })
+}
