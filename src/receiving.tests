@@ -195,3 +195,75 @@ test "a packet whose data was cut short doesn't take its batch with it" {
     expect client().get("/uploads/ice/bytes?from=0&to=3").body == "aur"
   })
 }
+
+type Flaw =
+  | data_cut(CutAt)
+  | data_with_junk(Text)
+  | data_is(Junk)
+  | blocks_are(Junk)
+  | block_is(Junk)
+  | packet_is(Junk)
+  | no_data
+  | no_blocks
+  | other_field
+
+type CutAt = Int where 0 <= it < 4
+type Place = Int where 0 <= it <= 5
+
+// None of these is a packet, or any part of one.
+table Junk | json: Str {
+  null     | "null"
+  bool     | "true"
+  negative | "-1"
+  fraction | "0.5"
+  huge     | "18446744073709551616"
+  infinite | "1e999"
+  word     | `"0"`
+  nested   | "[[0]]"
+  object   | `{}`
+}
+
+fn flawed_packet(flaw: Flaw) -> Text {
+  match flaw {
+    :data_cut(at) => packet_json("[0]", json.quote("YXVy"[..at]))
+    :data_with_junk(text) => packet_json("[0]", json.quote("YXVy*{text}"))
+    :data_is(junk) => packet_json("[0]", junk.json)
+    :blocks_are(junk) => packet_json(junk.json, `"YXVy"`)
+    :block_is(junk) => packet_json("[{junk.json}]", `"YXVy"`)
+    :packet_is(junk) => junk.json
+    :no_data => `{"blocks":[0]}`
+    :no_blocks => `{"data":"YXVy"}`
+    :other_field => `{"blocks":[0],"data":"YXVy","weights":[2]}`
+  }
+}
+
+fn packet_json(blocks: Str, data: Str) -> Text { "\{\"blocks\":{blocks},\"data\":{data}}" }
+
+test "whatever is wrong with some packets, the others rebuild the file" (
+  flaws: List<(Place, Flaw)>,
+) {
+  var packets = tangle.map(blocks => json.encode(aurora.packet(blocks)))
+  var outcomes = tangle.map(_ => Outcome.useful.name)
+  for (at, flaw) in flaws {
+    packets.insert(at, flawed_packet(flaw))
+    outcomes.insert(at, Outcome.malformed.name)
+  }
+
+  with_server(() => {
+    reply = post_json(packets)
+    expect reply.status() == 200
+    expect reply.json_at("outcomes") == json.encode(outcomes)
+    expect reply.int_at("upload.packets.malformed") == flaws.size
+    expect client().get("/uploads/ice/content").bytes() == aurora.bytes
+  })
+}
+
+test "a batch that isn't JSON, or has too many packets, is refused whole" {
+  with_server(() => {
+    good = json.encode(aurora.packet([0]))
+    expect post_json([good, `{"blocks":[`]).status() == 400
+    expect post_json(List.filled(4097, good)).status() == 400
+    expect client().get("/uploads/ice").status() == 404
+    expect post_json(List.filled(4096, good)).int_at("upload.packets.redundant") == 4095
+  })
+}
