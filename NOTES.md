@@ -15,7 +15,7 @@
 7. A packet of an outgoing file is the exclusive-or of just the blocks that it names.
 
 ## Other rules
-- A packet is malformed if it names no block, names one twice or outside the file, or has data of the wrong size. The rest of its batch still counts.
+- A packet is malformed if it names no block, names one twice or outside the file, has data of the wrong size, or isn't just a list of `blocks` and base64 `data`. The rest of its batch still counts.
 - A batch whose declaration differs from the one that its name already has gets 409, and none of its packets count.
 - Packets that arrive after the verdict are still judged redundant or contradictory, and the verdict stands.
 - Every contradictory packet is counted and reported to its sender. Only an upload's first 1,000 are listed.

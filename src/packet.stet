@@ -13,6 +13,26 @@ pub type Packets = List<Packet> where it.size <= max_batch_packets, "has too man
 // Every batch carries the declaration, so it doesn't matter which of them arrives first.
 pub data Batch is Json { file: Declaration, packets: Packets = [] }
 
+pub type RawPackets = List<json.RawJson> where it.size <= max_batch_packets, "has too many packets"
+
+// A batch as it arrives. Its packets are read one by one, so that a damaged one spoils no other.
+pub data RawBatch is Json { file: Declaration, packets: RawPackets = [] }
+
+pub fn RawBatch.read_packets(self) -> List<Packet> { @packets.map(raw => read_packet(raw)) }
+
+// Reads by the same rules as the rest of a request. What can't be read becomes a packet that names
+// no block, which is malformed in any file.
+fn read_packet(raw: json.RawJson) -> Packet {
+  json.decode_known<Packet>(
+    raw.text(),
+    :known,
+    accepts_quoted_numbers: false,
+    accepts_null_as_empty: false,
+  ) catch _ {
+    Packet { blocks: [], data: [] }
+  }
+}
+
 // Any file that a sender might have, for claims.
 pub spec data File { blocks: List<List<u8>> }
 

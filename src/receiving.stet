@@ -8,7 +8,7 @@ import server/slots
 import server/store
 import server/verbs { Verbs }
 import ./declaration { Name }
-import ./packet { Batch }
+import ./packet { RawBatch }
 import ./restoring
 import ./solver { Outcome, Solver }
 import ./solver_cache { Solvers }
@@ -35,12 +35,12 @@ pub fn add_routes(edit router: http.Router<Text>) {
 
 data Receipt is Json { outcomes: List<Outcome>, upload: Summary }
 
-fn receive(caller: SignedIn<Text>, request: Request, name: Name, batch: Batch) -> Response {
+fn receive(caller: SignedIn<Text>, request: Request, name: Name, batch: RawBatch) -> Response {
   slots.run_when_free(name, () => 1, max_wait_for_turn, () => apply(caller, request, name, batch))
     else fail error.unavailable("the upload is busy", code: "busy")
 }
 
-fn apply(caller: SignedIn<Text>, request: Request, name: Name, batch: Batch) -> Response {
+fn apply(caller: SignedIn<Text>, request: Request, name: Name, batch: RawBatch) -> Response {
   // Nothing is answered for, or put in the cache, until it's saved.
   claim if succeeds { saved_state.Database.write returned _ }
   claim before Solvers.keep(_, _, _) {
@@ -56,7 +56,7 @@ fn apply(caller: SignedIn<Text>, request: Request, name: Name, batch: Batch) -> 
   }
 
   solver = Solvers.find(upload.id, upload.useful) else restore(request, saved, upload)
-  step = request.compute(() => advance(upload, solver.value, batch.packets))
+  step = request.compute(() => advance(upload, solver.value, batch.read_packets()))
   response = database.write(request, caller, (state, tx) => {
     // Batches take turns, but a removal doesn't, and an earlier change may outlive its request.
     if state.uploads.get(name) != before {

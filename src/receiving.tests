@@ -196,6 +196,12 @@ test "a packet whose data was cut short doesn't take its batch with it" {
   })
 }
 
+test "a block's number may be written with a point" {
+  with_server(() => {
+    expect post_json([`{"blocks":[0.0],"data":"YXVy"}`]).json_at("outcomes") == `["useful"]`
+  })
+}
+
 type Flaw =
   | data_cut(CutAt)
   | data_with_junk(Text)
