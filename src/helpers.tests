@@ -2,7 +2,7 @@
 import codec
 import json
 import sha256
-import server/scenarios { Reply, TestClient, as_user, power_loss, start }
+import server/scenarios { Reply, TestClient, as_user, power_loss, start, write_bytes_until }
 import ./declaration { Declaration }
 import ./main
 import ./packet { Batch, Packet }
@@ -16,6 +16,29 @@ pub fn with_server(scenario: fn()) {
 pub fn client() -> TestClient {
   as_user("base").with_header("authorization", "Bearer {token}")
 }
+
+// Sends a request whose link goes silent for `gap`, after `sent_first` bytes of its body. Returns
+// the first line of the response.
+pub fn call_with_gap(method: Str, path: Str, body: [u8], sent_first: Size, gap: Duration) -> Text {
+  head = [
+    "{method} {path} HTTP/1.1",
+    "host: 127.0.0.1",
+    "authorization: Bearer {token}",
+    "content-type: application/json",
+    "content-length: {body.size}",
+  ].join("\r\n")
+
+  early = write_bytes_until("link", concat([head, "\r\n\r\n", body[..sent_first]]), gap, has_line)
+  reply = if has_line(early) {
+    early
+  } else {
+    write_bytes_until("link", body[sent_first..], 1m, has_line)
+  }
+
+  reply.body.cut('\r').0
+}
+
+fn has_line(reply: Reply) -> Bool { reply.body.contains("\r\n") }
 
 pub fn restart() {
   power_loss()

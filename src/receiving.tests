@@ -1,6 +1,6 @@
 import tasks
 import server/scenarios { Reply, anonymous, kill, set_disk_fault, start, wait }
-import ./helpers { aurora, client, restart, with_server }
+import ./helpers { aurora, call_with_gap, client, restart, with_server }
 import ./packet { Batch }
 
 with scenarios
@@ -271,5 +271,14 @@ test "a batch that isn't JSON, or has too many packets, is refused whole" {
     expect post_json(List.filled(4097, good)).status() == 400
     expect client().get("/uploads/ice").status() == 404
     expect post_json(List.filled(4096, good)).int_at("upload.packets.redundant") == 4095
+  })
+}
+
+test "a batch outlasts 70 seconds of silence on the link" {
+  with_server(() => {
+    body = json.encode(Batch { file: aurora.declaration(), packets: [aurora.packet([0])] })
+    expect call_with_gap("POST", "/uploads/ice/packets", body, body.size - 1, 70s)
+      == "HTTP/1.1 200 OK"
+    expect client().get("/uploads/ice/bytes?from=0&to=3").body == "aur"
   })
 }
