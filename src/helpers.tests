@@ -2,7 +2,7 @@
 import codec
 import json
 import sha256
-import server/scenarios { Reply, TestClient, as_user, power_loss, start, write_bytes_until }
+import server/scenarios { Reply, TestClient, as_user, power_loss, start, wait, write_bytes_until }
 import ./declaration { Declaration }
 import ./main
 import ./packet { Batch, Packet }
@@ -17,28 +17,34 @@ pub fn client() -> TestClient {
   as_user("base").with_header("authorization", "Bearer {token}")
 }
 
-// Sends a request whose link goes silent for `gap`, after `sent_first` bytes of its body. Returns
-// the first line of the response.
-pub fn call_with_gap(method: Str, path: Str, body: [u8], sent_first: Size, gap: Duration) -> Text {
-  head = [
+fn request_head(method: Str, path: Str, body_size: Size) -> Text {
+  [
     "{method} {path} HTTP/1.1",
     "host: 127.0.0.1",
+    "connection: close",
     "authorization: Bearer {token}",
     "content-type: application/json",
-    "content-length: {body.size}",
+    "content-length: {body_size}",
+    "\r\n",
   ].join("\r\n")
-
-  early = write_bytes_until("link", concat([head, "\r\n\r\n", body[..sent_first]]), gap, has_line)
-  reply = if has_line(early) {
-    early
-  } else {
-    write_bytes_until("link", body[sent_first..], 1m, has_line)
-  }
-
-  reply.body.cut('\r').0
 }
 
-fn has_line(reply: Reply) -> Bool { reply.body.contains("\r\n") }
+// Sends a request whose link goes silent both ways for `gap`, after `sent_first` bytes of its body.
+// Returns the first line of the response, and its body.
+pub fn call_with_gap(
+  method: Str,
+  path: Str,
+  body: [u8],
+  sent_first: Size,
+  gap: Duration,
+) -> (Text, Text) {
+  first_part = concat([request_head(method, path, body.size), body[..sent_first]])
+  early = write_bytes_until("link", first_part, 0s, _ => true)
+  wait(gap)
+  late = write_bytes_until("link", body[sent_first..], 1m, _ => false)
+  response = early.body + late.body
+  (response.cut('\r').0, response.cut_text("\r\n\r\n").1 else "")
+}
 
 pub fn restart() {
   power_loss()

@@ -2,8 +2,8 @@
 // bits in each, and strikes out those that a packet rules out.
 import json
 import server/scenarios { kill, start }
-import ./helpers { Sample, client, restart, with_server }
-import ./packet { Packet }
+import ./helpers { Sample, call_with_gap, client, restart, with_server }
+import ./packet { Batch, Packet }
 import ./progress { Span, Status }
 import ./solver { Outcome }
 
@@ -186,4 +186,30 @@ test "each verdict agrees with that list, when a restart comes between any two p
     (0b0100, :intact),
   ]
   play(packets.flat_map(packet => [Action.send(:ice, [packet]), :power_cut]))
+}
+
+test "a request's body outlasts any silence of up to 15 minutes, wherever it falls" {
+  (method, path, expected) =
+    each(("POST", "/uploads/ice/packets", "200 OK"), ("PUT", "/outgoing/ice", "201 Created"))
+  body = json.encode(Batch { file: declared.declaration(), packets: [declared.packet([0])] })
+  sent_first = each(0, body.size / 2, body.size - 1)
+  gap = each(30s, 5m, 15m - 5s)
+  with_server(() => {
+    expect call_with_gap(method, path, body, sent_first, gap).0 == "HTTP/1.1 {expected}"
+  })
+}
+
+test "a large response outlasts such a silence too" {
+  with_server(() => {
+    _ = client().call_with_bytes("PUT", "/outgoing/ice?block_size=65536", "aurora")
+    (_, body) = call_with_gap("GET", "/outgoing/ice/packets?count=64", "", 0, 15m - 5s)
+    expect json.decode<Batch>(body).packets.size == 64
+  })
+}
+
+test "a sender that stays silent for longer is cut off" {
+  with_server(() => {
+    _ = call_with_gap("PUT", "/outgoing/ice", "aurora", 3, 16m)
+    expect client().get("/outgoing").int_at("outgoing.size") == 0
+  })
 }

@@ -277,8 +277,8 @@ test "a batch that isn't JSON, or has too many packets, is refused whole" {
 test "a batch outlasts 70 seconds of silence on the link" {
   with_server(() => {
     body = json.encode(Batch { file: aurora.declaration(), packets: [aurora.packet([0])] })
-    expect call_with_gap("POST", "/uploads/ice/packets", body, body.size - 1, 70s)
-      == "HTTP/1.1 200 OK"
+    (status, _) = call_with_gap("POST", "/uploads/ice/packets", body, body.size - 1, 70s)
+    expect status == "HTTP/1.1 200 OK"
     expect client().get("/uploads/ice/bytes?from=0&to=3").body == "aur"
   })
 }
