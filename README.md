@@ -30,7 +30,7 @@ This offers a file to the base, and then rebuilds it from its packets:
 
 ## The API
 
-A file is cut into blocks of `block_size` bytes, numbered from 0, and the last is padded with zeros. A *batch* has the file's declaration and some packets, whose `data` is in base64. Any batch may be the first, and sending one again does no harm. A batch that's cut off is lost whole, so keep them small on a bad link.
+A file is cut into blocks of `block_size` bytes, numbered from 0, and the last is padded with zeros. A *batch* has the file's declaration and some packets, whose `data` is in base64. Any batch may be the first, and sending one again does no harm. The link may go silent for 15 minutes in the middle of a body or a response, so have the proxy wait as long. A batch that's cut off, or is no longer JSON, is lost whole, so keep them small on a bad link.
 
 | Route | What it does |
 |-|-|

@@ -19,10 +19,16 @@ import ./state { database }
 // One packet can solve every block, and they're all saved in one change.
 const store_options = saved_state.Options { max_change_bytes: 2 * declaration.max_length }
 
+// A connection can survive a fade of the link, and TCP itself gives up after about this long.
+const max_silence = 15m
+
 fn add_routes(edit router: http.Router<Text>) {
-  receiving.add_routes(edit router)
-  reading.add_routes(edit router)
-  outgoing.add_routes(edit router)
+  router.with(http.Options { read_timeout: max_silence, write_timeout: max_silence }, group => {
+    receiving.add_routes(edit group)
+    reading.add_routes(edit group)
+    outgoing.add_routes(edit group)
+  })
+
   router.health("/healthz", () => true)
 }
 
