@@ -38,8 +38,11 @@ class Service:
             return reply.read()
 
     def send(self, name, file, packets):
-        body = json.dumps({"file": file, "packets": packets}, separators=(",", ":")).encode()
-        return json.loads(self.call("POST", f"/uploads/{name}/packets", body))
+        return json.loads(self.call("POST", f"/uploads/{name}/packets", batch_body(file, packets)))
+
+
+def batch_body(file, packets):
+    return json.dumps({"file": file, "packets": packets}, separators=(",", ":")).encode()
 
 
 class File:
