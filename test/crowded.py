@@ -37,5 +37,16 @@ def last_packets_after_restart(service):
         assert service.call("GET", f"/uploads/{name}/content") == content
 
 
+def backlogs(service):
+    """The cache is full by now, and each backlog's bodies take nearly all that's allowed."""
+    body = batch_body(file.declaration, [file.packet([n, n + 1]) for n in range(1500)])
+    batches = [post(name, body) for name in names]
+    offers = [("PUT", f"/outgoing/{name}", content) for name in names[:6]]
+    at_once(service, batches[:1] * 60)
+    at_once(service, batches * 5)
+    at_once(service, offers + batches)
+
+
 with Service() as service:
     last_packets_after_restart(service)
+    backlogs(service)
