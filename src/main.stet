@@ -15,6 +15,7 @@ import ./reading
 import ./receiving
 import ./solver_cache { SolverCache, Solvers }
 import ./state { database }
+import ./workroom
 
 // One packet can solve every block, and they're all saved in one change.
 const store_options = saved_state.Options { max_change_bytes: 2 * declaration.max_length }
@@ -37,7 +38,12 @@ fn main() {
   host = settings.host("HOST") else "127.0.0.1"
   port = settings.port("PORT") else 8080
   tokens = config.tokens_from_env("TOKENS")
-  http_config = http.Config { max_body: 65_536 }
+  http_config = http.Config {
+    max_body: 65_536,
+    max_body_memory: workroom.room_for_bodies(),
+    // A body may wait this long for room, and after a tenth of it, a silent sender has to give way.
+    queue_timeout: 2m,
+  }
 
   // Check the settings first, since opening the data may upgrade it, and that can't be undone.
   http_config.validate(host)

@@ -11,17 +11,23 @@ import ./mixer
 import ./packet { Batch, File, Packet, max_batch_packets }
 import ./paging { Paging }
 import ./state { database, Outgoing, State, others_stay_valid }
+import ./workroom
 
 // With this much in its packets, a batch is still small enough to be uploaded as it is.
 const max_batch_data = 4 << 20
+
+const publish_options = http.Options {
+  max_body: max_length,
+  memory: 1 << 30,
+  cpu: 10s,
+  time_limit: 30m,
+}
 
 pub fn add_routes(edit router: http.Router<Text>) {
   router.read("GET /outgoing", list)
   router.read("GET /outgoing/:name/packets", fetch)
   router.with(http.Options { cpu: 10s }, group => group.write("DELETE /outgoing/:name", remove))
-  router.with(http.Options { max_body: max_length, memory: 1 << 30, cpu: 10s }, group => {
-    group.write("PUT /outgoing/:name", publish)
-  })
+  router.with(publish_options, group => group.write("PUT /outgoing/:name", publish))
 }
 
 data Offer is Json { name: Text, file: Declaration, blocks: Size }
@@ -44,7 +50,21 @@ fn publish(
     fail error.bad_request("use a larger block_size", code: "too_many_blocks")
   }
 
-  cut = request.compute(() => Frozen.of(cutting.cut(body.bytes, block_size)))
+  // The bytes are copied into blocks, then into rows, and then into the store's journal and tables.
+  workroom.run(
+    4 * body.bytes.size,
+    () => cut_and_save(caller, request, name, body.bytes, block_size),
+  )
+}
+
+fn cut_and_save(
+  caller: SignedIn<Text>,
+  request: Request,
+  name: Name,
+  bytes: [u8],
+  block_size: BlockSize,
+) -> Response {
+  cut = request.compute(() => Frozen.of(cutting.cut(bytes, block_size)))
   file = cut.file
   database.write(request, caller, (state, tx) => {
     if state.outgoing.get(name) is some(earlier) {

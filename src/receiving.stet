@@ -10,11 +10,12 @@ import server/verbs { Verbs }
 import ./declaration { Name }
 import ./packet { RawBatch }
 import ./restoring
-import ./solver { Outcome, Solver }
+import ./solver { Outcome, Solver, rough_bytes }
 import ./solver_cache { Solvers }
 import ./state { database, State, Upload }
 import ./step { advance }
 import ./uploads { Summary }
+import ./workroom
 
 // A batch that has crossed the link is costly to send again, so it's worked on even if its sender
 // has gone, and may wait long for its turn.
@@ -22,11 +23,9 @@ const batch_options = http.Options {
   max_body: 8 << 20,
   memory: 1 << 30,
   cpu: 10s,
-  time_limit: 30m,
+  time_limit: 1h,
   slow: :finish,
 }
-
-const max_wait_for_turn = 15m
 
 pub fn add_routes(edit router: http.Router<Text>) {
   router.with(batch_options, group => group.write("POST /uploads/:name/packets", receive))
@@ -35,9 +34,28 @@ pub fn add_routes(edit router: http.Router<Text>) {
 
 data Receipt is Json { outcomes: List<Outcome>, upload: Summary }
 
-fn receive(caller: SignedIn<Text>, request: Request, name: Name, batch: RawBatch) -> Response {
-  slots.run_when_free(name, () => 1, max_wait_for_turn, () => apply(caller, request, name, batch))
-    else fail error.unavailable("the upload is busy", code: "busy")
+// The batch isn't parsed until its turn, so one that's waiting holds no more than its body.
+fn receive(
+  caller: SignedIn<Text>,
+  request: Request,
+  name: Name,
+  body: http.Body,
+  batch: http.Later<RawBatch>,
+) -> Response {
+  slots.run_when_free(name, () => 1, workroom.max_wait, () => {
+    workroom.run(
+      bytes_to_apply(name, body.bytes.size),
+      () => apply(caller, request, name, batch.read()),
+    )
+  }) else fail error.unavailable("the upload is busy", code: "busy")
+}
+
+// Estimates the memory that a batch needs. An earlier packet may be held four times over: in the
+// solver, its copy, the new rows and the store's journal. A new one has to be parsed as well.
+fn bytes_to_apply(name: Name, body_size: Size) -> Size {
+  upload = database.state().uploads.get(name)
+  earlier = upload.map(it => rough_bytes(it.file, it.useful)) else 0
+  4 * earlier + 8 * body_size
 }
 
 fn apply(caller: SignedIn<Text>, request: Request, name: Name, batch: RawBatch) -> Response {
@@ -72,7 +90,7 @@ fn apply(caller: SignedIn<Text>, request: Request, name: Name, batch: RawBatch) 
 
   // A repeated idempotency key gets the first response, and this step is then not saved.
   if not response.is_repeat {
-    Solvers.keep(upload.id, step.solver, step.solver.rough_bytes())
+    Solvers.keep(upload.id, step.solver, rough_bytes(upload.file, step.upload.useful))
   }
 
   response

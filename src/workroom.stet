@@ -1,0 +1,24 @@
+// Shares out the server's memory, since a server that runs short of it drops the requests that it's
+// working on. That starts at about two thirds of the limit, and the cache of solvers needs some
+// too.
+import error
+import runtime
+import server/slots
+
+// What has crossed the link is costly to send again, so it may wait long for its turn.
+pub const max_wait = 15m
+
+// README.md asks for this much.
+const least_memory = 2 << 30
+
+fn memory_limit() -> Size { runtime.read(:memory_limit) else least_memory }
+
+// Returns how much all large request bodies and responses may take together.
+pub fn room_for_bodies() -> Size { memory_limit() / 8 }
+
+// Runs `work` once there's room for about this many bytes.
+pub fn run<R>(bytes: Size, work: fn() -> R fails error.Error) -> R {
+  // No upload's name has a space, so this key is apart from theirs.
+  slots.run_when_free_by_size("work room", bytes, memory_limit() / 4, max_wait, work)
+    else fail error.unavailable("the server is busy", code: "busy")
+}
