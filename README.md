@@ -70,7 +70,8 @@ The proofs take the libraries' word for tables, bit sets and SHA-256. They're ab
 **Saving and restoring** (src/uploads.stet, src/restoring.stet and src/receiving.stet):
 - A new upload's rows say just what its solver knows. If they did before a batch, they do after it, although some useful packets aren't stored.
 - Restoring from such rows doesn't give up, and makes a solver that allows the same files and has the same progress.
-- A batch is answered for, and its solver is cached, only after the store has accepted its change.
+- A batch is answered for, and its solver is cached, only after the store has accepted its change. That this change is the one that saves the batch is only tested.
+- Saving a batch drops no other file. Removing an upload, or an outgoing file (src/outgoing.stet), takes it and its blocks away, and no other file.
 
 **The stored data,** after every change by any route (`State.rules` in src/state.stet):
 - An upload's stored blocks are just those that it lists as solved. If it has a verdict, they're all there, and the verdict is right for those stored bytes.

@@ -172,6 +172,12 @@ fn withdraw(edit state: State, name: Str, outgoing: Outgoing) {
     if id != outgoing.id { state.has_same_rows(old state, id) }
   }
 
+  // This file is gone, and no other is.
+  claim state.outgoing.row(name) is none
+  claim every n: Int { state.blocks.row((outgoing.id, n)) is none }
+  claim state.outgoing.differs_only_at((old state).outgoing, name)
+  claim identical(state.uploads, (old state).uploads)
+
   _ = state.blocks.remove_range(:under(outgoing.id))
   state.outgoing.remove(name)
   prove if (old state).is_valid() { state.is_valid() } by {

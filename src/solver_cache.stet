@@ -18,6 +18,8 @@ pub fn SolverCache.new() -> SolverCache { SolverCache {} }
 
 // An upload only ever gains packets, so a solver with as many as were saved has the same ones.
 pub fn SolverCache.find(edit self, id: Uuid, useful_packets: Size) -> Frozen<Solver>? {
+  claim if result is some(found) { found.rank == useful_packets }
+
   solver = try @solvers.get(id)
   if solver.rank == useful_packets { solver } else { none }
 }

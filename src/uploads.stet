@@ -23,6 +23,10 @@ pub data Summary is Json {
 pub data Counts { useful: Size, redundant: Size, contradictory: Size, malformed: Size }
 
 pub fn summary(name: Str, upload: Upload) -> Summary {
+  // Only useful packets bring down the number that the base is asked for.
+  claim result.packets_needed + upload.useful == upload.file.block_count()
+  claim result.status == upload.status
+
   Upload { file, status, useful, redundant, contradictory, malformed, .. } = upload
   Summary {
     name,
@@ -48,6 +52,10 @@ pub proof fn starts_with_nothing(state: State, id: Uuid, file: Declaration, solv
 pub fn save(edit state: State, name: Str, step: Step, now: Moment) {
   claim state.uploads.row(name) == step.upload
   claim if (old state).is_valid() { state.is_valid() }
+
+  // No other file is changed or dropped.
+  claim state.uploads.differs_only_at((old state).uploads, name)
+  claim identical(state.outgoing, (old state).outgoing)
 
   // If the rows said what the solver knew before the batch, they now say what it knows after it.
   claim if (old state).holds(step.old_upload, step.old_solver) {
@@ -164,6 +172,11 @@ fn save_waiting(edit state: State, step: Step) {
 
 pub fn remove(edit state: State, name: Str, upload: Upload) {
   claim if (old state).is_valid() and (old state).uploads.row(name) == upload { state.is_valid() }
+
+  // This upload is gone, and no other file is.
+  claim state.uploads.row(name) is none and state.has_no_rows_under(upload.id)
+  claim state.uploads.differs_only_at((old state).uploads, name)
+  claim identical(state.outgoing, (old state).outgoing)
 
   _ = state.blocks.remove_range(:under(upload.id))
   _ = state.waiting.remove_range(:under(upload.id))
