@@ -1,9 +1,12 @@
 # Notes
 
 ## Open questions about the spec
-- **Who may call?** The spec names the base and the scientists, and no accounts. One forged packet can spoil a file, so every route needs a token. Any token may use any route.
-- **Which of two contradictory packets is wrong?** The packets can't say. The earlier ones stand, and the later one is reported and left out. If an earlier one was the bad one, the file ends with a wrong length or checksum, and has to be sent again.
+- **Who may call?** The spec names the base and the scientists, and no accounts. One forged packet can spoil a file, so every route but /healthz needs a token. Any token may use any route, so a scientist's can remove or spoil an upload. The alternative is tokens that can only read.
+- **Which of two contradictory packets is wrong?** The packets can't say. The earlier ones stand, and the later one is reported and left out. If an earlier one was the bad one, the file ends with a wrong length or checksum, however many good spares came. It then has to be removed and sent again. The alternative is a checksum on each packet, which the uploader would have to add.
 - **What is "the length" of a file that comes in whole blocks?** The last block is padded with zeros. A file has the wrong length if anything else follows its declared end.
+- **Should the first packets of a batch that's cut off count?** They don't, and nor do those of a batch that's no longer JSON. The alternative is a body with a packet on each line, read as it comes, behind a proxy that doesn't buffer it.
+- **How long may the link be silent within a request?** The service waits 15 minutes.
+- **Should an `idempotency-key` outlast its upload's removal?** It does, for a day. So a file that's sent again under the same keys gets the old receipts, and nothing is stored. The alternative is to ignore the keys, and count each repeat as redundant.
 
 ## Rules that must always hold
 1. A file is rebuilt as soon as the packets that arrived determine every block, whatever their order. Nobody is asked for a particular piece.
@@ -20,7 +23,7 @@
 - Packets that arrive after the verdict are still judged redundant or contradictory, and the verdict stands.
 - Every contradictory packet is counted and reported to its sender. Only an upload's first 1,000 are listed.
 - A batch that's sent again adds to the counts of redundant, contradictory and malformed packets, unless it repeats an `idempotency-key`.
-- A batch that arrives after its upload was removed starts a new one.
+- A batch that arrives after its upload was removed starts a new one, unless it repeats such a key.
 - An empty file is judged as soon as it's declared, and has no packets.
 - An outgoing file is never replaced. Offering the same one again is fine, and another under its name gets 409.
 - An outgoing batch has at most 4 MiB of data, so it may have fewer packets than were asked for.

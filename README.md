@@ -46,7 +46,7 @@ A file is cut into blocks of `block_size` bytes, numbered from 0, and the last i
 | `GET /outgoing/NAME/packets?count=64` | A batch of new random packets. A receiver that uses elimination needs about two more than the file has blocks |
 | `DELETE /outgoing/NAME` | Withdraws a file |
 
-Lists take `limit` and `cursor`, which is the last page's `next`. An error looks like `{"error": "not_readable", "message": "…"}`. After a 503, send the request again.
+Lists take `limit` and `cursor`, which is the last page's `next`. An error looks like `{"error": "not_readable", "message": "…"}`. After any 5xx, send the request again.
 
 A name has up to 200 letters, digits, dots, hyphens and underscores. A file may have 64 MiB, in up to 16,384 blocks of up to 64 KiB. A batch may have 4,096 packets and 8 MiB. Fewer blocks are quicker: 64 MiB takes a second or two to solve in 1,024 blocks, and one or two minutes in 16,384, spread over its batches. The first batch of an unfinished upload after a restart repeats that work. So does one whose upload has dropped out of the cache, which holds the latest 1,000 uploads, or five of the largest.
 
@@ -91,4 +91,4 @@ That starts from an empty data folder. Nothing checks that rows from an earlier 
 - Before a verdict is saved, the blocks that were stored earlier are compared with the solver's.
 - A new file's random id isn't in use.
 
-**Only tested:** the cache; that the routes pass these functions the right values and send their answers, with the summary and the pages of lists; that listed contradictions stay listed; that a saved change outlasts a crash; that about two spare outgoing packets are enough; and sign-in. The tests include crashes, power failures, a full disk and requests that race. They compare the solver, and the whole server across restarts, with a list of all possible small files. test/largest.py takes 64 MiB files through the built program. slow/hardest.py does that with the most blocks and dense packets, and is run by hand.
+**Only tested:** the cache; reading packets from JSON, so that a damaged one spoils no other; waiting out a silent link; staying within memory; that the routes pass these functions the right values and send their answers, with the summary and the pages of lists; that listed contradictions stay listed; that a saved change outlasts a crash; that about two spare outgoing packets are enough; and sign-in. The tests include crashes, power failures, a full disk and requests that race. They compare the solver, and the whole server across restarts, with a list of all possible small files. test/largest.py takes 64 MiB files through the built program, and test/crowded.py sends it many at once in 2 GB. slow/hardest.py tries the most blocks and dense packets, and is run by hand.
