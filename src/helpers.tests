@@ -13,8 +13,9 @@ pub fn with_server(scenario: fn()) {
   scenarios.run(main.main, settings: ["TOKENS=base:{token}"], scenario)
 }
 
-pub fn client() -> TestClient {
-  as_user("base").with_header("authorization", "Bearer {token}")
+// It sends `key` as its idempotency key, unless that's empty.
+pub fn client(key: Str = "") -> TestClient {
+  as_user("base").with_header("authorization", "Bearer {token}").with_header("idempotency-key", key)
 }
 
 fn request_head(method: Str, path: Str, body_size: Size) -> Text {
@@ -56,6 +57,9 @@ pub data Sample { bytes: List<u8>, block_size: Int }
 // Its blocks are "aur", "ora", " at", " 03" and "h", with two zeros.
 pub const aurora = Sample { bytes: "aurora at 03h".bytes, block_size: 3 }
 
+// README.md's example. Its blocks are "au", "ro" and "ra".
+pub const sky = Sample { bytes: "aurora".bytes, block_size: 2 }
+
 pub fn Sample.declaration(self) -> Declaration {
   checksum = codec.hex(sha256.sha256(@bytes))
   Declaration { length: @bytes.size, block_size: @block_size, sha256: checksum }
@@ -77,10 +81,10 @@ pub fn Sample.damaged_packet(self, blocks: [Int]) -> Packet {
   packet
 }
 
-pub fn Sample.post(self, packets: [Packet], name: Str = "ice") -> Reply {
-  client().post("/uploads/{name}/packets", json.encode(Batch { file: @declaration(), packets }))
+pub fn Sample.post(self, packets: [Packet], name: Str = "ice", key: Str = "") -> Reply {
+  client(key).post("/uploads/{name}/packets", json.encode(Batch { file: @declaration(), packets }))
 }
 
-pub fn Sample.send(self, mixes: [List<Int>], name: Str = "ice") -> Reply {
-  @post(mixes.map(blocks => @packet(blocks)), name)
+pub fn Sample.send(self, mixes: [List<Int>], name: Str = "ice", key: Str = "") -> Reply {
+  @post(mixes.map(blocks => @packet(blocks)), name, key)
 }
