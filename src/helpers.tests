@@ -2,7 +2,7 @@
 import codec
 import json
 import sha256
-import server/scenarios { Reply, TestClient, as_user, power_loss, start, wait, write_bytes_until }
+import server/scenarios { Reply, TestClient, as_user, close, power_loss, start, wait, write_bytes_until }
 import ./declaration { Declaration }
 import ./main
 import ./packet { Batch, Packet }
@@ -18,16 +18,24 @@ pub fn client(key: Str = "") -> TestClient {
   as_user("base").with_header("authorization", "Bearer {token}").with_header("idempotency-key", key)
 }
 
-fn request_head(method: Str, path: Str, body_size: Size) -> Text {
-  [
+fn request_head(method: Str, path: Str, body_size: Size, more_headers: [u8] = "") -> List<u8> {
+  lines = [
     "{method} {path} HTTP/1.1",
     "host: 127.0.0.1",
     "connection: close",
     "authorization: Bearer {token}",
     "content-type: application/json",
     "content-length: {body_size}",
-    "\r\n",
-  ].join("\r\n")
+  ]
+  concat([lines.join("\r\n"), "\r\n", more_headers, "\r\n"])
+}
+
+// Sends header lines that `client` can't, each with its line ending, and returns the status.
+pub fn call_with_headers(method: Str, path: Str, headers: [u8], body: [u8]) -> Int {
+  request = concat([request_head(method, path, body.size, headers), body])
+  response = write_bytes_until("raw", request, 1m, _ => false).body
+  close("raw")
+  response.split(' ').get(1)?.to_int() else panic("a response has a status")
 }
 
 // Sends a request whose link goes silent both ways for `gap`, after `sent_first` bytes of its body.

@@ -3,7 +3,7 @@ import error
 import json { Json }
 import random { Rng }
 import uuid { Uuid }
-import server/http { Created, Request, Response, SignedIn }
+import server/http { Request, Response, SignedIn }
 import server/verbs { Verbs }
 import ./cutting { CutFile, has_all }
 import ./declaration { BlockSize, Declaration, Name, max_blocks, max_length }
@@ -64,17 +64,28 @@ fn cut_and_save(
   bytes: [u8],
   block_size: BlockSize,
 ) -> Response {
-  cut = request.compute(() => Frozen.of(cutting.cut(bytes, block_size)))
-  file = cut.file
-  database.write(request, caller, (state, tx) => {
-    if state.outgoing.get(name) is some(earlier) {
-      if earlier.file == file { return http.json_of(200, offer(name, file)) }
-      fail error.conflict("that name has another file", code: "different_file")
-    }
+  // Nothing is answered for until it's saved.
+  claim if succeeds { put_on_offer(name: name) returned _ }
 
-    save(edit state, name, uuid.v7(tx.now, Random.bytes(16)), cut.value)
-    Created(offer(name, file)).respond()
+  cut = request.compute(() => Frozen.of(cutting.cut(bytes, block_size)))
+  database.write(request, caller, (state, tx) => {
+    is_new = put_on_offer(edit state, name, cut.value, tx.now)
+    http.json_of(if is_new { 201 } else { 200 }, offer(name, cut.file))
   })
+}
+
+// Returns false if the file was on offer already.
+fn put_on_offer(edit state: State, name: Str, cut: CutFile, now: Moment) -> Bool {
+  claim if succeeds { state.outgoing.row(name)?.file == cut.file }
+  claim if succeeds { result == ((old state).outgoing.row(name) is none) }
+
+  if state.outgoing.get(name) is some(earlier) {
+    if earlier.file == cut.file { return false }
+    fail error.conflict("that name has another file", code: "different_file")
+  }
+
+  save(edit state, name, uuid.v7(now, Random.bytes(16)), cut)
+  true
 }
 
 fn save(edit state: State, name: Str, id: Uuid, cut: CutFile) {

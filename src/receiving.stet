@@ -60,6 +60,7 @@ fn bytes_to_apply(name: Name, body_size: Size) -> Size {
 
 fn apply(caller: SignedIn<Text>, request: Request, name: Name, batch: RawBatch) -> Response {
   // Nothing is answered for, or put in the cache, until it's saved.
+  claim if succeeds { uploads.save(name: name) returned _ }
   claim if succeeds { saved_state.Database.write returned _ }
   claim before Solvers.keep(_, _, _) {
     last saved_state.Database.write returned response and not response.is_repeat
