@@ -6,7 +6,6 @@
 - **What is "the length" of a file that comes in whole blocks?** The last block is padded with zeros. A file has the wrong length if anything else follows its declared end.
 - **Should the first packets of a batch that's cut off count?** They don't, and nor do those of a batch that's no longer JSON. The alternative is a body with a packet on each line, read as it comes, behind a proxy that doesn't buffer it.
 - **How long may the link be silent within a request?** The service waits 15 minutes.
-- **Should an `idempotency-key` outlast its upload's removal?** It does, for a day. So a file that's sent again under the same keys gets the old receipts, and nothing is stored. The alternative is to ignore the keys, and count each repeat as redundant.
 
 ## Rules that must always hold
 1. A file is rebuilt as soon as the packets that arrived determine every block, whatever their order. Nobody is asked for a particular piece.
@@ -16,14 +15,17 @@
 5. A range is shown as readable exactly when the packets determine it, and it holds the bytes that were sent.
 6. A packet that the service has answered for is never lost, even in a crash or a power failure.
 7. A packet of an outgoing file is the exclusive-or of just the blocks that it names.
+8. When a batch or an offer is answered with success, what the answer says was stored is stored, whatever was sent or removed before.
+9. A batch that's sent again never counts as progress twice in one upload.
 
 ## Other rules
 - A packet is malformed if it names no block, names one twice or outside the file, has data of the wrong size, or isn't just a list of `blocks` and base64 `data`. The rest of its batch still counts.
 - A batch whose declaration differs from the one that its name already has gets 409, and none of its packets count.
 - Packets that arrive after the verdict are still judged redundant or contradictory, and the verdict stands.
 - Every contradictory packet is counted and reported to its sender. Only an upload's first 1,000 are listed.
-- A batch that's sent again adds to the counts of redundant, contradictory and malformed packets, unless it repeats an `idempotency-key`.
-- A batch that arrives after its upload was removed starts a new one, unless it repeats such a key.
+- A batch that's sent again adds to the counts of redundant, contradictory and malformed packets.
+- A batch that arrives after its upload was removed starts a new one.
+- A removal's `idempotency-key` is remembered for a day if it removed something. Another removal under that key gets 409.
 - An empty file is judged as soon as it's declared, and has no packets.
 - An outgoing file is never replaced. Offering the same one again is fine, and another under its name gets 409.
 - An outgoing batch has at most 4 MiB of data, so it may have fewer packets than were asked for.

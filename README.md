@@ -48,6 +48,8 @@ A file is cut into blocks of `block_size` bytes, numbered from 0, and the last i
 
 Lists take `limit` and `cursor`, which is the last page's `next`. An error looks like `{"error": "not_readable", "message": "…"}`. After any 5xx, send the request again.
 
+An `idempotency-key` header makes no difference to a batch or an offer, which is judged against what's stored when its turn comes. A removal that repeats its key gets its first answer, and removes nothing more.
+
 A name has up to 200 letters, digits, dots, hyphens and underscores. A file may have 64 MiB, in up to 16,384 blocks of up to 64 KiB. A batch may have 4,096 packets and 8 MiB. Fewer blocks are quicker: 64 MiB takes a second or two to solve in 1,024 blocks, and one or two minutes in 16,384, spread over its batches. The first batch of an unfinished upload after a restart repeats that work. So does one whose upload has dropped out of the cache, which holds the latest 1,000 uploads, or five of the largest.
 
 Allow the server 2 GB of memory, which `STET_MEMORY` sets. With that much, the largest files are worked on one at a time. More lets it work on several, and serve more large downloads at once.
@@ -70,7 +72,8 @@ The proofs take the libraries' word for tables, bit sets and SHA-256. They're ab
 **Saving and restoring** (src/uploads.stet, src/restoring.stet and src/receiving.stet):
 - A new upload's rows say just what its solver knows. If they did before a batch, they do after it, although some useful packets aren't stored.
 - Restoring from such rows doesn't give up, and makes a solver that allows the same files and has the same progress.
-- A batch is answered for, and its solver is cached, only after the store has accepted its change. That this change is the one that saves the batch is only tested.
+- A batch is answered for, and its solver is cached, only after the store has accepted a change. Its receipt has the outcomes and summary that were handed to the store under that name, so it's never an earlier request's.
+- An offer (src/outgoing.stet) likewise succeeds only after the store has accepted a change, and its file has been stored under that name or found there.
 - Saving a batch drops no other file. Removing an upload, or an outgoing file (src/outgoing.stet), takes it and its blocks away, and no other file.
 
 **The stored data,** after every change by any route (`State.rules` in src/state.stet):
@@ -91,4 +94,4 @@ That starts from an empty data folder. Nothing checks that rows from an earlier 
 - Before a verdict is saved, the blocks that were stored earlier are compared with the solver's.
 - A new file's random id isn't in use.
 
-**Only tested:** the cache; reading packets from JSON, so that a damaged one spoils no other; waiting out a silent link; staying within memory; that the routes pass these functions the right values and send their answers, with the summary and the pages of lists; that listed contradictions stay listed; that a saved change outlasts a crash; that about two spare outgoing packets are enough; and sign-in. The tests include crashes, power failures, a full disk and requests that race. They compare the solver, and the whole server across restarts, with a list of all possible small files. test/largest.py takes 64 MiB files through the built program, and test/crowded.py sends it many at once in 2 GB. slow/hardest.py tries the most blocks and dense packets, and is run by hand.
+**Only tested:** the cache; that a key changes no batch's or offer's answer, and that a repeated removal removes nothing; reading packets from JSON, so that a damaged one spoils no other; waiting out a silent link; staying within memory; that the routes pass these functions the right values and send their answers, with the summary and the pages of lists; that listed contradictions stay listed; that a saved change outlasts a crash; that about two spare outgoing packets are enough; and sign-in. The tests include crashes, power failures, a full disk and requests that race. They compare the solver, and the whole server across restarts, with a list of all possible small files. test/largest.py takes 64 MiB files through the built program, and test/crowded.py sends it many at once in 2 GB. slow/hardest.py tries the most blocks and dense packets, and is run by hand.

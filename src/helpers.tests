@@ -2,7 +2,9 @@
 import codec
 import json
 import sha256
-import server/scenarios { Reply, TestClient, as_user, close, power_loss, start, wait, write_bytes_until }
+import server/scenarios {
+  Reply, TestClient, as_user, close, power_loss, start, wait, write_bytes_until,
+}
 import ./declaration { Declaration }
 import ./main
 import ./packet { Batch, Packet }

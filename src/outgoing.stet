@@ -4,6 +4,7 @@ import json { Json }
 import random { Rng }
 import uuid { Uuid }
 import server/http { Request, Response, SignedIn }
+import server/saved_state
 import server/verbs { Verbs }
 import ./cutting { CutFile, has_all }
 import ./declaration { BlockSize, Declaration, Name, max_blocks, max_length }
@@ -65,13 +66,14 @@ fn cut_and_save(
   block_size: BlockSize,
 ) -> Response {
   // Nothing is answered for until it's saved.
+  claim if succeeds { saved_state.Database.change returned _ }
   claim if succeeds { put_on_offer(name: name) returned _ }
 
   cut = request.compute(() => Frozen.of(cutting.cut(bytes, block_size)))
-  database.write(request, caller, (state, tx) => {
-    is_new = put_on_offer(edit state, name, cut.value, tx.now)
-    http.json_of(if is_new { 201 } else { 200 }, offer(name, cut.file))
-  })
+
+  // Unlike `write`, this ignores an idempotency key, whose first answer may no longer be true.
+  is_new = database.change(caller, (state, tx) => put_on_offer(edit state, name, cut.value, tx.now))
+  http.json_of(if is_new { 201 } else { 200 }, offer(name, cut.file))
 }
 
 // Returns false if the file was on offer already.

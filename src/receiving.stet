@@ -41,7 +41,7 @@ fn receive(
   name: Name,
   body: http.Body,
   batch: http.Later<RawBatch>,
-) -> Response {
+) -> Receipt {
   slots.run_when_free(name, () => 1, workroom.max_wait, () => {
     workroom.run(
       bytes_to_apply(name, body.bytes.size),
@@ -58,12 +58,18 @@ fn bytes_to_apply(name: Name, body_size: Size) -> Size {
   4 * earlier + 8 * body_size
 }
 
-fn apply(caller: SignedIn<Text>, request: Request, name: Name, batch: RawBatch) -> Response {
+fn apply(caller: SignedIn<Text>, request: Request, name: Name, batch: RawBatch) -> Receipt {
   // Nothing is answered for, or put in the cache, until it's saved.
-  claim if succeeds { uploads.save(name: name) returned _ }
-  claim if succeeds { saved_state.Database.write returned _ }
-  claim before Solvers.keep(_, _, _) {
-    last saved_state.Database.write returned response and not response.is_repeat
+  claim if succeeds { saved_state.Database.change returned _ }
+  claim before Solvers.keep(_, _, _) { last saved_state.Database.change returned _ }
+
+  // The receipt tells of the step that was saved under this name.
+  claim if succeeds {
+    any uploads.save(_, saved_name, step, _) returned _ {
+      saved_name == name
+        and result.outcomes == step.outcomes
+        and result.upload == uploads.summary(name, step.upload)
+    }
   }
 
   saved = database.state()
@@ -76,25 +82,19 @@ fn apply(caller: SignedIn<Text>, request: Request, name: Name, batch: RawBatch) 
 
   solver = Solvers.find(upload.id, upload.useful) else restore(request, saved, upload)
   step = request.compute(() => advance(upload, solver.value, batch.read_packets()))
-  response = database.write(request, caller, (state, tx) => {
+
+  // Unlike `write`, this ignores an idempotency key, whose first answer may no longer be true.
+  database.change(caller, (state, tx) => {
     // Batches take turns, but a removal doesn't, and an earlier change may outlive its request.
     if state.uploads.get(name) != before {
       fail error.unavailable("the upload changed meanwhile", code: "busy")
     }
 
     uploads.save(edit state, name, step, tx.now)
-    http.json_of(200, Receipt {
-      outcomes: step.outcomes,
-      upload: uploads.summary(name, step.upload),
-    })
   })
 
-  // A repeated idempotency key gets the first response, and this step is then not saved.
-  if not response.is_repeat {
-    Solvers.keep(upload.id, step.solver, rough_bytes(upload.file, step.upload.useful))
-  }
-
-  response
+  Solvers.keep(upload.id, step.solver, rough_bytes(upload.file, step.upload.useful))
+  Receipt { outcomes: step.outcomes, upload: uploads.summary(name, step.upload) }
 }
 
 fn restore(request: Request, saved: Frozen<State>, upload: Upload) -> Frozen<Solver> {

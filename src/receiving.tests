@@ -169,16 +169,16 @@ test "a batch that races a removal doesn't bring back the packets that were remo
   })
 }
 
-test "a repeated idempotency key leaves no unsaved packet in memory" {
+test "a batch that repeats a removed upload's key is saved, as well as held in memory" {
+  restarts = each(false, true)
   with_server(() => {
-    body = json.encode(Batch { file: aurora.declaration(), packets: [aurora.packet([0, 1])] })
-    keyed = client().with_header("idempotency-key", "first")
-    _ = keyed.post("/uploads/ice/packets", body)
+    _ = aurora.send([[0, 1]], key: "first")
     _ = client().delete("/uploads/ice")
     _ = aurora.send([])
-    expect keyed.post("/uploads/ice/packets", body).json_at("outcomes") == `["useful"]`
+    expect aurora.send([[0, 1]], key: "first").json_at("outcomes") == `["useful"]`
     _ = aurora.send([[2]])
-    expect aurora.send([[0, 1]]).json_at("outcomes") == `["useful"]`
+    if restarts { restart() }
+    expect aurora.send([[0, 1]]).json_at("outcomes") == `["redundant"]`
   })
 }
 
