@@ -1,6 +1,6 @@
 import tasks
 import server/scenarios { Reply, anonymous, kill, set_disk_fault, start, wait }
-import ./helpers { aurora, call_with_gap, client, restart, with_server }
+import ./helpers { Sample, aurora, call_with_gap, client, restart, sky, with_server }
 import ./packet { Batch }
 
 with scenarios
@@ -182,8 +182,8 @@ test "a batch that repeats a removed upload's key is saved, as well as held in m
   })
 }
 
-fn post_json(packets: [Text]) -> Reply {
-  file = json.encode(aurora.declaration())
+fn post_json(packets: [Text], sample: Sample = aurora) -> Reply {
+  file = json.encode(sample.declaration())
   client().post("/uploads/ice/packets", "\{\"file\":{file},\"packets\":[{packets.join(",")}]}")
 }
 
@@ -193,6 +193,24 @@ test "a packet whose data was cut short doesn't take its batch with it" {
     expect reply.status() == 200
     expect reply.json_at("outcomes") == `["useful","malformed"]`
     expect client().get("/uploads/ice/bytes?from=0&to=3").body == "aur"
+  })
+}
+
+test "a receipt says which packet is the first malformed one, and why" {
+  (unreadable, outside) = (`{"blocks":[1],"data":"b3J"}`, `{"blocks":[3],"data":"cm8="}`)
+  with_server(() => {
+    mixed = post_json([`{"blocks":[0],"data":"YXU="}`, unreadable, outside], sky)
+    expect mixed.json_at("outcomes") == `["useful","malformed","malformed"]`
+    expect mixed.int_at("first_malformed.packet") == 1
+    expect mixed.text_at("first_malformed.reason").contains("data")
+
+    alone = post_json([outside], sky)
+    expect alone.int_at("first_malformed.packet") == 0
+    expect alone.text_at("first_malformed.reason").contains("blocks")
+
+    sound = post_json([`{"blocks":[1],"data":"cm8="}`], sky)
+    expect sound.json_at("outcomes") == `["useful"]` and not sound.contains("first_malformed")
+    expect not client().get("/uploads/ice").contains("first_malformed")
   })
 }
 
