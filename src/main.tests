@@ -100,8 +100,14 @@ fn send(edit slot: Model?, site: Site, sent: [(Choice, Damage)]) {
   var model = slot.take() else Model {}
   packets = sent.map(((choice, damage)) => make_packet(choice, damage))
   expected = packets.map(packet => model.add(packet))
-  expect declared.post(packets, site.name).json_at("outcomes")
-    == json.encode(expected.map(it => it.name))
+  receipt = declared.post(packets, site.name)
+  expect receipt.json_at("outcomes") == json.encode(expected.map(it => it.name))
+  if expected.find(:malformed) is some(first) {
+    expect receipt.int_at("first_malformed.packet") == first
+  } else {
+    expect not receipt.contains("first_malformed")
+  }
+
   slot = model
 }
 

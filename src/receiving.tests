@@ -230,6 +230,10 @@ type Flaw =
   | no_data
   | no_blocks
   | other_field
+  | data_too_long
+  | blocks_empty
+  | block_past_end
+  | block_twice
 
 type CutAt = Int where 0 <= it < 4
 type Place = Int where 0 <= it <= 5
@@ -258,7 +262,32 @@ fn flawed_packet(flaw: Flaw) -> Text {
     :no_data => `{"blocks":[0]}`
     :no_blocks => `{"data":"YXVy"}`
     :other_field => `{"blocks":[0],"data":"YXVy","weights":[2]}`
+    :data_too_long => packet_json("[0]", `"YXVybw=="`)
+    :blocks_empty => packet_json("[]", `"YXVy"`)
+    :block_past_end => packet_json("[0,5]", `"YXVy"`)
+    :block_twice => packet_json("[0,1,0]", `"YXVy"`)
   }
+}
+
+fn fields_at_fault(flaw: Flaw) -> List<Text> {
+  match flaw {
+    :data_cut(_) | :data_with_junk(_) | :data_is(_) => ["data"]
+    :no_data | :data_too_long => ["data"]
+    :blocks_are(_) | :block_is(_) => ["blocks"]
+    :no_blocks | :blocks_empty | :block_past_end | :block_twice => ["blocks"]
+    :other_field => ["weights"]
+    :packet_is(:object) => ["blocks"]  // It's the first of the two that are missing.
+    :packet_is(_) => []
+  }
+}
+
+// Expects the receipt to point to this packet, and to name its bad field and no other.
+fn expect_explained(receipt: Reply, at: Int, flaw: Flaw) {
+  expect receipt.int_at("first_malformed.packet") == at
+  reason = receipt.text_at("first_malformed.reason")
+  expect 1 <= reason.char_count() <= 200
+  fields: List<Text> = ["blocks", "data", "weights"]
+  expect fields.filter(field => reason.contains(field)) == fields_at_fault(flaw)
 }
 
 fn packet_json(blocks: Str, data: Str) -> Text { "\{\"blocks\":{blocks},\"data\":{data}}" }
@@ -279,6 +308,45 @@ test "whatever is wrong with some packets, the others rebuild the file" (
     expect reply.json_at("outcomes") == json.encode(outcomes)
     expect reply.int_at("upload.packets.malformed") == flaws.size
     expect client().get("/uploads/ice/content").bytes() == aurora.bytes
+  })
+}
+
+test "whatever is wrong with some packets, the receipt explains the first" (
+  flaws: List<(Place, Flaw)>,
+) {
+  var sent = List<Flaw?>.filled(5, none)
+  for (at, flaw) in flaws { sent.insert(at, flaw) }
+  good = json.encode(aurora.packet([0]))
+  with_server(() => {
+    receipt = post_json(sent.map(slot => slot.map(flaw => flawed_packet(flaw)) else good))
+    for at, slot in sent {
+      if slot is some(flaw) { return expect_explained(receipt, at, flaw) }
+    }
+
+    expect receipt.status() == 200 and not receipt.contains("first_malformed")
+  })
+}
+
+test "each kind of flaw is explained" {
+  var flaws: List<Flaw> = [:no_data, :no_blocks, :other_field, :data_too_long]
+  flaws.extend([:blocks_empty, :block_past_end, :block_twice, :data_with_junk("")])
+  for at in 0..4 { flaws.push(:data_cut(at)) }
+  for junk in Junk.all {
+    flaws.extend([:data_is(junk), :blocks_are(junk), :block_is(junk), :packet_is(junk)])
+  }
+
+  with_server(() => {
+    for flaw in flaws {
+      expect_explained(post_json([flawed_packet(flaw), "null"]), 0, flaw)
+    }
+  })
+}
+
+test "a reason stays within 200 characters, however long the name of the field at fault" {
+  name = "weights" + each("s", "é", "🛰", `\"`, `\u0001`).repeat(each(90, 200, 5000))
+  with_server(() => {
+    packet = "\{\"blocks\":[0],\"data\":\"YXVy\",\"{name}\":1}"
+    expect_explained(post_json([packet]), 0, :other_field)
   })
 }
 
