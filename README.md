@@ -46,6 +46,8 @@ A file is cut into blocks of `block_size` bytes, numbered from 0, and the last i
 | `GET /outgoing/NAME/packets?count=64` | A batch of new random packets. A receiver that uses elimination needs about two more than the file has blocks |
 | `DELETE /outgoing/NAME` | Withdraws a file |
 
+If a batch has malformed packets, its receipt also explains the first, as in `"first_malformed": {"packet": 1, "reason": "\"data\" must be a string in base64"}`. `packet` is its place in the batch, from 0. The reason has at most 200 characters, and names the field at fault if there is one. It isn't stored.
+
 Lists take `limit` and `cursor`, which is the last page's `next`. An error looks like `{"error": "not_readable", "message": "…"}`. After any 5xx, send the request again.
 
 An `idempotency-key` header makes no difference to a batch or an offer, which is judged against what's stored when its turn comes. A removal that repeats its key gets its first answer, and removes nothing more.
@@ -66,6 +68,7 @@ The proofs take the libraries' word for tables, bit sets and SHA-256. They're ab
 
 **A batch** (src/step.stet):
 - Each packet gets the right outcome, given the useful ones before it, and adds one to that outcome's count. The contradictory ones are listed in order, up to an upload's first 1,000.
+- The receipt has `first_malformed` just when a packet is malformed, and it gives the first one's place and at most 200 characters (src/receiving.stet). What's found wrong with a packet that could be read is true of it (src/packet.stet). Putting that into words, and explaining one that couldn't be read, are only tested.
 - Afterward the upload's progress and solved blocks are its solver's. It gets its verdict as soon as every block is determined, and no solved block changes.
 - If all of the packets are true of one file, that file is never ruled out, and none is called contradictory.
 

@@ -18,18 +18,35 @@ pub type RawPackets = List<json.RawJson> where it.size <= max_batch_packets, "ha
 // A batch as it arrives. Its packets are read one by one, so that a damaged one spoils no other.
 pub data RawBatch is Json { file: Declaration, packets: RawPackets = [] }
 
-pub fn RawBatch.read_packets(self) -> List<Packet> { @packets.map(raw => read_packet(raw)) }
+// What can't be read becomes a packet that names no block, which is malformed in any file.
+pub fn RawBatch.read_packets(self) -> List<Packet> {
+  @packets.map(raw => read_packet(raw) catch _ { Packet { blocks: [], data: [] } })
+}
 
-// Reads by the same rules as the rest of a request. What can't be read becomes a packet that names
-// no block, which is malformed in any file.
+// Reads by the same rules as the rest of a request.
 fn read_packet(raw: json.RawJson) -> Packet {
   json.decode_known<Packet>(
     raw.text(),
     :known,
     accepts_quoted_numbers: false,
     accepts_null_as_empty: false,
-  ) catch _ {
-    Packet { blocks: [], data: [] }
+  )
+}
+
+// Returns none if the packet at this place is well formed. A field at fault comes first.
+pub fn RawBatch.why_malformed(self, at: Size) -> Text? {
+  packet = read_packet(@packets[at]) catch stop {
+    is_about_field = stop.unknown or not stop.error.path.is_empty()
+    subject = if is_about_field { "\"{stop.error.path}\"" } else { "the packet" }
+    return "{subject} {stop.error.reason.unquoted()}"
+  }
+
+  match try packet.misfit(@file.block_count(), @file.block_size) {
+    :wrong_size =>
+      "\"data\" has {packet.data.size.with_noun("byte", "bytes")}, not {@file.block_size}"
+    :no_block => "\"blocks\" is empty"
+    :outside(block) => "\"blocks\" names block {block}, which is outside the file"
+    :twice(block) => "\"blocks\" names block {block} twice"
   }
 }
 
@@ -94,16 +111,36 @@ pub spec fn is_ascending(numbers: [Int]) -> Bool {
 pub fn Packet.is_well_formed(self, block_count: Size, block_size: Size) -> Bool {
   claim result == @has_shape(block_count, block_size)
 
-  if @data.size != block_size or @blocks.is_empty() { return false }
+  @misfit(block_count, block_size) is none
+}
+
+type Misfit = wrong_size | no_block | outside(Int) | twice(Int)
+
+fn Packet.misfit(self, block_count: Size, block_size: Size) -> Misfit? {
+  claim (result is none) == @has_shape(block_count, block_size)
+
+  // The sender is never blamed for something that's right.
+  claim if result is some(misfit) {
+    match misfit {
+      :wrong_size => @data.size != block_size
+      :no_block => @blocks.is_empty()
+      :outside(block) => @blocks.has(block) and not (0 <= block < block_count)
+      :twice(block) => any at, later in @blocks { later == block and @blocks[..at].has(block) }
+    }
+  }
+
+  if @data.size != block_size { return :wrong_size }
+  if @blocks.is_empty() { return :no_block }
   var seen = BitSet.new()
   for done, block in @blocks {
     invariant every n: Int { seen.has(n) == @blocks[..done].has(n) }
 
-    if not (0 <= block < block_count) or seen.has(block) { return false }
+    if not (0 <= block < block_count) { return :outside(block) }
+    if seen.has(block) { return :twice(block) }
     seen.add(block)
   }
 
-  true
+  none
 }
 
 pub fn Packet.block_set(self) -> BitSet {

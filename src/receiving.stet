@@ -32,7 +32,12 @@ pub fn add_routes(edit router: http.Router<Text>) {
   router.with(http.Options { cpu: 10s }, group => group.write("DELETE /uploads/:name", remove))
 }
 
-data Receipt is Json { outcomes: List<Outcome>, upload: Summary }
+data Receipt is Json { outcomes: List<Outcome>, upload: Summary, first_malformed: Malformed? }
+
+// `packet` is its place in the batch, from 0.
+data Malformed is Json { packet: Size, reason: Text }
+
+const max_reason_size = 200
 
 // The batch isn't parsed until its turn, so one that's waiting holds no more than its body.
 fn receive(
@@ -72,6 +77,10 @@ fn apply(caller: SignedIn<Text>, request: Request, name: Name, batch: RawBatch) 
     }
   }
 
+  claim if succeeds {
+    result.first_malformed?.packet == result.outcomes.find(:malformed)
+  }
+
   saved = database.state()
   before = saved.uploads.get(name)
   upload = (copy before)
@@ -82,6 +91,7 @@ fn apply(caller: SignedIn<Text>, request: Request, name: Name, batch: RawBatch) 
 
   solver = Solvers.find(upload.id, upload.useful) else restore(request, saved, upload)
   step = request.compute(() => advance(upload, solver.value, batch.read_packets()))
+  first_malformed = explain_first_malformed(request, batch, step.outcomes)
 
   // Unlike `write`, this ignores an idempotency key, whose first answer may no longer be true.
   database.change(caller, (state, tx) => {
@@ -94,7 +104,17 @@ fn apply(caller: SignedIn<Text>, request: Request, name: Name, batch: RawBatch) 
   })
 
   Solvers.keep(upload.id, step.solver, rough_bytes(upload.file, step.upload.useful))
-  Receipt { outcomes: step.outcomes, upload: uploads.summary(name, step.upload) }
+  Receipt { outcomes: step.outcomes, upload: uploads.summary(name, step.upload), first_malformed }
+}
+
+fn explain_first_malformed(request: Request, batch: RawBatch, outcomes: [Outcome]) -> Malformed? {
+  claim if succeeds { result?.packet == outcomes.find(:malformed) }
+  claim if succeeds and result is some(malformed) { malformed.reason.size <= 200 }
+
+  at = try outcomes.find(:malformed)
+  reason =
+    request.compute(() => batch.why_malformed(at)) else panic("a malformed packet has a flaw")
+  Malformed { packet: at, reason: reason.first_bytes(max_reason_size) }
 }
 
 fn restore(request: Request, saved: Frozen<State>, upload: Upload) -> Frozen<Solver> {
