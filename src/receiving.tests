@@ -196,6 +196,16 @@ test "a packet whose data was cut short doesn't take its batch with it" {
   })
 }
 
+test "a packet that repeats a field doesn't take its batch with it" {
+  with_server(() => {
+    reply =
+      post_json([`{"blocks":[0],"data":"YXVy"}`, `{"blocks":[1],"data":"b3Jh","data":"b3Jh"}`])
+    expect reply.status() == 200
+    expect reply.json_at("outcomes") == `["useful","malformed"]`
+    expect client().get("/uploads/ice/bytes?from=0&to=3").body == "aur"
+  })
+}
+
 test "a receipt says which packet is the first malformed one, and why" {
   (unreadable, outside) = (`{"blocks":[1],"data":"b3J"}`, `{"blocks":[3],"data":"cm8="}`)
   with_server(() => {
