@@ -241,11 +241,15 @@ type Flaw =
   | no_blocks
   | other_field
   | data_too_long
+  | data_twice
+  | blocks_twice
   | blocks_empty
   | block_past_end
   | block_twice
+  | block_nested(Depth)
 
 type CutAt = Int where 0 <= it < 4
+type Depth = Int where 1 <= it <= 2000
 type Place = Int where 0 <= it <= 5
 
 // None of these is a packet, or any part of one.
@@ -259,6 +263,8 @@ table Junk | json: Str {
   word     | `"0"`
   nested   | "[[0]]"
   object   | `{}`
+  repeats  | `[{"a":1,"a":2}]`
+  half     | `"\ud800"`
 }
 
 fn flawed_packet(flaw: Flaw) -> Text {
@@ -273,17 +279,20 @@ fn flawed_packet(flaw: Flaw) -> Text {
     :no_blocks => `{"data":"YXVy"}`
     :other_field => `{"blocks":[0],"data":"YXVy","weights":[2]}`
     :data_too_long => packet_json("[0]", `"YXVybw=="`)
+    :data_twice => `{"blocks":[0],"data":"YXVy","data":"YXVy"}`
+    :blocks_twice => `{"blocks":[0],"blocks":[1],"data":"YXVy"}`
     :blocks_empty => packet_json("[]", `"YXVy"`)
     :block_past_end => packet_json("[0,5]", `"YXVy"`)
     :block_twice => packet_json("[0,1,0]", `"YXVy"`)
+    :block_nested(depth) => packet_json("[{"[".repeat(depth)}0{"]".repeat(depth)}]", `"YXVy"`)
   }
 }
 
 fn fields_at_fault(flaw: Flaw) -> List<Text> {
   match flaw {
     :data_cut(_) | :data_with_junk(_) | :data_is(_) => ["data"]
-    :no_data | :data_too_long => ["data"]
-    :blocks_are(_) | :block_is(_) => ["blocks"]
+    :no_data | :data_too_long | :data_twice => ["data"]
+    :blocks_are(_) | :block_is(_) | :block_nested(_) | :blocks_twice => ["blocks"]
     :no_blocks | :blocks_empty | :block_past_end | :block_twice => ["blocks"]
     :other_field => ["weights"]
     :packet_is(:object) => ["blocks"]  // It's the first of the two that are missing.
@@ -340,6 +349,7 @@ test "whatever is wrong with some packets, the receipt explains the first" (
 test "each kind of flaw is explained" {
   var flaws: List<Flaw> = [:no_data, :no_blocks, :other_field, :data_too_long]
   flaws.extend([:blocks_empty, :block_past_end, :block_twice, :data_with_junk("")])
+  flaws.extend([:data_twice, :blocks_twice, :block_nested(2000)])
   for at in 0..4 { flaws.push(:data_cut(at)) }
   for junk in Junk.all {
     flaws.extend([:data_is(junk), :blocks_are(junk), :block_is(junk), :packet_is(junk)])
@@ -367,6 +377,24 @@ test "a batch that isn't JSON, or has too many packets, is refused whole" {
     expect post_json(List.filled(4097, good)).status() == 400
     expect client().get("/uploads/ice").status() == 404
     expect post_json(List.filled(4096, good)).int_at("upload.packets.redundant") == 4095
+  })
+}
+
+test "a flaw outside the packets is refused, and its field is named" {
+  file = json.encode(aurora.declaration())
+  (members, field) = each(
+    (`"packets":[]`, "file"),
+    (`"file":{"length":-1}`, "file.length"),
+    ("\"file\":{file.replace("13", `"13"`)}", "file.length"),
+    ("\"file\":{file},\"file\":{file}", "file"),
+    ("\"file\":{file},\"packets\":null", "packets"),
+    ("\"file\":{file},\"packets\":[],\"packets\":[]", "packets"),
+    ("\"file\":{file},\"pakets\":[]", "pakets"),
+  )
+  with_server(() => {
+    reply = client().post("/uploads/ice/packets", "\{{members}}")
+    expect reply.status() == 400 and reply.text_at("field") == field
+    expect client().get("/uploads/ice").status() == 404
   })
 }
 
