@@ -19,7 +19,7 @@
 9. A batch that's sent again never counts as progress twice in one upload.
 
 ## Other rules
-- A packet is malformed if it names no block, names one twice or outside the file, has data of the wrong size, or isn't just a list of `blocks` and base64 `data`. The rest of its batch still counts.
+- A packet is malformed if it names no block, names one twice or outside the file, has data of the wrong size, or isn't just one list of `blocks` and one base64 `data`. The rest of its batch still counts.
 - If a malformed packet has several flaws, its reason gives just one. A very long field name is cut short there.
 - A batch whose declaration differs from the one that its name already has gets 409, and none of its packets count.
 - Packets that arrive after the verdict are still judged redundant or contradictory, and the verdict stands.

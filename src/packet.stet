@@ -18,24 +18,25 @@ pub type RawPackets = List<json.RawJson> where it.size <= max_batch_packets, "ha
 // A batch as it arrives. Its packets are read one by one, so that a damaged one spoils no other.
 pub data RawBatch is Json { file: Declaration, packets: RawPackets = [] }
 
-// What can't be read becomes a packet that names no block, which is malformed in any file.
-pub fn RawBatch.read_packets(self) -> List<Packet> {
-  @packets.map(raw => read_packet(raw) catch _ { Packet { blocks: [], data: [] } })
+data LooseBatch is Json { file: json.RawJson, packets: RawPackets, rest: json.Unknown }
+
+// The router refuses a whole body for a repeated name or deep nesting, even inside one packet. This
+// reads such a batch, and returns none if it isn't JSON or has a flaw outside its packets.
+pub fn RawBatch.salvage(body: [u8]) -> RawBatch? {
+  loose = decode<LooseBatch>(try body.utf8(), :lenient) catch _ { return none }
+  if loose.rest != json.Unknown.empty() { return none }
+  file = decode<Declaration>(loose.file.text()) catch _ { return none }
+  RawBatch { file, packets: take loose.packets }
 }
 
-// Reads by the same rules as the rest of a request.
-fn read_packet(raw: json.RawJson) -> Packet {
-  json.decode_known<Packet>(
-    raw.text(),
-    :known,
-    accepts_quoted_numbers: false,
-    accepts_null_as_empty: false,
-  )
+// What can't be read becomes a packet that names no block, which is malformed in any file.
+pub fn RawBatch.read_packets(self) -> List<Packet> {
+  @packets.map(raw => decode<Packet>(raw.text()) catch _ { Packet { blocks: [], data: [] } })
 }
 
 // Returns none if the packet at this place is well formed. A field at fault comes first.
 pub fn RawBatch.why_malformed(self, at: Size) -> Text? {
-  packet = read_packet(@packets[at]) catch stop {
+  packet = decode<Packet>(@packets[at].text()) catch stop {
     is_about_field = stop.unknown or not stop.error.path.is_empty()
     subject = if is_about_field { "\"{stop.error.path}\"" } else { "the packet" }
     return "{subject} {stop.error.reason.unquoted()}"
@@ -48,6 +49,11 @@ pub fn RawBatch.why_malformed(self, at: Size) -> Text? {
     :outside(block) => "\"blocks\" names block {block}, which is outside the file"
     :twice(block) => "\"blocks\" names block {block} twice"
   }
+}
+
+// By default, this reads by the same rules as the router.
+fn decode<T: Json + Owned>(text: Str, mode: json.Mode = :known) -> T {
+  json.decode_known<T>(text, mode, accepts_quoted_numbers: false, accepts_null_as_empty: false)
 }
 
 // Any file that a sender might have, for claims.

@@ -45,13 +45,13 @@ fn receive(
   request: Request,
   name: Name,
   body: http.Body,
-  batch: http.Later<RawBatch>,
+  unread: http.Later<RawBatch>,
 ) -> Receipt {
   slots.run_when_free(name, () => 1, workroom.max_wait, () => {
-    workroom.run(
-      bytes_to_apply(name, body.bytes.size),
-      () => apply(caller, request, name, batch.read()),
-    )
+    workroom.run(bytes_to_apply(name, body.bytes.size), () => {
+      batch = unread.read() catch refusal { RawBatch.salvage(body.bytes) else fail refusal }
+      apply(caller, request, name, batch)
+    })
   }) else fail error.unavailable("the upload is busy", code: "busy")
 }
 

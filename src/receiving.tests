@@ -384,12 +384,12 @@ test "a flaw outside the packets is refused, and its field is named" {
   file = json.encode(aurora.declaration())
   (members, field) = each(
     (`"packets":[]`, "file"),
-    (`"file":{"length":-1}`, "file.length"),
-    ("\"file\":{file.replace("13", `"13"`)}", "file.length"),
-    ("\"file\":{file},\"file\":{file}", "file"),
+    (`"file":{"length":-1},"packets":[]`, "file.length"),
+    ("\"file\":{file.replace("13", `"13"`)},\"packets\":[]", "file.length"),
+    ("\"file\":{file},\"file\":{file},\"packets\":[]", "file"),
     ("\"file\":{file},\"packets\":null", "packets"),
     ("\"file\":{file},\"packets\":[],\"packets\":[]", "packets"),
-    ("\"file\":{file},\"pakets\":[]", "pakets"),
+    ("\"file\":{file},\"packets\":[],\"extra\":1", "extra"),
   )
   with_server(() => {
     reply = client().post("/uploads/ice/packets", "\{{members}}")
