@@ -77,6 +77,7 @@ The proofs take the libraries' word for tables, bit sets and SHA-256. They're ab
 - Restoring from such rows doesn't give up, and makes a solver that allows the same files and has the same progress.
 - A batch is answered for, and its solver is cached, only after the store has accepted a change. Its receipt has the outcomes and summary that were handed to the store under that name, so it's never an earlier request's.
 - An offer (src/outgoing.stet) likewise succeeds only after the store has accepted a change, and its file has been stored under that name or found there.
+- A batch restores a solver only if the cache has just been asked for that upload at its saved progress, and had none. Each batch that's answered for hands the cache the solver that it saved.
 - Saving a batch drops no other file. Removing an upload, or an outgoing file (src/outgoing.stet), takes it and its blocks away, and no other file.
 
 **The stored data,** after every change by any route (`State.rules` in src/state.stet):
@@ -97,4 +98,4 @@ That starts from an empty data folder. Nothing checks that rows from an earlier 
 - Before a verdict is saved, the blocks that were stored earlier are compared with the solver's.
 - A new file's random id isn't in use.
 
-**Only tested:** the cache; that a key changes no batch's or offer's answer, and that a repeated removal removes nothing; reading packets from JSON, so that a damaged one spoils no other; waiting out a silent link; staying within memory; that the routes pass these functions the right values and send their answers, with the summary and the pages of lists; that listed contradictions stay listed; that a saved change outlasts a crash; that about two spare outgoing packets are enough; and sign-in. The tests include crashes, power failures, a full disk and requests that race. They compare the solver, and the whole server across restarts, with a list of all possible small files. test/largest.py takes 64 MiB files through the built program, and test/crowded.py sends it many at once in 2 GB. slow/hardest.py tries the most blocks and dense packets, and is run by hand.
+**Only tested:** that the cache keeps the solvers that it's handed, so that later batches repeat no work; that a key changes no batch's or offer's answer, and that a repeated removal removes nothing; reading packets from JSON, so that a damaged one spoils no other; waiting out a silent link; staying within memory; that the routes pass these functions the right values and send their answers, with the summary and the pages of lists; that listed contradictions stay listed; that a saved change outlasts a crash; that about two spare outgoing packets are enough; and sign-in. The tests include crashes, power failures, a full disk and requests that race. They compare the solver, and the whole server across restarts, with a list of all possible small files. test/largest.py takes 64 MiB files through the built program, and test/crowded.py sends it many at once in 2 GB. slow/hardest.py tries the most blocks and dense packets, and is run by hand.

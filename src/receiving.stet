@@ -81,6 +81,19 @@ fn apply(caller: SignedIn<Text>, request: Request, name: Name, batch: RawBatch) 
     result.first_malformed?.packet == result.outcomes.find(:malformed)
   }
 
+  // Earlier work is only repeated if the cache lacks it, and each batch leaves its own work there.
+  claim before restoring.restore(restored, _) {
+    last Solvers.find(restored.id, restored.useful) returned none
+  }
+
+  claim if succeeds {
+    any uploads.save(_, _, step, _) returned _ {
+      any Solvers.keep(id, kept, _) returned _ {
+        id == step.upload.id and identical(kept, step.solver)
+      }
+    }
+  }
+
   saved = database.state()
   before = saved.uploads.get(name)
   upload = (copy before)
@@ -103,7 +116,7 @@ fn apply(caller: SignedIn<Text>, request: Request, name: Name, batch: RawBatch) 
     uploads.save(edit state, name, step, tx.now)
   })
 
-  Solvers.keep(upload.id, step.solver, rough_bytes(upload.file, step.upload.useful))
+  Solvers.keep(step.upload.id, step.solver, rough_bytes(upload.file, step.upload.useful))
   Receipt { outcomes: step.outcomes, upload: uploads.summary(name, step.upload), first_malformed }
 }
 

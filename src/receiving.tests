@@ -1,3 +1,4 @@
+import random
 import tasks
 import server/scenarios { Reply, anonymous, kill, set_disk_fault, start, wait }
 import ./helpers { Sample, aurora, call_with_gap, client, restart, sky, with_server }
@@ -179,6 +180,51 @@ test "a batch that repeats a removed upload's key is saved, as well as held in m
     _ = aurora.send([[2]])
     if restarts { restart() }
     expect aurora.send([[0, 1]]).json_at("outcomes") == `["redundant"]`
+  })
+}
+
+// Returns whether the batch had to restore its upload's solver, which `apply` claims to do only
+// when the cache has none.
+fn repeats_earlier_work(send: fn() -> Reply) -> Bool {
+  asked_before = Solvers.find.calls.size
+  expect send().status() == 200
+  answers = Solvers.find.calls[asked_before..]
+  not answers.any(call => call.result is some(some(_)))
+}
+
+fn relay(count: Int) -> Reply {
+  batch = client().get("/outgoing/survey/packets?count={count}").body
+  client().post("/uploads/survey/packets", batch)
+}
+
+test "a batch repeats its upload's earlier work only after a restart" {
+  var rng = random.new(7)
+  survey = List.filled_by(2048, _ => u8(rng.below(256)))
+  with_server(() => {
+    _ = client().call_with_bytes("PUT", "/outgoing/survey?block_size=8", survey)
+    _ = relay(20)
+    for _ in 0..5 { expect not repeats_earlier_work(() => relay(20)) }
+    for _ in 0..10 { expect not repeats_earlier_work(() => relay(10)) }
+    restart()
+    expect repeats_earlier_work(() => relay(10))
+    expect not repeats_earlier_work(() => relay(10))
+    expect client().get("/uploads/survey").text_at("status") == "receiving"
+  })
+}
+
+test "nor does it after another upload's batch, or one that was no progress or was refused" {
+  with_server(() => {
+    _ = aurora.send([[0, 1]], key: "k")
+    _ = sky.send([[0, 1]], "sky.txt")
+    expect not repeats_earlier_work(() => aurora.send([[0, 1]], key: "k"))
+    expect not repeats_earlier_work(() => aurora.send([[9]]))
+    expect sky.send([[0]]).text_at("error") == "different_file"
+    set_disk_fault(:full)
+    expect aurora.send([[1, 2]]).status() == 507
+    set_disk_fault(:ok)
+    wait(1m)
+    expect not repeats_earlier_work(() => aurora.send([[1, 2]]))
+    expect not repeats_earlier_work(() => sky.send([[1, 2]], "sky.txt"))
   })
 }
 
