@@ -1,11 +1,7 @@
 # Notes
 
 ## Open questions about the spec
-- **Who may call?** The spec names the base and the scientists, and no accounts. One forged packet can spoil a file, so every route but /healthz needs a token. Any token may use any route, so a scientist's can remove or spoil an upload. The alternative is tokens that can only read.
-- **Which of two contradictory packets is wrong?** The packets can't say. The earlier ones stand, and the later one is reported and left out. If an earlier one was the bad one, the file ends with a wrong length or checksum, however many good spares came. It then has to be removed and sent again. The alternative is a checksum on each packet, which the uploader would have to add.
-- **What is "the length" of a file that comes in whole blocks?** The last block is padded with zeros. A file has the wrong length if anything else follows its declared end.
-- **Should the first packets of a batch that's cut off count?** They don't, and nor do those of a batch that's no longer JSON. The alternative is a body with a packet on each line, read as it comes, behind a proxy that doesn't buffer it.
-- **How long may the link be silent within a request?** The service waits 15 minutes.
+None.
 
 ## Rules that must always hold
 1. A file is rebuilt as soon as the packets that arrived determine every block, whatever their order. Nobody is asked for a particular piece.
@@ -19,6 +15,11 @@
 9. A batch that's sent again never counts as progress twice in one upload.
 
 ## Other rules
+- Every route but /healthz needs a token. Any token may use any route, since the callers are one team.
+- Of two contradictory packets, the earlier stands. If that was the bad one, the file ends with a wrong length or checksum, however many good spares came, and has to be removed and sent again.
+- A file has the right length when only zeros follow its declared end.
+- A JSON batch that's cut off, or is no longer JSON, is lost whole.
+- The link may be silent for 15 minutes within a request.
 - A packet is malformed if it names no block, names one twice or outside the file, has data of the wrong size, or isn't just one list of `blocks` and one base64 `data`. The rest of its batch still counts.
 - If a malformed packet has several flaws, its reason gives just one. A very long field name is cut short there.
 - A batch whose declaration differs from the one that its name already has gets 409, and none of its packets count.
