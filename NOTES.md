@@ -27,7 +27,7 @@ None.
 - Every contradictory packet is counted and reported to its sender. Only an upload's first 1,000 are listed.
 - A batch that's sent again adds to the counts of redundant, contradictory and malformed packets.
 - A batch that arrives after its upload was removed starts a new one.
-- A removal's `idempotency-key` is remembered for a day if it removed something. Another removal under that key gets 409.
+- A removal's `idempotency-key` is remembered for a day if it removed something. Removing something else under that key gets 409.
 - An empty file is judged as soon as it's declared, and has no packets.
 - An outgoing file is never replaced. Offering the same one again is fine, and another under its name gets 409.
 - An outgoing batch has at most 4 MiB of data, so it may have fewer packets than were asked for.

@@ -75,8 +75,8 @@ The proofs take the libraries' word for tables, bit sets and SHA-256. They're ab
 **Saving and restoring** (src/uploads.stet, src/restoring.stet and src/receiving.stet):
 - A new upload's rows say just what its solver knows. If they did before a batch, they do after it, although some useful packets aren't stored.
 - Restoring from such rows doesn't give up, and makes a solver that allows the same files and has the same progress.
-- A batch is answered for, and its solver is cached, only after the store has accepted a change. Its receipt has the outcomes and summary that were handed to the store under that name, so it's never an earlier request's.
-- An offer (src/outgoing.stet) likewise succeeds only after the store has accepted a change, and its file has been stored under that name or found there.
+- A batch is answered for, and its solver is cached, only after the store has accepted a change. Its receipt has the outcomes and summary that this request put in the tables under that name, so it's never an earlier request's.
+- An offer (src/outgoing.stet) likewise succeeds only after the store has accepted a change, and this request has put a file in the tables under that name, or found the same one there. For both, that the accepted change is the one that did so is only tested.
 - A batch restores a solver only if the cache has just been asked for that upload at its saved progress, and had none. Each batch that's answered for hands the cache the solver that it saved.
 - Saving a batch drops no other file. Removing an upload, or an outgoing file (src/outgoing.stet), takes it and its blocks away, and no other file.
 

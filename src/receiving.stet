@@ -79,6 +79,7 @@ fn apply(caller: SignedIn<Text>, request: Request, name: Name, batch: RawBatch) 
 
   claim if succeeds {
     result.first_malformed?.packet == result.outcomes.find(:malformed)
+      and if result.first_malformed is some(malformed) { malformed.reason.size <= 200 }
   }
 
   // Earlier work is only repeated if the cache lacks it, and each batch leaves its own work there.
@@ -121,9 +122,6 @@ fn apply(caller: SignedIn<Text>, request: Request, name: Name, batch: RawBatch) 
 }
 
 fn explain_first_malformed(request: Request, batch: RawBatch, outcomes: [Outcome]) -> Malformed? {
-  claim if succeeds { result?.packet == outcomes.find(:malformed) }
-  claim if succeeds and result is some(malformed) { malformed.reason.size <= 200 }
-
   at = try outcomes.find(:malformed)
   reason =
     request.compute(() => batch.why_malformed(at)) else panic("a malformed packet has a flaw")
