@@ -52,7 +52,7 @@ Lists take `limit` and `cursor`, which is the last page's `next`. An error looks
 
 An `idempotency-key` header makes no difference to a batch or an offer, which is judged against what's stored when its turn comes. A removal that repeats its key gets its first answer, and removes nothing more.
 
-A name has up to 200 letters, digits, dots, hyphens and underscores. A file may have 64 MiB, in up to 16,384 blocks of up to 64 KiB. A batch may have 4,096 packets and 8 MiB. Fewer blocks are quicker: 64 MiB takes a second or two to solve in 1,024 blocks, and one or two minutes in 16,384, spread over its batches. The first batch of an unfinished upload after a restart repeats that work. So does one whose upload has dropped out of the cache, which holds the latest 1,000 uploads, or five of the largest.
+A name has up to 200 letters, digits, dots, hyphens and underscores. A file may have 64 MiB, in up to 16,384 blocks of up to 64 KiB. A batch may have 4,096 packets and 8 MiB. Fewer blocks are quicker: 64 MiB takes a second or two to solve in 1,024 blocks, and one or two minutes in 16,384, spread over its batches. The first batch of an unfinished upload after a restart repeats that work. So does one whose upload has dropped out of the cache, which holds the latest 1,000 uploads, or five of the largest. An upload also drops out if one of its batches is saved, but then fails with a 5xx.
 
 Allow the server 2 GB of memory, which `STET_MEMORY` sets. With that much, the largest files are worked on one at a time. More lets it work on several, and serve more large downloads at once.
 

@@ -116,19 +116,43 @@ test "of two contradictory packets that arrive together, one stands and the othe
   })
 }
 
+fn send_last_two_batches() -> List<Reply> { [aurora.send(tangle[2..4]), aurora.send(tangle[4..])] }
+
+fn expect_kept(replies: [Reply]) {
+  // A change that outlives its failed request may turn the next batch away, and it's sent again.
+  var first = aurora.send(tangle[..2])
+  if first.status() == 503 and replies[1].end is not :status(200) {
+    expect first.text_at("error") == "busy"
+    first = aurora.send(tangle[..2])
+  }
+
+  expect first.json_at("outcomes") == `["redundant","redundant"]`
+  for at, mixes in [tangle[2..4], tangle[4..]] {
+    again = aurora.send(mixes)
+    if replies[at].end is :status(200) { expect not again.json_at("outcomes").contains("useful") }
+  }
+
+  restart()
+  expect aurora.send([]).text_at("upload.status") == "complete"
+  expect client().get("/uploads/ice/content").body == "aurora at 03h"
+}
+
 test "whatever fails, a packet that was answered for is kept" {
   with_server(() => {
     _ = aurora.send(tangle[..2])
-    replies = simulate(() => [aurora.send(tangle[2..4]), aurora.send(tangle[4..])])
-    expect aurora.send(tangle[..2]).json_at("outcomes") == `["redundant","redundant"]`
-    for at, mixes in [tangle[2..4], tangle[4..]] {
-      again = aurora.send(mixes)
-      if replies[at].end is :status(200) { expect not again.json_at("outcomes").contains("useful") }
-    }
+    expect_kept(simulate(() => send_last_two_batches()))
+  })
+}
 
-    restart()
-    expect aurora.send([]).text_at("upload.status") == "complete"
-    expect client().get("/uploads/ice/content").body == "aurora at 03h"
+test "so it is when a batch's change outlives its request" {
+  with_server(() => {
+    _ = aurora.send(tangle[..2])
+    expect_kept(
+      simulate(
+        replay: "task_panic(Disk.sync_yielding, 2), cancel(Disk.sync_yielding, 3)",
+        () => send_last_two_batches(),
+      )
+    )
   })
 }
 
