@@ -13,12 +13,22 @@ None.
 7. A packet of an outgoing file is the exclusive-or of just the blocks that it names.
 8. When a batch or an offer is answered with success, what the answer says was stored is stored, whatever was sent or removed before.
 9. A batch that's sent again never counts as progress twice in one upload.
+10. A damaged line changes nothing but the count of damaged lines. Once the file is declared, it costs no other line.
+11. Sound packet lines get the same outcomes, and solve the same blocks, as those packets in JSON.
+12. The sound lines of a body that's cut off count as they would in a whole one.
 
 ## Other rules
 - Every route but /healthz needs a token. Any token may use any route, since the callers are one team.
 - Of two contradictory packets, the earlier stands. If that was the bad one, the file ends with a wrong length or checksum, however many good spares came, and has to be removed and sent again.
 - A file has the right length when only zeros follow its declared end.
 - A JSON batch that's cut off, or is no longer JSON, is lost whole.
+- A body of lines that's cut off is judged and saved as if it had ended there, and gets no receipt. That covers a closed connection, a silence, a lack of memory, a shutdown and broken chunked framing.
+- A body of lines that's still arriving doesn't hold up other batches of its upload.
+- A body of lines whose `content-length` is over 8 MiB gets 413 at once, however little of it would have arrived.
+- A body of lines is read as lines whatever its `content-type` says.
+- A CR ends a line only with its LF. So a line that's cut off between the two is damaged.
+- A line's numbers are digits alone, and may have leading zeros. Its base64 is as strict as in JSON: the standard alphabet, with padding.
+- Only a receipt for lines has its own `damaged_lines`. A refused body adds nothing to the upload's total, and one that's sent again adds its damaged lines again.
 - The link may be silent for 15 minutes within a request.
 - A packet is malformed if it names no block, names one twice or outside the file, has data of the wrong size, or isn't just one list of `blocks` and one base64 `data`. The rest of its batch still counts.
 - If a malformed packet has several flaws, its reason gives just one. A very long field name is cut short there.
