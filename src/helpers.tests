@@ -70,6 +70,14 @@ pub const aurora = Sample { bytes: "aurora at 03h".bytes, block_size: 3 }
 // README.md's example. Its blocks are "au", "ro" and "ra".
 pub const sky = Sample { bytes: "aurora".bytes, block_size: 2 }
 
+// Its file line, and its packets [0, 1, 2], [1, 2] and [0, 1].
+pub const line_f =
+  "file 6 2 9b89025ce7a6d932b28f6e15132a70d402f723874a425e9b4c7cc3b179fa66ce 3e552a8e"
+
+pub const line_a = "0,1,2 YXs= 422fa4b0"
+pub const line_b = "1,2 AA4= d99268f0"
+pub const line_c = "0,1 Exo= 6e3bd717"
+
 pub fn Sample.declaration(self) -> Declaration {
   checksum = codec.hex(sha256.sha256(@bytes))
   Declaration { length: @bytes.size, block_size: @block_size, sha256: checksum }

@@ -8,6 +8,7 @@ import server/saved_state
 import server/verbs { Verbs }
 import ./cutting { CutFile, has_all }
 import ./declaration { BlockSize, Declaration, Name, max_blocks, max_length }
+import ./lines
 import ./mixer
 import ./packet { Batch, File, Packet, max_batch_packets }
 import ./paging { Paging }
@@ -27,6 +28,7 @@ const publish_options = http.Options {
 pub fn add_routes(edit router: http.Router<Text>) {
   router.read("GET /outgoing", list)
   router.read("GET /outgoing/:name/packets", fetch)
+  router.read("GET /outgoing/:name/lines", fetch_lines)
   router.with(http.Options { cpu: 10s }, group => group.write("DELETE /outgoing/:name", remove))
   router.with(publish_options, group => group.write("PUT /outgoing/:name", publish))
 }
@@ -140,6 +142,11 @@ fn fetch(_: SignedIn<Text>, request: Request, name: Name, wanted: Wanted) -> Bat
     count = min(wanted.count, max_batch_data / outgoing.file.block_size)
     Batch { file: outgoing.file, packets: draw_packets(state, outgoing, count, seed) }
   })
+}
+
+fn fetch_lines(caller: SignedIn<Text>, request: Request, name: Name, wanted: Wanted) -> Response {
+  batch = fetch(caller, request, name, wanted)
+  http.text(200, request.compute(() => lines.write(batch)))
 }
 
 fn draw_packets(state: State, outgoing: Outgoing, count: Size, seed: Int) -> List<Packet> {

@@ -1,6 +1,6 @@
 import tasks
 import server/scenarios { Reply }
-import ./helpers { Sample, aurora, client, restart, with_server }
+import ./helpers { Sample, aurora, client, line_f, restart, with_server }
 
 with scenarios
 
@@ -81,5 +81,35 @@ test "a file with too many blocks is refused, and so is a count outside the limi
     expect put("one", "").int_at("file.block_size") == 4096
     expect client().get("/outgoing/plan/packets?count=0").status() == 400
     expect client().get("/outgoing/plan/packets?count=4097").status() == 400
+  })
+}
+
+test "fetched lines begin with the file line, which comes again after every 20th packet" {
+  (query, line_count) = each(("?count=19", 20), ("?count=20", 22), ("?count=41", 44), ("", 68))
+  with_server(() => {
+    _ = put("aurora", "?block_size=2")
+    reply = client().get("/outgoing/plan/lines{query}")
+    expect reply.header("content-type").starts_with("text/plain")
+    expect reply.body.count("\n") == line_count and reply.body.ends_with("\n")
+    for at, line in reply.body.lines() { expect (line == line_f) == (at % 21 == 0) }
+  })
+}
+
+test "an empty file's lines are just its file line" {
+  with_server(() => {
+    _ = put("", "?block_size=2")
+    expect client().get("/outgoing/plan/lines").body
+      == "file 0 2 e3b0c44298fc1c149afbf4c8996fb92427ae41e4649b934ca495991b7852b855 84e18e7f\n"
+  })
+}
+
+test "lines are refused just as packets are" {
+  with_server(() => {
+    _ = put("aurora")
+    for (name, count, status) in [("plan", 0, 400), ("plan", 4097, 400), ("other", 1, 404)] {
+      reply = client().get("/outgoing/{name}/lines?count={count}")
+      expect reply.status() == status
+      expect reply.body == client().get("/outgoing/{name}/packets?count={count}").body
+    }
   })
 }

@@ -40,7 +40,10 @@ test "every route refuses a stranger" {
       expect stranger.get("/uploads{path}").status() == 401
     }
 
-    for path in ["", "/ice/packets"] { expect stranger.get("/outgoing{path}").status() == 401 }
+    for path in ["", "/ice/packets", "/ice/lines"] {
+      expect stranger.get("/outgoing{path}").status() == 401
+    }
+
     for path in ["/uploads/ice", "/outgoing/ice"] { expect stranger.delete(path).status() == 401 }
     expect stranger.put("/outgoing/ice", "\{}").status() == 401
     expect anonymous().post("/uploads/ice/packets", "\{}").status() == 401
