@@ -25,6 +25,14 @@ pub data Declaration { length: Length, block_size: BlockSize, sha256: Checksum }
 
 pub Declaration is Json
 
+// Returns none if that isn't an allowed declaration.
+pub fn Declaration.of(length: Int, block_size: Int, sha256: Str) -> Declaration? {
+  allowed_length = try Length.of(length)
+  allowed_size = try BlockSize.of(block_size)
+  if allowed_length > allowed_size * max_blocks { return none }
+  Declaration { length: allowed_length, block_size: allowed_size, sha256: try Checksum.of(sha256) }
+}
+
 pub fn Declaration.block_count(self) -> Size {
   // The blocks hold the whole file, and none of them is only padding.
   claim (result - 1) * @block_size < @length <= result * @block_size

@@ -1,5 +1,6 @@
 // A client for the tests that run the real server on a simulated network, disk and clock.
 import codec
+import crc
 import json
 import sha256
 import server/scenarios {
@@ -77,6 +78,21 @@ pub const line_f =
 pub const line_a = "0,1,2 YXs= 422fa4b0"
 pub const line_b = "1,2 AA4= d99268f0"
 pub const line_c = "0,1 Exo= 6e3bd717"
+
+// Its packets [0], [1] and [2].
+pub const line_x = "0 YXU= 9c96583b"
+pub const line_y = "1 cm8= 3aafa1ca"
+pub const line_z = "2 cmE= 26aad4df"
+
+// Another file with the same layout.
+pub const other_file_line =
+  "file 6 2 0d517047196cd116936085bd5289a98ac4db85f2c9f5ee66c919cb39f26bbe2c 3170a3b3"
+
+// Returns the line that has this content, and is sound for this file.
+pub fn Sample.sound_line(self, content: [u8]) -> List<u8> {
+  covered = concat([if content.starts_with("file ") { "" } else { @declaration().sha256 }, content])
+  concat([content, " ", codec.hex(crc.crc32(0, covered).be_bytes())])
+}
 
 pub fn Sample.declaration(self) -> Declaration {
   checksum = codec.hex(sha256.sha256(@bytes))

@@ -2,7 +2,7 @@
 import codec
 import crc
 import ./declaration { Checksum, Declaration }
-import ./packet { Batch, Packet }
+import ./packet { Batch, Packet, max_batch_packets, unreadable }
 
 const file_prefix = "file "
 
@@ -33,4 +33,83 @@ pub fn write(batch: Batch) -> Text {
   }
 
   text
+}
+
+// `packets` has the sound packet lines, in order.
+pub data LineBatch { file: Declaration, packets: List<List<u8>>, damaged_lines: Size }
+
+pub type Refusal = bad_declaration | different_file | no_declaration | too_many_packets
+
+// Returns the lines that aren't empty, without their endings.
+pub fn split(body: [u8]) -> List<[u8]> {
+  var lines = List<[u8]>(), rest = body
+  while not rest.is_empty() {
+    (before, after) = rest.cut('\n')
+    line = if after is none { before } else { before.strip_suffix("\r") else before }
+    if not line.is_empty() { lines.push(line) }
+    rest = after else break
+  }
+
+  lines
+}
+
+// `stored` is the upload's declaration, if there is an upload.
+pub fn read(lines: [[u8]], stored: Declaration?) -> LineBatch {
+  file_lines = lines.filter(line => is_sound_file_line(line))
+  declared = file_lines.filter_map(line => read_file_line(line))
+  if declared.size < file_lines.size { fail Refusal.bad_declaration }
+  file = stored else declared.first() else fail Refusal.no_declaration
+  if declared.any(other => other != file) { fail Refusal.different_file }
+
+  packets = lines.filter(line => is_sound_packet_line(line, file.sha256))
+  if packets.size > max_batch_packets { fail Refusal.too_many_packets }
+  LineBatch {
+    file,
+    packets: packets.map(line => copy line),
+    damaged_lines: lines.size - file_lines.size - packets.size,
+  }
+}
+
+fn is_sound_file_line(line: [u8]) -> Bool { line.starts_with(file_prefix) and has_check(line, "") }
+
+fn is_sound_packet_line(line: [u8], sha256: Str) -> Bool {
+  not line.starts_with(file_prefix) and has_check(line, sha256)
+}
+
+fn has_check(line: [u8], sha256: Str) -> Bool {
+  (content, last_field) = line.cut_last(' ')
+  last_field is some(check) and check.size == 8 and check == check_of(sha256, content).bytes
+}
+
+// Returns no fields unless there are that many, since a line may have millions.
+fn fields(line: [u8], count: Size) -> List<[u8]> {
+  if line.split(' ').count() == count { line.split(' ').list() } else { [] }
+}
+
+fn read_file_line(line: [u8]) -> Declaration? {
+  [_, length, block_size, sha256, _] = fields(line, 5) else return none
+  Declaration.of(try length.parse_digits(10), try block_size.parse_digits(10), try sha256.utf8())
+}
+
+table Flaw | reason: Str {
+  fields   | "the line must have three fields, with single spaces between"
+  blocks   | `"blocks" must be decimal numbers with commas between`
+  data     | `"data" must be in base64`
+}
+
+fn read_packet_line(line: [u8]) -> Packet {
+  [numbers, base64, _] = fields(line, 3) else fail Flaw.fields
+  blocks = numbers.split(',').map(number => number.parse_digits(10) else fail Flaw.blocks)
+  data = codec.from_base64_exact(base64, codec.base64_standard) else fail Flaw.data
+  Packet { blocks, data }
+}
+
+pub fn LineBatch.read_packets(self) -> List<Packet> {
+  @packets.map(line => read_packet_line(line) catch _ { unreadable })
+}
+
+// Returns none if the packet at this place is well formed.
+pub fn LineBatch.why_malformed(self, at: Size) -> Text? {
+  packet = read_packet_line(@packets[at]) catch flaw { return flaw.reason }
+  packet.why_misfit(@file)
 }

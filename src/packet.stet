@@ -30,8 +30,10 @@ pub fn RawBatch.salvage(body: [u8]) -> RawBatch? {
 }
 
 // What can't be read becomes a packet that names no block, which is malformed in any file.
+pub const unreadable = Packet { blocks: [], data: [] }
+
 pub fn RawBatch.read_packets(self) -> List<Packet> {
-  @packets.map(raw => decode<Packet>(raw.text()) catch _ { Packet { blocks: [], data: [] } })
+  @packets.map(raw => decode<Packet>(raw.text()) catch _ { unreadable })
 }
 
 // Returns none if the packet at this place is well formed. A field at fault comes first.
@@ -42,9 +44,13 @@ pub fn RawBatch.why_malformed(self, at: Size) -> Text? {
     return "{subject} {stop.error.reason.unquoted()}"
   }
 
-  match try packet.misfit(@file.block_count(), @file.block_size) {
-    :wrong_size =>
-      "\"data\" has {packet.data.size.with_noun("byte", "bytes")}, not {@file.block_size}"
+  packet.why_misfit(@file)
+}
+
+// Returns none if this could be a packet of that file.
+pub fn Packet.why_misfit(self, file: Declaration) -> Text? {
+  match try @misfit(file.block_count(), file.block_size) {
+    :wrong_size => "\"data\" has {@data.size.with_noun("byte", "bytes")}, not {file.block_size}"
     :no_block => "\"blocks\" is empty"
     :outside(block) => "\"blocks\" names block {block}, which is outside the file"
     :twice(block) => "\"blocks\" names block {block} twice"
