@@ -58,6 +58,11 @@ pub fn call_with_gap(
   (response.cut('\r').0, response.cut_text("\r\n\r\n").1 else "")
 }
 
+pub fn post_lines(name: Str, body: [u8], key: Str = "") -> Reply {
+  plain = client(key).with_header("content-type", "text/plain")
+  plain.call_with_bytes("POST", "/uploads/{name}/lines", body)
+}
+
 pub fn restart() {
   power_loss()
   start([])

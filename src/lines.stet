@@ -2,7 +2,7 @@
 import codec
 import crc
 import ./declaration { Checksum, Declaration }
-import ./packet { Batch, Packet, max_batch_packets, unreadable }
+import ./packet { Batch, Incoming, Packet, max_batch_packets, unreadable }
 
 const file_prefix = "file "
 
@@ -37,6 +37,21 @@ pub fn write(batch: Batch) -> Text {
 
 // `packets` has the sound packet lines, in order.
 pub data LineBatch { file: Declaration, packets: List<List<u8>>, damaged_lines: Size }
+
+pub LineBatch is Incoming {
+  fn declaration(self) -> Declaration { @file }
+
+  fn damaged_line_count(self) -> Size? { @damaged_lines }
+
+  fn read_packets(self) -> List<Packet> {
+    @packets.map(line => read_packet_line(line) catch _ { unreadable })
+  }
+
+  fn why_malformed(self, at: Size) -> Text? {
+    packet = read_packet_line(@packets[at]) catch flaw { return flaw.reason }
+    packet.why_misfit(@file)
+  }
+}
 
 pub type Refusal = bad_declaration | different_file | no_declaration | too_many_packets
 
@@ -102,14 +117,4 @@ fn read_packet_line(line: [u8]) -> Packet {
   blocks = numbers.split(',').map(number => number.parse_digits(10) else fail Flaw.blocks)
   data = codec.from_base64_exact(base64, codec.base64_standard) else fail Flaw.data
   Packet { blocks, data }
-}
-
-pub fn LineBatch.read_packets(self) -> List<Packet> {
-  @packets.map(line => read_packet_line(line) catch _ { unreadable })
-}
-
-// Returns none if the packet at this place is well formed.
-pub fn LineBatch.why_malformed(self, at: Size) -> Text? {
-  packet = read_packet_line(@packets[at]) catch flaw { return flaw.reason }
-  packet.why_misfit(@file)
 }

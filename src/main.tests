@@ -1,8 +1,9 @@
 // The whole server against a model that does no algebra. It lists every file of 4 blocks with 2
 // bits in each, and strikes out those that a packet rules out.
+import codec
 import json
-import server/scenarios { kill, start }
-import ./helpers { Sample, call_with_gap, client, restart, with_server }
+import server/scenarios { Reply, kill, start }
+import ./helpers { Sample, call_with_gap, client, post_lines, restart, with_server }
 import ./packet { Batch, Packet }
 import ./progress { Span, Status }
 import ./solver { Outcome }
@@ -22,6 +23,7 @@ type Sent = List<(Choice, Damage)> where it.size <= 5
 type Action =
   | send(Site, Sent)
   | send_intact(Site, Choice, Choice)
+  | send_lines(Site, Sent, Sent)
   | remove(Site)
   | crash
   | power_cut
@@ -33,6 +35,7 @@ data Model {
   possible: List<Int> = List.filled_by(256, file => file),
   outcomes: List<Outcome> = [],
   contradictions: List<List<Int>> = [],
+  damaged_lines: Int = 0,
 }
 
 fn byte_of(file: Int, at: Int) -> u8 { u8((file >> at) & 1) }
@@ -96,11 +99,37 @@ fn make_packet(choice: Choice, damage: Damage) -> Packet {
   packet
 }
 
+fn make_packets(sent: [(Choice, Damage)]) -> List<Packet> {
+  sent.map(((choice, damage)) => make_packet(choice, damage))
+}
+
 fn send(edit slot: Model?, site: Site, sent: [(Choice, Damage)]) {
+  packets = make_packets(sent)
+  expect_judged(edit slot, packets, declared.post(packets, site.name))
+}
+
+fn packet_line(packet: Packet) -> List<u8> {
+  declared.sound_line("{packet.blocks.map(n => "{n}").join(",")} {codec.base64(packet.data)}")
+}
+
+// The `spoiled` packets come first, with wrong checks. Only a new upload is declared.
+fn send_lines(edit slot: Model?, site: Site, sent: Sent, spoiled: Sent) {
+  packets = make_packets(sent)
+  var lines = make_packets(spoiled).map(packet => concat(["1", packet_line(packet)]))
+  lines.append(packets.map(packet => packet_line(packet)))
+  if slot is none {
+    lines.push(declared.sound_line("file 7 2 {declared.declaration().sha256}"))
+  }
+
+  receipt = post_lines(site.name, lines.join("\n"))
+  expect receipt.int_at("damaged_lines") == spoiled.size
+  expect_judged(edit slot, packets, receipt, spoiled.size)
+}
+
+fn expect_judged(edit slot: Model?, packets: [Packet], receipt: Reply, damaged_lines: Int = 0) {
   var model = slot.take() else Model {}
-  packets = sent.map(((choice, damage)) => make_packet(choice, damage))
+  model.damaged_lines += damaged_lines
   expected = packets.map(packet => model.add(packet))
-  receipt = declared.post(packets, site.name)
   expect receipt.json_at("outcomes") == json.encode(expected.map(it => it.name))
   if expected.find(:malformed) is some(first) {
     expect receipt.int_at("first_malformed.packet") == first
@@ -117,6 +146,7 @@ fn expect_same(model: Model, path: Str) {
   expect shown.json_at("readable") == json.encode(model.readable())
   expect shown.int_at("solved_blocks") == [0, 2, 4, 6].count(at => model.knows(at))
   expect 1 << (2 * shown.int_at("packets_needed")) == model.possible.size
+  expect shown.int_at("damaged_lines") == model.damaged_lines
   for outcome in Outcome.all {
     expect shown.int_at("packets.{outcome.name}") == model.outcomes.count(it => it == outcome)
   }
@@ -152,6 +182,7 @@ fn play(actions: [Action]) {
       match action {
         :send(site, sent) => send(edit models[Int(site)], site, sent)
         :send_intact(site, a, b) => send(edit models[Int(site)], site, [(a, :intact), (b, :intact)])
+        :send_lines(site, sent, spoiled) => send_lines(edit models[Int(site)], site, sent, spoiled)
         :remove(site) => {
           status = if models[Int(site)].take() is none { 404 } else { 204 }
           expect client().delete("/uploads/{site.name}").status() == status

@@ -13,10 +13,42 @@ pub type Packets = List<Packet> where it.size <= max_batch_packets, "has too man
 // Every batch carries the declaration, so it doesn't matter which of them arrives first.
 pub data Batch is Json { file: Declaration, packets: Packets = [] }
 
+// A batch that has arrived, as JSON or as lines.
+pub trait Incoming {
+  declaration(self) -> Declaration
+  read_packets(self) -> List<Packet>
+
+  // Returns none if the packet at this place is well formed. A field at fault comes first.
+  why_malformed(self, at: Size) -> Text?
+
+  // Returns none if it didn't come as lines.
+  damaged_line_count(self) -> Size?
+}
+
 pub type RawPackets = List<json.RawJson> where it.size <= max_batch_packets, "has too many packets"
 
 // A batch as it arrives. Its packets are read one by one, so that a damaged one spoils no other.
 pub data RawBatch is Json { file: Declaration, packets: RawPackets = [] }
+
+pub RawBatch is Incoming {
+  fn declaration(self) -> Declaration { @file }
+
+  fn damaged_line_count(self) -> Size? { none }
+
+  fn read_packets(self) -> List<Packet> {
+    @packets.map(raw => decode<Packet>(raw.text()) catch _ { unreadable })
+  }
+
+  fn why_malformed(self, at: Size) -> Text? {
+    packet = decode<Packet>(@packets[at].text()) catch stop {
+      is_about_field = stop.unknown or not stop.error.path.is_empty()
+      subject = if is_about_field { "\"{stop.error.path}\"" } else { "the packet" }
+      return "{subject} {stop.error.reason.unquoted()}"
+    }
+
+    packet.why_misfit(@file)
+  }
+}
 
 data LooseBatch is Json { file: json.RawJson, packets: RawPackets, rest: json.Unknown }
 
@@ -31,21 +63,6 @@ pub fn RawBatch.salvage(body: [u8]) -> RawBatch? {
 
 // What can't be read becomes a packet that names no block, which is malformed in any file.
 pub const unreadable = Packet { blocks: [], data: [] }
-
-pub fn RawBatch.read_packets(self) -> List<Packet> {
-  @packets.map(raw => decode<Packet>(raw.text()) catch _ { unreadable })
-}
-
-// Returns none if the packet at this place is well formed. A field at fault comes first.
-pub fn RawBatch.why_malformed(self, at: Size) -> Text? {
-  packet = decode<Packet>(@packets[at].text()) catch stop {
-    is_about_field = stop.unknown or not stop.error.path.is_empty()
-    subject = if is_about_field { "\"{stop.error.path}\"" } else { "the packet" }
-    return "{subject} {stop.error.reason.unquoted()}"
-  }
-
-  packet.why_misfit(@file)
-}
 
 // Returns none if this could be a packet of that file.
 pub fn Packet.why_misfit(self, file: Declaration) -> Text? {

@@ -7,8 +7,9 @@ import server/saved_state
 import server/slots
 import server/store
 import server/verbs { Verbs }
-import ./declaration { Name }
-import ./packet { RawBatch }
+import ./declaration { Declaration, Name }
+import ./lines { LineBatch }
+import ./packet { Incoming, RawBatch }
 import ./restoring
 import ./solver { Outcome, Solver, rough_bytes }
 import ./solver_cache { Solvers }
@@ -29,10 +30,16 @@ const batch_options = http.Options {
 
 pub fn add_routes(edit router: http.Router<Text>) {
   router.with(batch_options, group => group.write("POST /uploads/:name/packets", receive))
+  router.with(batch_options, group => group.write("POST /uploads/:name/lines", receive_lines))
   router.with(http.Options { cpu: 10s }, group => group.write("DELETE /uploads/:name", remove))
 }
 
-data Receipt is Json { outcomes: List<Outcome>, upload: Summary, first_malformed: Malformed? }
+data Receipt is Json {
+  outcomes: List<Outcome>,
+  upload: Summary,
+  first_malformed: Malformed?,
+  damaged_lines: Size?,  // in this body, if it came as lines
+}
 
 // `packet` is its place in the batch, from 0.
 data Malformed is Json { packet: Size, reason: Text }
@@ -47,11 +54,41 @@ fn receive(
   body: http.Body,
   unread: http.Later<RawBatch>,
 ) -> Receipt {
+  in_turn(name, body.bytes.size, () => {
+    batch = unread.read() catch refusal { RawBatch.salvage(body.bytes) else fail refusal }
+    apply(caller, request, name, database.state(), batch)
+  })
+}
+
+fn receive_lines(caller: SignedIn<Text>, request: Request, name: Name, body: http.Body) -> Receipt {
+  in_turn(name, body.bytes.size, () => {
+    // The lines are checked against the upload that they're applied to, even if it's being removed.
+    saved = database.state()
+    stored = saved.uploads.get(name)?.file
+    apply(caller, request, name, saved, request.compute(() => read_lines(body.bytes, stored)))
+  })
+}
+
+fn read_lines(body: [u8], stored: Declaration?) -> LineBatch {
+  lines.read(lines.split(body), stored) catch refusal {
+    fail match refusal {
+      :bad_declaration => error.bad_request("a sound file line isn't an allowed declaration")
+      :different_file => different_file()
+      :no_declaration =>
+        error.bad_request("a new upload needs a sound file line", code: "no_declaration")
+      :too_many_packets => error.bad_request("the batch has too many packets")
+    }
+  }
+}
+
+fn different_file() -> error.Error {
+  error.conflict("that name has another declaration", code: "different_file")
+}
+
+// Runs `work` once the upload's earlier batches are done, and there's memory for this one.
+fn in_turn(name: Name, body_size: Size, work: fn() -> Receipt fails error.Error) -> Receipt {
   slots.run_when_free(name, () => 1, workroom.max_wait, () => {
-    workroom.run(bytes_to_apply(name, body.bytes.size), () => {
-      batch = unread.read() catch refusal { RawBatch.salvage(body.bytes) else fail refusal }
-      apply(caller, request, name, batch)
-    })
+    workroom.run(bytes_to_apply(name, body_size), work)
   }) else fail error.unavailable("the upload is busy", code: "busy")
 }
 
@@ -63,7 +100,13 @@ fn bytes_to_apply(name: Name, body_size: Size) -> Size {
   4 * earlier + 8 * body_size
 }
 
-fn apply(caller: SignedIn<Text>, request: Request, name: Name, batch: RawBatch) -> Receipt {
+fn apply(
+  caller: SignedIn<Text>,
+  request: Request,
+  name: Name,
+  saved: Frozen<State>,
+  batch: any Incoming,
+) -> Receipt {
   // Nothing is answered for, or put in the cache, until it's saved.
   claim if succeeds { saved_state.Database.change returned _ }
   claim before Solvers.keep(_, _, _) { last saved_state.Database.change returned _ }
@@ -95,16 +138,15 @@ fn apply(caller: SignedIn<Text>, request: Request, name: Name, batch: RawBatch) 
     }
   }
 
-  saved = database.state()
+  file = batch.declaration()
+  damaged_lines = batch.damaged_line_count()
   before = saved.uploads.get(name)
-  upload = (copy before)
-    else Upload { id: uuid.v7(Clock.now(), Random.bytes(16)), file: batch.file }
-  if upload.file != batch.file {
-    fail error.conflict("that name has another declaration", code: "different_file")
-  }
+  upload = (copy before) else Upload { id: uuid.v7(Clock.now(), Random.bytes(16)), file }
+  if upload.file != file { fail different_file() }
 
   solver = Solvers.find(upload.id, upload.useful) else restore(request, saved, upload)
-  step = request.compute(() => advance(upload, solver.value, batch.read_packets()))
+  step =
+    request.compute(() => advance(upload, solver.value, batch.read_packets(), damaged_lines else 0))
   first_malformed = explain_first_malformed(request, batch, step.outcomes)
 
   // Unlike `write`, this ignores an idempotency key, whose first answer may no longer be true.
@@ -118,10 +160,19 @@ fn apply(caller: SignedIn<Text>, request: Request, name: Name, batch: RawBatch) 
   })
 
   Solvers.keep(step.upload.id, step.solver, rough_bytes(upload.file, step.upload.useful))
-  Receipt { outcomes: step.outcomes, upload: uploads.summary(name, step.upload), first_malformed }
+  Receipt {
+    outcomes: step.outcomes,
+    upload: uploads.summary(name, step.upload),
+    first_malformed,
+    damaged_lines,
+  }
 }
 
-fn explain_first_malformed(request: Request, batch: RawBatch, outcomes: [Outcome]) -> Malformed? {
+fn explain_first_malformed(
+  request: Request,
+  batch: any Incoming,
+  outcomes: [Outcome],
+) -> Malformed? {
   at = try outcomes.find(:malformed)
   reason =
     request.compute(() => batch.why_malformed(at)) else panic("a malformed packet has a flaw")

@@ -46,6 +46,7 @@ test "every route refuses a stranger" {
 
     for path in ["/uploads/ice", "/outgoing/ice"] { expect stranger.delete(path).status() == 401 }
     expect stranger.put("/outgoing/ice", "\{}").status() == 401
+    expect stranger.post("/uploads/ice/lines", "", :text).status() == 401
     expect anonymous().post("/uploads/ice/packets", "\{}").status() == 401
   })
 }

@@ -24,6 +24,7 @@ pub data Upload {
   redundant: Size = 0,
   contradictory: Size = 0,
   malformed: Size = 0,
+  damaged_lines: Size = 0,
 }
 
 // Whether the upload shows this block as solved.

@@ -63,7 +63,12 @@ pub spec fn are_true_of(waiting: [(Size, StoredPacket)], file: File, block_count
   every (_, packet) in waiting { packet.is_true_of(file, block_count) }
 }
 
-pub fn advance(old_upload: Upload, before: Solver, packets: [Packet]) -> Step {
+pub fn advance(
+  old_upload: Upload,
+  before: Solver,
+  packets: [Packet],
+  damaged_lines: Size = 0,
+) -> Step {
   // The solver may come from the cache, so this is tested on every call.
   require is_solver_of(old_upload, before)
   claim result.old_upload == old_upload and identical(result.old_solver, before)
@@ -111,6 +116,7 @@ pub fn advance(old_upload: Upload, before: Solver, packets: [Packet]) -> Step {
     redundant: old_upload.redundant + outcomes.count(it => it is :redundant),
     contradictory: old_upload.contradictory + outcomes.count(it => it is :contradictory),
     malformed: old_upload.malformed + outcomes.count(it => it is :malformed),
+    damaged_lines: old_upload.damaged_lines + damaged_lines,
   }
 
   newly_solved = solved_since(before, solver)

@@ -18,6 +18,7 @@ pub data Summary is Json {
   solved_blocks: Size,
   packets_needed: Size,
   packets: Counts,
+  damaged_lines: Size,
 }
 
 pub data Counts { useful: Size, redundant: Size, contradictory: Size, malformed: Size }
@@ -36,6 +37,7 @@ pub fn summary(name: Str, upload: Upload) -> Summary {
     solved_blocks: upload.solved.sum(span => span.to - span.from),
     packets_needed: file.block_count() - useful,
     packets: Counts { useful, redundant, contradictory, malformed },
+    damaged_lines: upload.damaged_lines,
   }
 }
 
