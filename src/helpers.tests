@@ -27,7 +27,7 @@ fn request_head(method: Str, path: Str, body_size: Size, more_headers: [u8] = ""
     "host: 127.0.0.1",
     "connection: close",
     "authorization: Bearer {token}",
-    "content-type: application/json",
+    "content-type: {if path.ends_with("/lines") { "text/plain" } else { "application/json" }}",
     "content-length: {body_size}",
   ]
   concat([lines.join("\r\n"), "\r\n", more_headers, "\r\n"])
@@ -56,6 +56,21 @@ pub fn call_with_gap(
   late = write_bytes_until("link", body[sent_first..], 1m, _ => false)
   response = early.body + late.body
   (response.cut('\r').0, response.cut_text("\r\n\r\n").1 else "")
+}
+
+// Sends the first part of a body on a connection that stays open.
+pub fn begin_post(connection: Str, path: Str, body_size: Size, first_part: [u8]) {
+  request = concat([request_head("POST", path, body_size), first_part])
+  _ = write_bytes_until(connection, request, 0s, _ => true)
+}
+
+// Sends a body in one chunk, which `ending` follows, and returns the response.
+pub fn post_chunked(path: Str, body: [u8], ending: Str = "0\r\n\r\n") -> Text {
+  head = request_head("POST", path, 0).replace("content-length: 0", "transfer-encoding: chunked")
+  request = concat([head, "{body.size.hex(1)}\r\n", body, "\r\n", ending])
+  response = write_bytes_until("raw", request, 1m, _ => false).body
+  close("raw")
+  response
 }
 
 pub fn post_lines(name: Str, body: [u8], key: Str = "") -> Reply {

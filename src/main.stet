@@ -9,6 +9,7 @@ import server/http
 import server/saved_state
 import server/saved_state_disk
 import server/slots
+import ./arriving { max_silence }
 import ./declaration
 import ./outgoing
 import ./reading
@@ -19,9 +20,6 @@ import ./workroom
 
 // One packet can solve every block, and they're all saved in one change.
 const store_options = saved_state.Options { max_change_bytes: 2 * declaration.max_length }
-
-// A connection can survive a fade of the link, and TCP itself gives up after about this long.
-const max_silence = 15m
 
 fn add_routes(edit router: http.Router<Text>) {
   router.with(http.Options { read_timeout: max_silence, write_timeout: max_silence }, group => {

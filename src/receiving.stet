@@ -1,12 +1,14 @@
 // The routes that change uploads.
 import error
 import json { Json }
+import tasks
 import uuid
 import server/http { Request, Response, SignedIn }
 import server/saved_state
 import server/slots
 import server/store
 import server/verbs { Verbs }
+import ./arriving
 import ./declaration { Declaration, Name }
 import ./lines { LineBatch }
 import ./packet { Incoming, RawBatch }
@@ -18,19 +20,27 @@ import ./step { advance }
 import ./uploads { Summary }
 import ./workroom
 
+const max_batch_time = 1h
+
 // A batch that has crossed the link is costly to send again, so it's worked on even if its sender
 // has gone, and may wait long for its turn.
 const batch_options = http.Options {
   max_body: 8 << 20,
   memory: 1 << 30,
   cpu: 10s,
-  time_limit: 1h,
+  time_limit: max_batch_time,
   slow: :finish,
 }
 
+// A stream's time limit would also count the time that its body takes to arrive.
+const lines_options = http.Options { ..batch_options, stream_body: true, time_limit: forever }
+
 pub fn add_routes(edit router: http.Router<Text>) {
   router.with(batch_options, group => group.write("POST /uploads/:name/packets", receive))
-  router.with(batch_options, group => group.write("POST /uploads/:name/lines", receive_lines))
+  router.with(
+    lines_options,
+    group => group.write_stream("POST /uploads/:name/lines", receive_lines),
+  )
   router.with(http.Options { cpu: 10s }, group => group.write("DELETE /uploads/:name", remove))
 }
 
@@ -60,12 +70,29 @@ fn receive(
   })
 }
 
-fn receive_lines(caller: SignedIn<Text>, request: Request, name: Name, body: http.Body) -> Receipt {
-  in_turn(name, body.bytes.size, () => {
+// The body is read before its turn, so one that's slow to arrive holds up no other.
+fn receive_lines(caller: SignedIn<Text>, edit out: http.Stream, request: Request, name: Name) {
+  body = arriving.read(edit out)
+
+  // A stream is canceled soon after its sender has gone.
+  receipt = tasks.uncanceled(
+    max_batch_time,
+    () => apply_lines(caller, request, name, body.bytes),
+  ) catch failure {
+    // The rest of the body might have had the file line, so its sender is told of the break.
+    fail if failure.status < 500 { body.cut_off else failure } else { failure }
+  }
+
+  if body.cut_off is some(failure) { fail failure }
+  out.send(http.json_of(200, receipt))
+}
+
+fn apply_lines(caller: SignedIn<Text>, request: Request, name: Name, body: [u8]) -> Receipt {
+  in_turn(name, body.size, () => {
     // The lines are checked against the upload that they're applied to, even if it's being removed.
     saved = database.state()
     stored = saved.uploads.get(name)?.file
-    apply(caller, request, name, saved, request.compute(() => read_lines(body.bytes, stored)))
+    apply(caller, request, name, saved, request.compute(() => read_lines(body, stored)))
   })
 }
 

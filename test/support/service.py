@@ -1,5 +1,6 @@
 """Runs the built program for a script, and plays the base."""
-import base64, hashlib, json, os, random, subprocess, time, urllib.error, urllib.request
+import base64, hashlib, json, os, random, socket, subprocess, time, urllib.error
+import urllib.request, zlib
 
 TOKEN = "a-token-for-the-scripts"
 
@@ -32,13 +33,50 @@ class Service:
         self.start()
 
     def call(self, method, path, body=None):
-        headers = {"authorization": f"Bearer {TOKEN}", "content-type": "application/json"}
+        kind = "text/plain" if path.endswith("/lines") else "application/json"
+        headers = {"authorization": f"Bearer {TOKEN}", "content-type": kind}
         request = urllib.request.Request(os.environ["URL"] + path, body, headers, method=method)
         with urllib.request.urlopen(request, timeout=600) as reply:
             return reply.read()
 
     def send(self, name, file, packets):
         return json.loads(self.call("POST", f"/uploads/{name}/packets", batch_body(file, packets)))
+
+    def send_lines(self, name, body):
+        return json.loads(self.call("POST", f"/uploads/{name}/lines", body))
+
+    def begin_lines(self, name, first_part, size):
+        """Returns the connection, which is still open."""
+        link = socket.create_connection(("127.0.0.1", int(os.environ["PORT"])), timeout=600)
+        head = f"POST /uploads/{name}/lines HTTP/1.1\r\nhost: 127.0.0.1\r\ncontent-length: {size}\r\n"
+        head += f"authorization: Bearer {TOKEN}\r\ncontent-type: text/plain\r\n\r\n"
+        link.sendall(head.encode() + first_part)
+        return link
+
+    def wait_for_upload(self, name, is_ready):
+        """Returns the upload's summary once it passes that test."""
+        upload = None
+        for _ in range(3000):
+            try:
+                upload = json.loads(self.call("GET", f"/uploads/{name}"))
+                if is_ready(upload):
+                    return upload
+            except urllib.error.HTTPError as refusal:
+                assert refusal.code == 404
+            time.sleep(0.1)
+        raise SystemExit(f"{name} stayed as {upload}")
+
+
+def checked_line(content, sha256=""):
+    return b"%s %08x\n" % (content, zlib.crc32(sha256.encode() + content))
+
+
+def lines_body(file, packets):
+    lines = [checked_line("file {length} {block_size} {sha256}".format(**file).encode())]
+    for packet in packets:
+        content = f"{','.join(map(str, packet['blocks']))} {packet['data']}"
+        lines.append(checked_line(content.encode(), file["sha256"]))
+    return b"".join(lines)
 
 
 def batch_body(file, packets):

@@ -1,0 +1,151 @@
+// Bodies of lines that are slow, or never end.
+import server/scenarios {
+  becomes_true, close, send_sigterm, set_disk_fault, start, wait, write_bytes_until,
+}
+import json
+import ./helpers {
+  begin_post, call_with_gap, client, line_a, line_b, line_c, line_f, line_x, other_file_line,
+  post_chunked, post_lines, restart, sky, with_server,
+}
+
+import ./packet { Batch }
+
+with scenarios
+
+const sky_body = "{line_f}\n{line_a}\n{line_b}\n{line_c}\n"
+
+// Sends `sky_body` as far as the middle of its last line's check.
+fn begin_sky(name: Str) {
+  begin_post(name, "/uploads/{name}/lines", 139, sky_body[..134])
+}
+
+fn expect_two_packets(name: Str) {
+  shown = client().get("/uploads/{name}")
+  expect shown.int_at("packets.useful") == 2 and shown.int_at("damaged_lines") == 1
+  expect shown.json_at("readable") == `[{"from":0,"to":2}]`
+}
+
+test "what came before a connection closed is saved" {
+  with_server(() => {
+    begin_sky("cut")
+    close("cut")
+    wait(1s)
+    expect_two_packets("cut")
+    restart()
+    expect_two_packets("cut")
+    expect sky.send([[0, 1]], "cut").text_at("upload.status") == "complete"
+  })
+}
+
+test "a body that's still open holds up no other batch of its upload" {
+  with_server(() => {
+    begin_sky("quiet")
+    wait(1s)
+    began = Clock.now()
+    expect post_lines("quiet", "{line_f}\n{line_x}\n").json_at("outcomes") == `["useful"]`
+    expect Clock.now() - began < 1s
+    close("quiet")
+    wait(1s)
+    shown = client().get("/uploads/quiet")
+    expect shown.int_at("packets.useful") == 2 and shown.int_at("packets.redundant") == 1
+    expect shown.int_at("damaged_lines") == 1 and shown.int_at("packets_needed") == 1
+  })
+}
+
+// Returns all that can be seen of an upload but its name.
+fn view(name: Str) -> Text { client().get("/uploads/{name}").body.replace(name, "") }
+
+test "wherever a body is cut off, it counts as that much would if it were whole" {
+  set_time_limit(120s)
+  body = "{line_a}\r\n{line_f}\n\nnoise\n{line_a}\r\n{line_b}\n{other_file_line}\n"
+  with_server(() => {
+    for size in 0..body.size {
+      begin_post("link{size}", "/uploads/cut{size}/lines", body.size, body[..size])
+      close("link{size}")
+      _ = post_lines("whole{size}", body[..size])
+      wait(1s)
+      expect view("cut{size}") == view("whole{size}")
+    }
+  })
+}
+
+test "lines outlast a silence of up to 15 minutes, and those before a longer one are saved" {
+  with_server(() => {
+    (status, _) = call_with_gap("POST", "/uploads/ice/lines", sky_body, 134, 15m - 5s)
+    expect status == "HTTP/1.1 200 OK" and client().get("/uploads/ice/content").body == "aurora"
+    begin_sky("lost")
+    wait(15m + 5s)
+    expect_two_packets("lost")
+    expect write_bytes_until("lost", "", 1s, _ => false).body.starts_with("HTTP/1.1 408")
+  })
+}
+
+test "a body may take hours to arrive" {
+  with_server(() => {
+    begin_post("link", "/uploads/ice/lines", sky_body.size, "")
+    for piece in sky_body.bytes.chunks(10) {
+      wait(14m)
+      _ = write_bytes_until("link", piece, 0s, _ => true)
+    }
+
+    wait(1s)
+    expect client().get("/uploads/ice/content").body == "aurora"
+  })
+}
+
+test "lines whose sender has gone still wait for their turn" {
+  size = each(134, 139)
+  with_server(() => {
+    _ = sky.send([], "ice")
+    set_disk_fault(:slow(20s))
+    for link in 0..6 {
+      begin_post("link{link}", "/uploads/ice/lines", 139, sky_body[..size])
+      close("link{link}")
+    }
+
+    wait(10m)
+    set_disk_fault(:ok)
+    shown = client().get("/uploads/ice")
+    expect shown.int_at("packets.redundant") == 5 * if size == 139 { 3 } else { 2 }
+  })
+}
+
+test "what came before a shutdown is saved" {
+  with_server(() => {
+    begin_sky("ice")
+    wait(1s)
+    send_sigterm()
+    wait(1m)
+    start([])
+    expect_two_packets("ice")
+  })
+}
+
+test "a body in chunks counts too, as far as its framing holds" {
+  with_server(() => {
+    expect post_chunked("/uploads/ice/lines", sky_body).contains(`"status":"complete"`)
+    expect post_chunked("/uploads/cut/lines", sky_body[..134], "zz\r\n").starts_with("HTTP/1.1 400")
+    expect_two_packets("cut")
+  })
+}
+
+test "a body of over 8 MiB changes nothing, whether or not it states its size" {
+  set_time_limit(120s)
+  largest = sky_body + "x".repeat((8 << 20) - sky_body.size)
+  with_server(() => {
+    expect post_lines("ice", largest + "x").status() == 413
+    expect post_chunked("/uploads/ice/lines", largest + "x").starts_with("HTTP/1.1 413")
+    expect client().get("/uploads/ice").status() == 404
+    expect post_lines("ice", largest).int_at("damaged_lines") == 1
+  })
+}
+
+test "a JSON batch that's cut off is still lost whole" {
+  with_server(() => {
+    body = json.encode(Batch { file: sky.declaration(), packets: [sky.packet([0])] })
+    begin_post("link", "/uploads/ice/packets", body.size + 1, body)
+    close("link")
+    wait(1m)
+    expect client().get("/uploads/ice").status() == 404
+  })
+}
