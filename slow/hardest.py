@@ -5,7 +5,7 @@ import base64, json, pathlib, random, sys, time
 
 sys.dont_write_bytecode = True
 sys.path.insert(0, str(pathlib.Path(__file__).resolve().parent.parent / "test/support"))
-from service import File, Service, lossy_round_trip
+from service import File, Service, lines_body, lossy_round_trip
 
 BLOCKS, BLOCK_SIZE = 16_384, 4096
 rng = random.Random(2)
@@ -14,13 +14,16 @@ rng = random.Random(2)
 zeros = File(bytes(BLOCKS * BLOCK_SIZE), BLOCK_SIZE)
 
 
-def send_dense(service, count, byte=0):
-    """Sends packets that each name about half of the blocks."""
+def dense_packets(count, byte=0):
+    """Returns packets that each name about half of the blocks."""
     data = base64.b64encode(bytes([byte]) * BLOCK_SIZE).decode()
     choices = [f"{rng.getrandbits(BLOCKS):0{BLOCKS}b}" for _ in range(count)]
     mixes = [[at for at, bit in enumerate(bits) if bit == "1"] for bits in choices]
-    packets = [{"blocks": blocks, "data": data} for blocks in mixes]
-    return service.send("dense", zeros.declaration, packets)["upload"]
+    return [{"blocks": blocks, "data": data} for blocks in mixes]
+
+
+def send_dense(service, count, byte=0):
+    return service.send("dense", zeros.declaration, dense_packets(count, byte))["upload"]
 
 
 with Service() as service:
@@ -30,7 +33,13 @@ with Service() as service:
     while needed > 1:
         needed = send_dense(service, min(needed - 1, 150))["packets_needed"]
 
-    # This leaves the most work to be done again.
+    # This leaves the most work to be done again, and first for lines whose sender has gone.
+    service.restart()
+    body = lines_body(zeros.declaration, [dict(zeros.packet([0]), blocks=[BLOCKS])] * 2)
+    service.begin_lines("dense", body[:-100], len(body)).close()
+    upload = service.wait_for_upload("dense", lambda upload: upload["damaged_lines"] == 1)
+    assert upload["packets"]["malformed"] == 1, upload
+
     service.restart()
     began = time.time()
     assert send_dense(service, 40)["status"] == "complete"

@@ -20,27 +20,34 @@ import ./step { advance }
 import ./uploads { Summary }
 import ./workroom
 
-const max_batch_time = 1h
-
 // A batch that has crossed the link is costly to send again, so it's worked on even if its sender
 // has gone, and may wait long for its turn.
 const batch_options = http.Options {
   max_body: 8 << 20,
   memory: 1 << 30,
   cpu: 10s,
-  time_limit: max_batch_time,
+  time_limit: 1h,
   slow: :finish,
 }
 
-// A stream's time limit would also count the time that its body takes to arrive.
-const lines_options = http.Options { ..batch_options, stream_body: true, time_limit: forever }
+// A stream's time limit would also count the time that its body takes to arrive. Its CPU limit
+// would count all of its work, which takes minutes for the hardest file, though in `compute` that
+// holds up no other request.
+const lines_options = http.Options {
+  ..batch_options,
+  stream_body: true,
+  time_limit: forever,
+  cpu: none,
+}
 
 pub fn add_routes(edit router: http.Router<Text>) {
   router.with(batch_options, group => group.write("POST /uploads/:name/packets", receive))
-  router.with(
-    lines_options,
-    group => group.write_stream("POST /uploads/:name/lines", receive_lines),
-  )
+  router.any_cpu(unlimited => {
+    unlimited.with(lines_options, group => {
+      group.write_stream("POST /uploads/:name/lines", receive_lines)
+    })
+  })
+
   router.with(http.Options { cpu: 10s }, group => group.write("DELETE /uploads/:name", remove))
 }
 
@@ -74,9 +81,10 @@ fn receive(
 fn receive_lines(caller: SignedIn<Text>, edit out: http.Stream, request: Request, name: Name) {
   body = arriving.read(edit out)
 
-  // A stream is canceled soon after its sender has gone.
+  // A stream is canceled soon after its sender has gone, and a busy server sheds work that has a
+  // deadline. Each wait for a turn has its own limit.
   receipt = tasks.uncanceled(
-    max_batch_time,
+    forever,
     () => apply_lines(caller, request, name, body.bytes),
   ) catch failure {
     // The rest of the body might have had the file line, so its sender is told of the break.
