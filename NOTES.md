@@ -22,7 +22,7 @@ None.
 - Of two contradictory packets, the earlier stands. If that was the bad one, the file ends with a wrong length or checksum, however many good spares came, and has to be removed and sent again.
 - A file has the right length when only zeros follow its declared end.
 - A JSON batch that's cut off, or is no longer JSON, is lost whole.
-- A body of lines that's cut off is judged and saved as if it had ended there, and gets no receipt. That covers a closed connection, a silence, a lack of memory, a shutdown and broken chunked framing.
+- A body of lines that's cut off is judged and saved as if it had ended there, and gets 408 `cut_off` in place of a receipt or a refusal. That covers a closed connection, a silence, a lack of memory, a shutdown and broken chunked framing.
 - A body of lines that's still arriving doesn't hold up other batches of its upload.
 - A body of lines whose `content-length` is over 8 MiB gets 413 at once, however little of it would have arrived.
 - A body of lines is read as lines whatever its `content-type` says.
@@ -43,4 +43,6 @@ None.
 - An outgoing batch has at most 4 MiB of data, so it may have fewer packets than were asked for.
 - A batch or an outgoing file waits until there's memory to work on it, and gets 503 after 15 minutes. Smaller ones may go ahead.
 - Large bodies and responses share an eighth of the memory. When that's full, a download gets 503, a body waits up to 2 minutes, and a silent caller is cut off early.
+- Bodies of lines wait and give way like that too, in a sixteenth of their own. One that gets no room is cut off. A body's first 64 KiB need none.
+- A shutdown waits for the lines that have arrived to be judged.
 - Files stay until someone removes them. The only quota is the disk.

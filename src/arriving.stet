@@ -1,26 +1,60 @@
 // Reads a body as it arrives, so that what came before a break in the link isn't lost.
 import error
+import tasks
 import server/http
+import ./body_room { Room }
+import ./workroom { max_body_wait }
 
 // A connection can survive a fade of the link, and TCP itself gives up after about this long.
 pub const max_silence = 15m
 
-// `cut_off` says why the rest didn't come, and is none if the body is whole.
-pub data Arrived { bytes: List<u8>, cut_off: error.Error? }
+// The router allows for this much in every request, so a small body never waits.
+const small_body = 64 << 10
 
-// Fails only if the body is too large.
-pub fn read(edit out: http.Stream) -> Arrived {
+// Each body that's waiting for room wakes this once a second.
+const room_wanted = tasks.Notify.new()
+
+unique type Share { id: tasks.Notify } cleanup Room.release(id)
+
+// Calls `work` with the bytes that arrived, and whether they're the whole body. Fails without
+// calling it if the body is too large.
+pub fn with_body<R: Owned>(
+  edit out: http.Stream,
+  work: fn([u8], Bool) -> R fails error.Error,
+) -> R {
+  share = Share { id: tasks.Notify.new() }
   var bytes = List<u8>()
   loop {
-    // `next_chunk` would drop the bytes that came together with a fault.
-    match out.read(edit bytes, max_silence) {
-      :ok => {}
-      :ended => return Arrived { bytes, cut_off: none }
+    match read_more(edit out, edit bytes) {
+      :ok => if bytes.size > small_body and not wait_for_room(share, bytes.size) { break }
+      :ended => return work(bytes, true)
+      :lost if out.read_error_status() == 413 => fail error.new(413, "the body is too large")
       :lost => break
     }
   }
 
-  status = out.read_error_status()
-  if status == 413 { fail error.new(413, "the body is too large") }
-  Arrived { bytes, cut_off: error.new(status, "the body was cut off") }
+  work(bytes, false)
+}
+
+// `next_chunk` would drop the bytes that came together with a fault.
+fn read_more(edit out: http.Stream, edit bytes: List<u8>) -> http.ReadResult {
+  if bytes.size <= small_body { return out.read(edit bytes, max_silence) }
+
+  // A sender who holds room gives way to those who want it, after the silence that the router
+  // allows.
+  tasks.cancel_when(
+    () => out.read(edit bytes, max_silence),
+    () => {
+      if tasks.sleep(max_body_wait / 10) is :woke { _ = room_wanted.wait() }
+    },
+  )
+}
+
+fn wait_for_room(share: Share, size: Size) -> Bool {
+  for _ in 0..max_body_wait.seconds() {
+    if body_room.freed.wait_until(1s, () => Room.grow(share.id, size)) { return true }
+    room_wanted.wake_all()
+  }
+
+  false
 }

@@ -124,7 +124,7 @@ test "what came before a shutdown is saved" {
 test "a body in chunks counts too, as far as its framing holds" {
   with_server(() => {
     expect post_chunked("/uploads/ice/lines", sky_body).contains(`"status":"complete"`)
-    expect post_chunked("/uploads/cut/lines", sky_body[..134], "zz\r\n").starts_with("HTTP/1.1 400")
+    expect post_chunked("/uploads/cut/lines", sky_body[..134], "zz\r\n").starts_with("HTTP/1.1 408")
     expect_two_packets("cut")
   })
 }
@@ -147,5 +147,51 @@ test "a JSON batch that's cut off is still lost whole" {
     close("link")
     wait(1m)
     expect client().get("/uploads/ice").status() == 404
+  })
+}
+
+// The first eight take half of the room for lines, and the other eight are promised the rest.
+fn fill_room() {
+  for link in 0..16 {
+    noise = "x".repeat(if link < 8 { (8 << 20) - 1000 } else { 100_000 })
+    begin_post("link{link}", "/uploads/held{link}/lines", 8 << 20, sky_body + noise)
+    wait(100ms)
+  }
+}
+
+const large_body = sky_body + "x".repeat(1 << 20)
+
+test "when memory is full, silent senders give way to a large body, and their lines are saved" {
+  set_time_limit(120s)
+  with_server(() => {
+    fill_room()
+    begin_sky("small")
+    wait(5m)
+    expect post_lines("held0", line_f).int_at("upload.packets.useful") == 0
+    expect post_lines("ice", large_body).text_at("upload.status") == "complete"
+    wait(1m)
+    for link in 0..16 {
+      expect client().get("/uploads/held{link}/content").body == "aurora"
+    }
+
+    expect write_bytes_until("small", sky_body[134..], 1m, _ => false).body.contains("complete")
+  })
+}
+
+test "a body that gets no room is cut off after 2 minutes, and what was read of it is saved" {
+  set_time_limit(120s)
+  (body, status) = each((large_body, 200), ("x".repeat(1 << 20) + "\n{sky_body}", 404))
+  with_server(() => {
+    fill_room()
+    (reply, _) = tasks.all(
+      () => client().with_timeout(5m).post("/uploads/ice/lines", body, :text),
+      () => for _ in 0..25 {
+        for link in 0..16 { _ = write_bytes_until("link{link}", "x", 0s, _ => true) }
+        wait(5s)
+      },
+    )
+    expect reply.status() == 408 and reply.text_at("error") == "cut_off"
+    expect client().get("/uploads/ice/content").status() == status
+    expect client().get("/uploads").int_at("uploads.size") == if status == 200 { 1 } else { 0 }
   })
 }

@@ -10,6 +10,7 @@ import server/saved_state
 import server/saved_state_disk
 import server/slots
 import ./arriving { max_silence }
+import ./body_room { BodyRoom, Room }
 import ./declaration
 import ./outgoing
 import ./reading
@@ -39,13 +40,13 @@ fn main() {
   http_config = http.Config {
     max_body: 65_536,
     max_body_memory: workroom.room_for_bodies(),
-    // A body may wait this long for room, and after a tenth of it, a silent sender has to give way.
-    queue_timeout: 2m,
+    queue_timeout: workroom.max_body_wait,
   }
 
   // Check the settings first, since opening the data may upgrade it, and that can't be undone.
   http_config.validate(host)
   with Solvers = SolverCache.new(),
+      Room = BodyRoom.new(workroom.room_for_lines()),
       slots.Slots = slots.SlotTable.new(),
       saved_state.Store = saved_state_disk.open(database, store_options) {
     cores.each(config.core_count(port), _ => {

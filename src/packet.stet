@@ -4,6 +4,7 @@ import json { Json }
 import ./declaration { BlockSize, Declaration }
 
 pub const max_batch_packets = 4096
+pub const max_batch_bytes = 8 << 20
 
 // `data` is the exclusive-or of the blocks with these numbers.
 pub data Packet is Json { blocks: List<Int>, data: List<u8> }

@@ -11,7 +11,7 @@ import server/verbs { Verbs }
 import ./arriving
 import ./declaration { Declaration, Name }
 import ./lines { LineBatch }
-import ./packet { Incoming, RawBatch }
+import ./packet { Incoming, RawBatch, max_batch_bytes }
 import ./restoring
 import ./solver { Outcome, Solver, rough_bytes }
 import ./solver_cache { Solvers }
@@ -23,7 +23,7 @@ import ./workroom
 // A batch that has crossed the link is costly to send again, so it's worked on even if its sender
 // has gone, and may wait long for its turn.
 const batch_options = http.Options {
-  max_body: 8 << 20,
+  max_body: max_batch_bytes,
   memory: 1 << 30,
   cpu: 10s,
   time_limit: 1h,
@@ -79,19 +79,22 @@ fn receive(
 
 // The body is read before its turn, so one that's slow to arrive holds up no other.
 fn receive_lines(caller: SignedIn<Text>, edit out: http.Stream, request: Request, name: Name) {
-  body = arriving.read(edit out)
+  receipt = arriving.with_body(edit out, (body, is_whole) => {
+    // A stream is canceled soon after its sender has gone, and a busy server sheds work that has a
+    // deadline. Each wait for a turn has its own limit.
+    tasks.uncanceled(forever, () => {
+      if is_whole { return apply_lines(caller, request, name, body) }
 
-  // A stream is canceled soon after its sender has gone, and a busy server sheds work that has a
-  // deadline. Each wait for a turn has its own limit.
-  receipt = tasks.uncanceled(
-    forever,
-    () => apply_lines(caller, request, name, body.bytes),
-  ) catch failure {
-    // The rest of the body might have had the file line, so its sender is told of the break.
-    fail if failure.status < 500 { body.cut_off else failure } else { failure }
-  }
+      // The rest might have had the file line, so its sender is told of the break, not of a
+      // refusal.
+      _ = apply_lines(caller, request, name, body) catch failure {
+        if failure.status >= 500 { fail failure }
+      }
 
-  if body.cut_off is some(failure) { fail failure }
+      fail error.new(408, "the body was cut off", code: "cut_off")
+    })
+  })
+
   out.send(http.json_of(200, receipt))
 }
 

@@ -8,6 +8,9 @@ import server/slots
 // What has crossed the link is costly to send again, so it may wait long for its turn.
 pub const max_wait = 15m
 
+// A body may wait this long for room, and after a tenth of it, a silent sender has to give way.
+pub const max_body_wait = 2m
+
 // README.md asks for this much.
 const least_memory = 2 << 30
 
@@ -15,6 +18,9 @@ fn memory_limit() -> Size { runtime.read(:memory_limit) else least_memory }
 
 // Returns how much all large request bodies and responses may take together.
 pub fn room_for_bodies() -> Size { memory_limit() / 8 }
+
+// Bodies of lines are counted apart from those.
+pub fn room_for_lines() -> Size { memory_limit() / 16 }
 
 // Runs `work` once there's room for about this many bytes.
 pub fn run<R>(bytes: Size, work: fn() -> R fails error.Error) -> R {

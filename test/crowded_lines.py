@@ -1,0 +1,55 @@
+#!/usr/bin/env python3
+"""Crowds of bodies of lines, in the memory that README.md asks for."""
+import os, pathlib, random, sys
+from concurrent.futures import ThreadPoolExecutor
+
+sys.dont_write_bytecode = True
+sys.path.insert(0, str(pathlib.Path(__file__).resolve().parent / "support"))
+from service import File, Service, lines_body
+
+os.environ["STET_MEMORY"] = "2G"
+file = File(random.Random(6).randbytes(8 * 4096), 4096)
+body = lines_body(file.declaration, [file.packet([n % 8]) for n in range(1530)])
+assert 8_300_000 < len(body) <= 8 << 20
+
+
+def at_once(count, work):
+    with ThreadPoolExecutor(count) as pool:
+        return list(pool.map(work, range(count)))
+
+
+def judged(upload):
+    return upload["packets"]["useful"] + upload["packets"]["redundant"]
+
+
+def whole_bodies(service):
+    """Together they're larger than the memory."""
+    receipts = at_once(300, lambda n: service.send_lines(f"whole-{n % 12}", body))
+    assert all(len(receipt["outcomes"]) == 1530 for receipt in receipts)
+
+
+def silent_senders(service):
+    """There are too many for the room, so some have to give way to the others."""
+    links = at_once(24, lambda _: service.begin_lines("silent", body[:-100], len(body)))
+    assert len(service.send_lines("silent", body)["outcomes"]) == 1530
+    for link in links:
+        link.close()
+    upload = service.wait_for_upload("silent", lambda upload: upload["damaged_lines"] == 24)
+    assert judged(upload) == 24 * 1529 + 1530, upload
+
+
+def dropped_link(service):
+    """Every connection closes at once."""
+    sent = body[:100_000]
+    links = [service.begin_lines(f"dropped-{n}", sent, len(body)) for n in range(500)]
+    for link in links:
+        link.close()
+    for n in range(500):
+        upload = service.wait_for_upload(f"dropped-{n}", lambda _: True)
+        assert judged(upload) == sent.count(b"\n") - 1, upload
+
+
+with Service() as service:
+    whole_bodies(service)
+    silent_senders(service)
+    dropped_link(service)
