@@ -4,7 +4,7 @@ import json, pathlib, random, sys
 
 sys.dont_write_bytecode = True
 sys.path.insert(0, str(pathlib.Path(__file__).resolve().parent / "support"))
-from service import File, Service, batch_body, lossy_round_trip
+from service import File, Service, batch_body, checked_line, lines_body, lossy_round_trip
 
 
 def last_block_after_restart(service):
@@ -40,8 +40,48 @@ def largest_malformed_packets(service):
         service.call("DELETE", "/uploads/flawed")
 
 
+def round_trip_in_lines(service):
+    """Each answer is the largest that can be fetched, and has a bit flipped on its way back."""
+    rng = random.Random(7)
+    content = rng.randbytes(64 << 20)
+    service.call("PUT", "/outgoing/lined?block_size=65536", content)
+    for fetches in range(1, 30):
+        body = bytearray(service.call("GET", "/outgoing/lined/lines?count=4096"))
+        assert body.count(b"\n") == 64 + 4
+        body[body.index(b"=", rng.randrange(len(body) // 2)) - 9] ^= 1
+        upload = service.send_lines("lined", body)["upload"]
+        assert upload["damaged_lines"] == fetches and upload["packets"]["contradictory"] == 0
+        if upload["packets_needed"] == 0:
+            break
+
+    assert service.call("GET", "/uploads/lined/content") == content
+
+
+def most_lines(service):
+    """The most packets that can be fetched, and bodies that are full of lines, blocks or fields."""
+    service.call("PUT", "/outgoing/most?block_size=1024", bytes(16 << 20))
+    fetched = service.call("GET", "/outgoing/most/lines?count=4096")
+    assert len(service.send_lines("most", fetched)["outcomes"]) == 4096
+
+    file = File(b"aurora", 2)
+    declared = lines_body(file.declaration, [])
+    good = lines_body(file.declaration, [file.packet([0])])
+    pairs, sha256 = (4 << 20) - 100, file.declaration["sha256"]
+    for rest, outcomes, damaged in [
+        (b"?\n" * pairs, ["useful"], pairs),
+        (declared * (2 * pairs // len(declared)), ["useful"], 0),
+        (checked_line(b"0," * pairs + b"0 YXU=", sha256), ["useful", "malformed"], 0),
+        (checked_line(b"  " * pairs, sha256), ["useful", "malformed"], 0),
+    ]:
+        receipt = service.send_lines("full", good + rest)
+        assert (receipt["outcomes"], receipt["damaged_lines"]) == (outcomes, damaged), receipt
+        service.call("DELETE", "/uploads/full")
+
+
 with Service() as service:
     lossy_round_trip(service, 64 << 20, 65_536)
     lossy_round_trip(service, 299_995, 100)
     last_block_after_restart(service)
     largest_malformed_packets(service)
+    round_trip_in_lines(service)
+    most_lines(service)
