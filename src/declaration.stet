@@ -27,6 +27,10 @@ pub Declaration is Json
 
 // Returns none if that isn't an allowed declaration.
 pub fn Declaration.of(length: Int, block_size: Int, sha256: Str) -> Declaration? {
+  claim if result is some(file) {
+    file.length == length and file.block_size == block_size and file.sha256 == sha256
+  }
+
   allowed_length = try Length.of(length)
   allowed_size = try BlockSize.of(block_size)
   if allowed_length > allowed_size * max_blocks { return none }

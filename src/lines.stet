@@ -70,6 +70,24 @@ pub fn split(body: [u8]) -> List<[u8]> {
 
 // `stored` is the upload's declaration, if there is an upload.
 pub fn read(lines: [[u8]], stored: Declaration?) -> LineBatch {
+  // The first reason that applies decides, and nothing else refuses a body.
+  claim if any line in lines { is_sound_file_line(line) and read_file_line(line) is none } {
+    fails Refusal.bad_declaration
+  } else if first_declaration(lines, stored) is some(file) {
+    if any line in lines { is_sound_file_line(line) and read_file_line(line) != file } {
+      fails Refusal.different_file
+    } else if sound_packets(lines, file).size > 4096 {
+      fails Refusal.too_many_packets
+    } else {
+      succeeds
+        and result.file == file
+        and result.packets == sound_packets(lines, file)
+        and result.damaged_lines == lines.count(line => is_damaged(line, file))
+    }
+  } else {
+    fails Refusal.no_declaration
+  }
+
   file_lines = lines.filter(line => is_sound_file_line(line))
   declared = file_lines.filter_map(line => read_file_line(line))
   if declared.size < file_lines.size { fail Refusal.bad_declaration }
@@ -78,11 +96,31 @@ pub fn read(lines: [[u8]], stored: Declaration?) -> LineBatch {
 
   packets = lines.filter(line => is_sound_packet_line(line, file.sha256))
   if packets.size > max_batch_packets { fail Refusal.too_many_packets }
+  proof three_kinds(lines, file)
   LineBatch {
     file,
     packets: packets.map(line => copy line),
     damaged_lines: lines.size - file_lines.size - packets.size,
   }
+}
+
+spec fn first_declaration(lines: [[u8]], stored: Declaration?) -> Declaration? {
+  stored else read_file_line(try lines.first_where(line => is_sound_file_line(line)))
+}
+
+spec fn sound_packets(lines: [[u8]], file: Declaration) -> [[u8]] {
+  lines.filter(line => is_sound_packet_line(line, file.sha256))
+}
+
+spec fn is_damaged(line: [u8], file: Declaration) -> Bool {
+  not is_sound_file_line(line) and not is_sound_packet_line(line, file.sha256)
+}
+
+proof fn three_kinds(lines: [[u8]], file: Declaration) {
+  claim lines.count(line => is_damaged(line, file))
+    == lines.size - lines.count(line => is_sound_file_line(line)) - sound_packets(lines, file).size
+
+  if lines.size > 0 { three_kinds(lines[..lines.size - 1], file) }
 }
 
 fn is_sound_file_line(line: [u8]) -> Bool { line.starts_with(file_prefix) and has_check(line, "") }
@@ -117,4 +155,29 @@ fn read_packet_line(line: [u8]) -> Packet {
   blocks = numbers.split(',').map(number => number.parse_digits(10) else fail Flaw.blocks)
   data = codec.from_base64_exact(base64, codec.base64_standard) else fail Flaw.data
   Packet { blocks, data }
+}
+
+// Wherever a damaged line is put in a body that's accepted, it changes only their count.
+pub proof fn damage_costs_no_other_line(
+  clean: [[u8]],
+  hurt: [[u8]],
+  at: Size,
+  stored: Declaration?,
+  batch: LineBatch,
+) {
+  require at <= clean.size, hurt.size == clean.size + 1
+  require hurt == clean[..at] + [hurt[at]] + clean[at..]
+  require accepted(clean, stored) == batch, is_damaged(hurt[at], batch.file)
+  claim accepted(hurt, stored) is some(same)
+    and same.file == batch.file
+    and same.packets == batch.packets
+    and same.damaged_lines == batch.damaged_lines + 1
+
+  prove sound_packets(hurt, batch.file) == sound_packets(clean, batch.file) by {
+    prove clean == clean[..at] + clean[at..]
+  }
+}
+
+fn accepted(lines: [[u8]], stored: Declaration?) -> LineBatch? {
+  read(lines, stored) catch _ { none }
 }

@@ -163,6 +163,12 @@ fn apply(
       and if result.first_malformed is some(malformed) { malformed.reason.size <= 200 }
   }
 
+  // The receipt's count of damaged lines is the one that's added to the upload's.
+  claim if succeeds {
+    result.upload.damaged_lines
+      == (saved.uploads.row(name)?.damaged_lines else 0) + (result.damaged_lines else 0)
+  }
+
   // Earlier work is only repeated if the cache lacks it, and each batch leaves its own work there.
   claim before restoring.restore(restored, _) {
     last Solvers.find(restored.id, restored.useful) returned none

@@ -87,6 +87,9 @@ pub fn advance(
   claim result.upload.malformed
     == old_upload.malformed + result.outcomes.count(it => it is :malformed)
 
+  // Damaged lines add to their own count, and no other claim here depends on them.
+  claim result.upload.damaged_lines == old_upload.damaged_lines + damaged_lines
+
   claim are_listed(result.contradictions, packets, result.outcomes, old_upload.contradictory)
 
   // An honest sender's file is never ruled out, and none of its packets is called contradictory.

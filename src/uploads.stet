@@ -26,7 +26,7 @@ pub data Counts { useful: Size, redundant: Size, contradictory: Size, malformed:
 pub fn summary(name: Str, upload: Upload) -> Summary {
   // Only useful packets bring down the number that the base is asked for.
   claim result.packets_needed + upload.useful == upload.file.block_count()
-  claim result.status == upload.status
+  claim result.status == upload.status and result.damaged_lines == upload.damaged_lines
 
   Upload { file, status, useful, redundant, contradictory, malformed, .. } = upload
   Summary {
