@@ -173,9 +173,7 @@ pub proof fn damage_costs_no_other_line(
     and same.packets == batch.packets
     and same.damaged_lines == batch.damaged_lines + 1
 
-  prove sound_packets(hurt, batch.file) == sound_packets(clean, batch.file) by {
-    prove clean == clean[..at] + clean[at..]
-  }
+  prove sound_packets(hurt, batch.file) == sound_packets(clean, batch.file)
 }
 
 fn accepted(lines: [[u8]], stored: Declaration?) -> LineBatch? {
