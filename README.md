@@ -1,6 +1,6 @@
 # Uploads from any packets
 
-An HTTP service that rebuilds files from whichever packets survive a poor satellite link. Each packet is the exclusive-or of some of a file's numbered blocks. The service solves for blocks as packets arrive, in any order, and keeps its progress on disk. It never asks for a particular piece, and says only how many more useful packets it needs. Files go out to the base as packets of the same kind.
+An HTTP service that rebuilds files from whichever packets survive a poor satellite link. Each packet is the exclusive-or of some of a file's numbered blocks. The service solves for blocks as packets arrive, in any order, and keeps its progress on disk. It never asks for a particular piece, and says only how many more useful packets it needs. Files go out to the base as packets of the same kind. Both ways, packets can travel as JSON, or as lines that carry their own check, which suit a bad link better.
 
 ## Running it
 
@@ -8,7 +8,7 @@ An HTTP service that rebuilds files from whichever packets survive a poor satell
     export TOKEN=$(python3 -c 'import secrets; print(secrets.token_hex(16))')
     TOKENS=base:$TOKEN tmp/main &
 
-`TOKENS` is a list of `name:token` pairs, with commas between. `HOST`, `PORT` and `DATA` default to 127.0.0.1, 8080 and data/. Put it behind a proxy with TLS, and set `HOSTS` to its public name.
+`TOKENS` is a list of `name:token` pairs, with commas between. `HOST`, `PORT` and `DATA` default to 127.0.0.1, 8080 and data/. Put it behind a proxy with TLS, and set `HOSTS` to its public name. The proxy must pass bodies on as they arrive, as nginx does with `proxy_request_buffering off`. One that collects a body first loses the lines of one that's cut off.
 
 This sends "aurora" as three blocks of two bytes. No packet holds a block alone, yet the first two determine block 0, and all three determine the file.
 
@@ -28,14 +28,27 @@ This offers a file to the base, and then rebuilds it from its packets:
     api '/outgoing/plan.md/packets?count=40' | api /uploads/plan.md/packets --json @-
     api /uploads/plan.md/content
 
+This sends "aurora" as checked lines. The second has a changed letter, which costs only that packet. Then the offered file makes the trip as lines.
+
+    lines() { api "/uploads/$1/lines" -H 'content-type: text/plain' --data-binary @-; }
+    printf '%s\n' \
+      'file 6 2 9b89025ce7a6d932b28f6e15132a70d402f723874a425e9b4c7cc3b179fa66ce 3e552a8e' \
+      '0 YHU= 9c96583b' '1 cm8= 3aafa1ca' '2 cmE= 26aad4df' | lines hurt.txt  # "damaged_lines":1
+    echo '0 YXU= 9c96583b' | lines hurt.txt
+    api /uploads/hurt.txt/content             # aurora
+
+    api '/outgoing/plan.md/lines?count=40' | lines copy.md
+    api /uploads/copy.md/content
+
 ## The API
 
-A file is cut into blocks of `block_size` bytes, numbered from 0, and the last is padded with zeros. A *batch* has the file's declaration and some packets, whose `data` is in base64. Any batch may be the first, and sending one again does no harm. The link may go silent for 15 minutes in the middle of a body or a response, so have the proxy wait as long. A batch that's cut off, or is no longer JSON, is lost whole, so keep them small on a bad link.
+A file is cut into blocks of `block_size` bytes, numbered from 0, and the last is padded with zeros. A *batch* has the file's declaration and some packets, whose `data` is in base64. Any batch may be the first, and sending one again does no harm. The link may go silent for 15 minutes in the middle of a body or a response, so have the proxy wait as long. A JSON batch that's cut off, or is no longer JSON, is lost whole, so on a bad link send lines.
 
 | Route | What it does |
 |-|-|
 | `POST /uploads/NAME/packets` | Takes a batch. Returns each packet's outcome (`useful`, `redundant`, `contradictory` or `malformed`), and the upload's summary, with `packets_needed` |
-| `GET /uploads` | Lists the summaries. A `status` is `receiving`, `complete`, `wrong_length` or `wrong_checksum` |
+| `POST /uploads/NAME/lines` | Takes a batch of checked lines, as `text/plain`. The receipt also has this body's `damaged_lines` |
+| `GET /uploads` | Lists the summaries. A `status` is `receiving`, `complete`, `wrong_length` or `wrong_checksum`. A summary's `damaged_lines` is the upload's total |
 | `GET /uploads/NAME` | The summary, and the `readable` ranges of bytes. A range doesn't include its `to` |
 | `GET /uploads/NAME/bytes?from=&to=` | A readable range. No checksum vouches for it unless the `upload-status` header says `complete` |
 | `GET /uploads/NAME/content` | The whole file, once it's complete |
@@ -44,6 +57,7 @@ A file is cut into blocks of `block_size` bytes, numbered from 0, and the last i
 | `PUT /outgoing/NAME?block_size=4096` | Offers the request's body to the base |
 | `GET /outgoing` | Lists the files on offer |
 | `GET /outgoing/NAME/packets?count=64` | A batch of new random packets. A receiver that uses elimination needs about two more than the file has blocks |
+| `GET /outgoing/NAME/lines?count=64` | The same as lines, which can be uploaded as they are. The file line comes first, and again after every 20th packet |
 | `DELETE /outgoing/NAME` | Withdraws a file |
 
 If a batch has malformed packets, its receipt also explains the first, as in `"first_malformed": {"packet": 1, "reason": "\"data\" must be a string in base64"}`. `packet` is its place in the batch, from 0. The reason has at most 200 characters, and names the field at fault if there is one. It isn't stored.
@@ -55,6 +69,26 @@ An `idempotency-key` header makes no difference to a batch or an offer, which is
 A name has up to 200 letters, digits, dots, hyphens and underscores. A file may have 64 MiB, in up to 16,384 blocks of up to 64 KiB. A batch may have 4,096 packets and 8 MiB. Fewer blocks are quicker: 64 MiB takes a second or two to solve in 1,024 blocks, and one or two minutes in 16,384, spread over its batches. The first batch of an unfinished upload after a restart repeats that work. So does one whose upload has dropped out of the cache, which holds the latest 1,000 uploads, or five of the largest. An upload also drops out if one of its batches is saved, but then fails with a 5xx.
 
 Allow the server 2 GB of memory, which `STET_MEMORY` sets. With that much, the largest files are worked on one at a time. More lets it work on several, and serve more large downloads at once.
+
+### Checked lines
+
+- A file line is `file LENGTH BLOCK_SIZE SHA256 CHECK`.
+- A packet line is `BLOCKS DATA CHECK`: decimal block numbers with commas between, and the data in base64.
+
+Single spaces separate the fields. A line ends with LF or CR LF, and the last needs no ending. Empty lines are skipped.
+
+CHECK is gzip's CRC-32, in eight lower-case hex digits. For a line that begins with `file `, it covers the bytes before the last space. For any other, it covers the declaration's 64 SHA256 digits and then those bytes, so another file's packets don't pass. A line is *sound* if its check is right. Any other is *damaged*, and is only counted.
+
+Sound file lines declare the file, wherever and however often they come, and an upload that exists needs none. Sound packet lines are judged in order, as JSON packets are, and one that can't be read as a packet is `malformed`. Only they count in `outcomes`, and for the place in `first_malformed`. An upload may mix lines and JSON.
+
+These refuse a whole body, and change nothing. The first that applies decides.
+1. It has more than 8 MiB: 413.
+2. A sound file line isn't an allowed declaration: 400.
+3. Sound file lines declare different files, or not the upload's: 409 `different_file`.
+4. There's no upload and no sound file line: 400 `no_declaration`.
+5. It has more than 4,096 sound packet lines: 400.
+
+A body may be cut off by a closed connection, by 15 minutes of silence, or because the server is short of memory or shutting down. What arrived is then judged and saved as if it were the whole body, so a piece of a line at its end is damaged. A sender who's still there gets 408 `cut_off`, and `GET /uploads/NAME` shows what's still needed. No line counts until its body ends or is cut off.
 
 ## What's proved, and what's tested
 
@@ -71,6 +105,14 @@ The proofs take the libraries' word for tables, bit sets and SHA-256. They're ab
 - The receipt has `first_malformed` just when a packet is malformed, and it gives the first one's place and at most 200 characters (src/receiving.stet). What's found wrong with a packet that could be read is true of it (src/packet.stet). Putting that into words, and explaining one that couldn't be read, are only tested.
 - Afterward the upload's progress and solved blocks are its solver's. It gets its verdict as soon as every block is determined, and no solved block changes.
 - If all of the packets are true of one file, that file is never ruled out, and none is called contradictory.
+
+**A body of lines** (src/lines.stet), once it's split into lines:
+- It's refused just for reasons 2 to 5 above, and for the first that applies. Otherwise its packets are just its sound packet lines, in order, and the count of damaged lines is that of all that aren't sound.
+- Putting a damaged line anywhere in a body that's accepted adds one to that count, and changes neither its declaration nor its packets.
+- Its packets go through the same code as JSON ones, so what's proved of a batch holds however many lines were damaged. The upload's total grows by just the receipt's `damaged_lines` (src/receiving.stet).
+- The memory that's promised to bodies of lines stays within its limit, and a body is only made to wait while another has all that it could need (src/body_room.stet).
+
+Splitting a body into lines, a line's check, reading its fields, and writing lines are only tested. So are the 8 MiB limit, and that a body that's cut off is kept, and holds up no other batch meanwhile.
 
 **Saving and restoring** (src/uploads.stet, src/restoring.stet and src/receiving.stet):
 - A new upload's rows say just what its solver knows. If they did before a batch, they do after it, although some useful packets aren't stored.
@@ -98,4 +140,4 @@ That starts from an empty data folder. Nothing checks that rows from an earlier 
 - Before a verdict is saved, the blocks that were stored earlier are compared with the solver's.
 - A new file's random id isn't in use.
 
-**Only tested:** that the cache keeps the solvers that it's handed, so that later batches repeat no work; that a key changes no batch's or offer's answer, and that a repeated removal removes nothing; reading packets from JSON, so that a damaged one spoils no other; waiting out a silent link; staying within memory; that the routes pass these functions the right values and send their answers, with the summary and the pages of lists; that listed contradictions stay listed; that a saved change outlasts a crash; that about two spare outgoing packets are enough; and sign-in. The tests include crashes, power failures, a full disk and requests that race. They compare the solver, and the whole server across restarts, with a list of all possible small files. test/largest.py takes 64 MiB files through the built program, and test/crowded.py sends it many at once in 2 GB. slow/hardest.py tries the most blocks and dense packets, and is run by hand.
+**Only tested:** that the cache keeps the solvers that it's handed, so that later batches repeat no work; that a key changes no batch's or offer's answer, and that a repeated removal removes nothing; reading packets from JSON, so that a damaged one spoils no other; waiting out a silent link; staying within memory; that the routes pass these functions the right values and send their answers, with the summary and the pages of lists; that listed contradictions stay listed; that a saved change outlasts a crash; that about two spare outgoing packets are enough; and sign-in. The tests include crashes, power failures, a full disk and requests that race. They compare the solver, and the whole server across restarts, with a list of all possible small files. test/largest.py takes 64 MiB files through the built program, and test/crowded.py and test/crowded_lines.py send it many requests at once in 2 GB. test/cut_off.py closes real connections in the middle of a body. slow/hardest.py tries the most blocks and dense packets, and is run by hand.
