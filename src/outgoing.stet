@@ -54,8 +54,9 @@ fn publish(
   }
 
   // The bytes are copied into blocks, then into rows, and then into the store's journal and tables.
+  // The fifth share is a margin, since offers make the server's peak when every room is full.
   workroom.run(
-    4 * body.bytes.size,
+    5 * body.bytes.size,
     () => cut_and_save(caller, request, name, body.bytes, block_size),
   )
 }
