@@ -80,8 +80,7 @@ fn receive(
 // The body is read before its turn, so one that's slow to arrive holds up no other.
 fn receive_lines(caller: SignedIn<Text>, edit out: http.Stream, request: Request, name: Name) {
   receipt = arriving.with_body(edit out, (body, is_whole) => {
-    // A stream is canceled soon after its sender has gone, and a busy server sheds work that has a
-    // deadline. Each wait for a turn has its own limit.
+    // A stream is canceled soon after its sender has gone. Each wait in here has its own limit.
     tasks.uncanceled(forever, () => {
       if is_whole { return apply_lines(caller, request, name, body) }
 
@@ -103,7 +102,7 @@ fn apply_lines(caller: SignedIn<Text>, request: Request, name: Name, body: [u8])
     // The lines are checked against the upload that they're applied to, even if it's being removed.
     saved = database.state()
     stored = saved.uploads.get(name)?.file
-    apply(caller, request, name, saved, request.compute(() => read_lines(body, stored)))
+    apply(caller, request, name, saved, compute(request, () => read_lines(body, stored)))
   })
 }
 
@@ -189,8 +188,11 @@ fn apply(
   if upload.file != file { fail different_file() }
 
   solver = Solvers.find(upload.id, upload.useful) else restore(request, saved, upload)
-  step =
-    request.compute(() => advance(upload, solver.value, batch.read_packets(), damaged_lines else 0))
+  step = compute(
+    request,
+    () => advance(upload, solver.value, batch.read_packets(), damaged_lines else 0),
+  )
+  prove step.upload.damaged_lines == upload.damaged_lines + (damaged_lines else 0)
   first_malformed = explain_first_malformed(request, batch, step.outcomes)
 
   // Unlike `write`, this ignores an idempotency key, whose first answer may no longer be true.
@@ -219,15 +221,28 @@ fn explain_first_malformed(
 ) -> Malformed? {
   at = try outcomes.find(:malformed)
   reason =
-    request.compute(() => batch.why_malformed(at)) else panic("a malformed packet has a flaw")
+    compute(request, () => batch.why_malformed(at)) else panic("a malformed packet has a flaw")
   Malformed { packet: at, reason: reason.first_bytes(max_reason_size) }
 }
 
 fn restore(request: Request, saved: Frozen<State>, upload: Upload) -> Frozen<Solver> {
   stored = store.read_state(saved, state => restoring.stored_packets(state, upload))
-  request.compute(() => {
+  compute(request, () => {
     Frozen.of(restoring.restore(upload, stored) else panic("the rows hold the upload's progress"))
   })
+}
+
+// A busy server sheds such work before it begins, but a batch's sender may not be there to send it
+// again. So it's offered again each second, for as long as it may wait for memory.
+fn compute<R: Copy + Owned>(request: Request, work: pure fn() -> R fails error.Error) -> R {
+  for _ in 0..workroom.max_wait.seconds() {
+    return request.compute(work) catch failure {
+      if failure.status == 503 and tasks.sleep(1s) is :woke { continue }
+      fail failure
+    }
+  }
+
+  request.compute(work)
 }
 
 fn remove(caller: SignedIn<Text>, request: Request, name: Name) -> Response {

@@ -49,7 +49,20 @@ def dropped_link(service):
         assert judged(upload) == sent.count(b"\n") - 1, upload
 
 
+def dropped_link_with_much_to_solve(service):
+    """There's more work than the server lets wait for a core."""
+    rng, many = random.Random(7), File(bytes(16_384), 1)
+    packets = [many.packet(rng.sample(range(16_384), 3)) for _ in range(2000)]
+    sent = lines_body(many.declaration, packets)
+    links = [service.begin_lines(f"hard-{n}", sent, len(sent) + 1) for n in range(500)]
+    for link in links:
+        link.close()
+    for n in range(500):
+        assert judged(service.wait_for_upload(f"hard-{n}", lambda _: True)) == 2000
+
+
 with Service() as service:
     whole_bodies(service)
     silent_senders(service)
     dropped_link(service)
+    dropped_link_with_much_to_solve(service)

@@ -62,7 +62,7 @@ class Service:
                 if is_ready(upload):
                     return upload
             except urllib.error.HTTPError as refusal:
-                assert refusal.code == 404
+                assert refusal.code in (404, 503)  # A server that's overloaded sheds reads.
             time.sleep(0.1)
         raise SystemExit(f"{name} stayed as {upload}")
 
