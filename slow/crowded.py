@@ -1,10 +1,11 @@
 #!/usr/bin/env python3
-"""Many of the largest requests at once, in the memory that README.md asks for."""
+"""Many of the largest requests at once, in the memory that README.md asks for. It takes
+over a minute, and is run as slow/hardest.py is."""
 import os, pathlib, random, sys
 from concurrent.futures import ThreadPoolExecutor
 
 sys.dont_write_bytecode = True
-sys.path.insert(0, str(pathlib.Path(__file__).resolve().parent / "support"))
+sys.path.insert(0, str(pathlib.Path(__file__).resolve().parent.parent / "test/support"))
 from service import File, Service, batch_body
 
 os.environ["STET_MEMORY"] = "2G"
