@@ -9,9 +9,9 @@ import server/slots
 import server/store
 import server/verbs { Verbs }
 import ./arriving
-import ./declaration { Declaration, Name }
+import ./declaration { Declaration, Name, max_blocks }
 import ./lines { LineBatch }
-import ./packet { Incoming, RawBatch, max_batch_bytes }
+import ./packet { Incoming, RawBatch, max_batch_bytes, max_batch_packets }
 import ./restoring
 import ./solver { Outcome, Solver, rough_bytes }
 import ./solver_cache { Solvers }
@@ -62,6 +62,8 @@ data Receipt is Json {
 data Malformed is Json { packet: Size, reason: Text }
 
 const max_reason_size = 200
+
+const shortest_packet = "0 AA== 00000000".size
 
 // The batch isn't parsed until its turn, so one that's waiting holds no more than its body.
 fn receive(
@@ -130,11 +132,14 @@ fn in_turn(name: Name, body_size: Size, work: fn() -> Receipt fails error.Error)
 }
 
 // Estimates the memory that a batch needs. An earlier packet may be held four times over: in the
-// solver, its copy, the new rows and the store's journal. A new one has to be parsed as well.
+// solver, its copy, the new rows and the store's journal. A new one has to be parsed as well, and
+// however few bytes it came in, it may take a bit for each of the file's blocks.
 fn bytes_to_apply(name: Name, body_size: Size) -> Size {
   upload = database.state().uploads.get(name)
-  earlier = upload.map(it => rough_bytes(it.file, it.useful)) else 0
-  4 * earlier + 8 * body_size
+  earlier = upload.map(it => rough_bytes(it.file, it.useful)) else (64 * max_blocks)
+  blocks = upload.map(it => it.file.block_count()) else max_blocks
+  new_packets = min(body_size / shortest_packet, max_batch_packets)
+  4 * (earlier + new_packets * blocks / 8) + 8 * body_size
 }
 
 fn apply(
