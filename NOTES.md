@@ -1,7 +1,7 @@
 # Notes
 
 ## Open questions about the spec
-None.
+- May a corrected declaration throw away useful packets? The ticket on corrections lets a batch take a name over while nothing is readable. But mixed packets often make nothing readable until nearly the last, so one stray batch could wipe out days of packets that were answered for, against rule 6. The ticket doesn't name that rule, so it stands: an upload with a useful packet answers another declaration with 409, even if nothing of it is readable, and has to be removed first.
 
 ## Rules that must always hold
 1. A file is rebuilt as soon as the packets that arrived determine every block, whatever their order. Nobody is asked for a particular piece.
@@ -16,6 +16,8 @@ None.
 10. A damaged line changes nothing but the count of damaged lines. Once the file is declared, it costs no other line.
 11. Sound packet lines get the same outcomes, and solve the same blocks, as those packets in JSON.
 12. The sound lines of a body that's cut off count as they would in a whole one.
+13. A batch that takes a name over leaves just the upload that it would have made under an unused name.
+14. A batch that's refused leaves the earlier upload as it was. A crash during a takeover leaves one upload or the other, never a mix.
 
 ## Other rules
 - Every route but /healthz needs a token. Any token may use any route, since the callers are one team.
@@ -32,7 +34,8 @@ None.
 - The link may be silent for 15 minutes within a request.
 - A packet is malformed if it names no block, names one twice or outside the file, has data of the wrong size, or isn't just one list of `blocks` and one base64 `data`. The rest of its batch still counts.
 - If a malformed packet has several flaws, its reason gives just one. A very long field name is cut short there.
-- A batch whose declaration differs from the one that its name already has gets 409, and none of its packets count.
+- A batch with another declaration takes its name over if the upload is `receiving` and has no useful packet. Only its receipt has `replaced`. Otherwise it gets 409, and none of its packets count.
+- A batch needs no packets to take a name over, and the service can't tell a correction from a late batch with the old declaration. So until a packet is useful, the last declaration to be judged stands.
 - Packets that arrive after the verdict are still judged redundant or contradictory, and the verdict stands.
 - Every contradictory packet is counted and reported to its sender. Only an upload's first 1,000 are listed.
 - A batch that's sent again adds to the counts of redundant, contradictory and malformed packets.
