@@ -55,7 +55,8 @@ data Receipt is Json {
   outcomes: List<Outcome>,
   upload: Summary,
   first_malformed: Malformed?,
-  damaged_lines: Size?,  // in this body, if it came as lines
+  damaged_lines: Size?,    // in this body, if it came as lines
+  replaced: Declaration?,  // the earlier one, if this batch took the name over
 }
 
 // `packet` is its place in the batch, from 0.
@@ -135,7 +136,9 @@ fn in_turn(name: Name, body_size: Size, work: fn() -> Receipt fails error.Error)
 // solver, its copy, the new rows and the store's journal. A new one has to be parsed as well, and
 // however few bytes it came in, it may take a bit for each of the file's blocks.
 fn bytes_to_apply(name: Name, body_size: Size) -> Size {
-  upload = database.state().uploads.get(name)
+  // A batch that can take the name over may bring the largest file, as one for a new name may.
+  stored = copy database.state().uploads.get(name)
+  upload = if stored?.is_replaceable() == true { none } else { stored }
   earlier = upload.map(it => rough_bytes(it.file, it.useful)) else (64 * max_blocks)
   blocks = upload.map(it => it.file.block_count()) else max_blocks
   new_packets = min(body_size / shortest_packet, max_batch_packets)
@@ -170,7 +173,8 @@ fn apply(
   // The receipt's count of damaged lines is the one that's added to the upload's.
   claim if succeeds {
     result.upload.damaged_lines
-      == (saved.uploads.row(name)?.damaged_lines else 0) + (result.damaged_lines else 0)
+      == (if result.replaced is none { saved.uploads.row(name)?.damaged_lines else 0 } else { 0 })
+        + (result.damaged_lines else 0)
   }
 
   // Earlier work is only repeated if the cache lacks it, and each batch leaves its own work there.
@@ -189,8 +193,9 @@ fn apply(
   file = batch.declaration()
   damaged_lines = batch.damaged_line_count()
   before = saved.uploads.get(name)
-  upload = (copy before) else Upload { id: uuid.v7(Clock.now(), Random.bytes(16)), file }
-  if upload.file != file { fail different_file() }
+  replaced = replaced_by(file, before)
+  continued = if replaced is none { copy before } else { none }
+  upload = continued else Upload { id: uuid.v7(Clock.now(), Random.bytes(16)), file }
 
   solver = Solvers.find(upload.id, upload.useful) else restore(request, saved, upload)
   step = compute(
@@ -207,6 +212,7 @@ fn apply(
       fail error.unavailable("the upload changed meanwhile", code: "busy")
     }
 
+    if replaced is some(earlier) { uploads.remove(edit state, name, earlier) }
     uploads.save(edit state, name, step, tx.now)
   })
 
@@ -216,7 +222,16 @@ fn apply(
     upload: uploads.summary(name, step.upload),
     first_malformed,
     damaged_lines,
+    replaced: replaced?.file,
   }
+}
+
+// Returns the upload that a batch with this declaration takes the name from, if any.
+fn replaced_by(file: Declaration, stored: Upload?) -> Upload? {
+  earlier = try stored
+  if earlier.file == file { return none }
+  if not earlier.is_replaceable() { fail different_file() }
+  earlier
 }
 
 fn explain_first_malformed(

@@ -11,13 +11,17 @@ fn declare(length: Int, block_size: Int, sha256: Str = "0".repeat(64)) -> Reply 
   client().post("/uploads/ice/packets", json.object().object("file", file).finish())
 }
 
-test "a declaration outlasts a crash, and can be repeated but not changed" {
+test "a declaration outlasts a crash, and can be repeated but not changed once a packet is useful" {
   with_server(() => {
     expect declare(10, 4).status() == 200
     kill()
     start([])
+    expect client().get("/uploads/ice").int_at("file.length") == 10
+    expect aurora.send([[0]]).status() == 200
+    kill()
+    start([])
     expect declare(11, 4).text_at("error") == "different_file"
-    expect declare(10, 4).status() == 200
+    expect aurora.send([]).status() == 200
   })
 }
 

@@ -27,6 +27,10 @@ pub data Upload {
   damaged_lines: Size = 0,
 }
 
+// Returns whether a batch with another declaration may take the upload's name over. A useful packet
+// rules that out even if it has made nothing readable, since it was answered for and can't be lost.
+pub fn Upload.is_replaceable(self) -> Bool { @status is :receiving and @useful == 0 }
+
 // Whether the upload shows this block as solved.
 pub spec fn Upload.lists(self, block: Int) -> Bool {
   any span in @solved { span.from <= block < span.to }
@@ -260,14 +264,19 @@ pub State is saved_state.Stored {
     only_advances = uploads.all_changes(before.uploads, (_, old_upload, new_upload) => {
       was = old_upload else return true
       now = new_upload else return true
+      if now.file != was.file {
+        return was.status is :receiving and was.useful == 0 and now.id != was.id
+      }
+
       now.id == was.id
-        and now.file == was.file
         and now.useful >= was.useful
         and (was.status is :receiving or now.status == was.status)
     })
 
-    kept_only_advances =
-      tx.keeps_rule("an upload keeps its declaration, progress and verdict", only_advances)
+    kept_only_advances = tx.keeps_rule(
+      "an upload keeps its progress and verdict, and the declaration behind them",
+      only_advances,
+    )
     proved require kept_only_advances
 
     judged_on_time = uploads.all_changes(before.uploads, (_, _, new_upload) => {

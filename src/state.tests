@@ -28,6 +28,16 @@ test "an upload keeps its declaration, progress and verdict" {
   expect not may_become(upload(3, :wrong_checksum), upload(3, :complete))
 }
 
+test "only an upload with no useful packet and no verdict gives way, and only to a new one" {
+  other = Upload { id: id_of(2), file: Declaration { ..file, length: 4 }, useful: 1 }
+  expect may_become(upload(0, :receiving), other)
+  expect not may_become(upload(1, :receiving), other)
+  expect not may_become(upload(0, :receiving), Upload { ..other, id: id_of(1) })
+  expect not may_become(upload(0, :receiving), Upload { ..other, file })
+  empty = Upload { id: id_of(1), file: Declaration { ..file, length: 0 }, status: :complete }
+  expect not may_become(empty, other)
+}
+
 test "an upload is judged just when it needs no more packets" {
   expect may_become(upload(1, :receiving), upload(3, :complete))
   expect not may_become(upload(1, :receiving), upload(2, :complete))
