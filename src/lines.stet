@@ -68,12 +68,13 @@ pub fn split(body: [u8]) -> List<[u8]> {
   lines
 }
 
-// `stored` is the upload's declaration, if there is an upload.
-pub fn read(lines: [[u8]], stored: Declaration?) -> LineBatch {
+// `stored` is the upload's declaration, if there is an upload. With `may_replace`, it only stands
+// in for a file line.
+pub fn read(lines: [[u8]], stored: Declaration?, may_replace: Bool = false) -> LineBatch {
   // The first reason that applies decides, and nothing else refuses a body.
   claim if any line in lines { is_sound_file_line(line) and read_file_line(line) is none } {
     fails Refusal.bad_declaration
-  } else if first_declaration(lines, stored) is some(file) {
+  } else if first_declaration(lines, stored, may_replace) is some(file) {
     if any line in lines { is_sound_file_line(line) and read_file_line(line) != file } {
       fails Refusal.different_file
     } else if sound_packets(lines, file).size > 4096 {
@@ -91,8 +92,9 @@ pub fn read(lines: [[u8]], stored: Declaration?) -> LineBatch {
   file_lines = lines.filter(line => is_sound_file_line(line))
   declared = file_lines.filter_map(line => read_file_line(line))
   if declared.size < file_lines.size { fail Refusal.bad_declaration }
-  file = stored else declared.first() else fail Refusal.no_declaration
+  file = declared.first() else stored else fail Refusal.no_declaration
   if declared.any(other => other != file) { fail Refusal.different_file }
+  if stored is some(earlier) and earlier != file and not may_replace { fail Refusal.different_file }
 
   packets = lines.filter(line => is_sound_packet_line(line, file.sha256))
   if packets.size > max_batch_packets { fail Refusal.too_many_packets }
@@ -104,8 +106,10 @@ pub fn read(lines: [[u8]], stored: Declaration?) -> LineBatch {
   }
 }
 
-spec fn first_declaration(lines: [[u8]], stored: Declaration?) -> Declaration? {
-  stored else read_file_line(try lines.first_where(line => is_sound_file_line(line)))
+spec fn first_declaration(lines: [[u8]], stored: Declaration?, may_replace: Bool) -> Declaration? {
+  if stored is not none and not may_replace { return stored }
+  file_line = lines.first_where(line => is_sound_file_line(line)) else return stored
+  read_file_line(file_line)
 }
 
 spec fn sound_packets(lines: [[u8]], file: Declaration) -> [[u8]] {
@@ -163,12 +167,13 @@ pub proof fn damage_costs_no_other_line(
   hurt: [[u8]],
   at: Size,
   stored: Declaration?,
+  may_replace: Bool,
   batch: LineBatch,
 ) {
   require at <= clean.size, hurt.size == clean.size + 1
   require hurt == clean[..at] + [hurt[at]] + clean[at..]
-  require accepted(clean, stored) == batch, is_damaged(hurt[at], batch.file)
-  claim accepted(hurt, stored) is some(same)
+  require accepted(clean, stored, may_replace) == batch, is_damaged(hurt[at], batch.file)
+  claim accepted(hurt, stored, may_replace) is some(same)
     and same.file == batch.file
     and same.packets == batch.packets
     and same.damaged_lines == batch.damaged_lines + 1
@@ -176,6 +181,6 @@ pub proof fn damage_costs_no_other_line(
   prove sound_packets(hurt, batch.file) == sound_packets(clean, batch.file)
 }
 
-fn accepted(lines: [[u8]], stored: Declaration?) -> LineBatch? {
-  read(lines, stored) catch _ { none }
+fn accepted(lines: [[u8]], stored: Declaration?, may_replace: Bool) -> LineBatch? {
+  read(lines, stored, may_replace) catch _ { none }
 }

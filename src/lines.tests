@@ -93,6 +93,17 @@ test "of the reasons to refuse a body, the first that applies decides" {
   expect read_body("{line_f}\n{line_x}\n".repeat(4096)).packets.size == 4096
 }
 
+test "a body that may replace the declaration is refused for the other reasons, in their order" {
+  crowd = "0 emU= 9c69e6f8\n".repeat(4097)
+  clash = "{other_file_line}\n{line_f}\n"
+  bad = concat([crowd, clash, sky.sound_line("file 6")])
+  expect read(split(bad), sky_file, may_replace: true) fails :bad_declaration
+  expect read(split(crowd + clash), sky_file, may_replace: true) fails :different_file
+  expect read(split(crowd + other_file_line), sky_file, may_replace: true) fails :too_many_packets
+  expect read(split(crowd), sky_file, may_replace: true)
+    == LineBatch { file: sky_file, packets: [], damaged_lines: 4097 }
+}
+
 test "a sound line that isn't a packet is malformed, and the reason names what's at fault" {
   cases = [
     ("the line", ["", "0", "0  YXU=", " 0 YXU=", "0 YXU= 1", "0, 1 YXU="]),

@@ -104,13 +104,17 @@ fn apply_lines(caller: SignedIn<Text>, request: Request, name: Name, body: [u8])
   in_turn(name, body.size, () => {
     // The lines are checked against the upload that they're applied to, even if it's being removed.
     saved = database.state()
-    stored = saved.uploads.get(name)?.file
+    stored = saved.uploads.get(name)
     apply(caller, request, name, saved, compute(request, () => read_lines(body, stored)))
   })
 }
 
-fn read_lines(body: [u8], stored: Declaration?) -> LineBatch {
-  lines.read(lines.split(body), stored) catch refusal {
+fn read_lines(body: [u8], stored: Upload?) -> LineBatch {
+  lines.read(
+    lines.split(body),
+    stored?.file,
+    may_replace: stored?.is_replaceable() == true,
+  ) catch refusal {
     fail match refusal {
       :bad_declaration => error.bad_request("a sound file line isn't an allowed declaration")
       :different_file => different_file()
