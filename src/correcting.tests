@@ -1,8 +1,9 @@
 // Batches whose declaration isn't the one that their name has.
 import json
-import server/scenarios { Reply, close, wait }
+import tasks
+import server/scenarios { Reply, close, set_disk_fault, wait }
 import ./helpers {
-  Sample, begin_post, client, line_f, line_x, other_file_line, post_lines, restart, sky,
+  Sample, aurora, begin_post, client, line_f, line_x, other_file_line, post_lines, restart, sky,
   with_server,
 }
 
@@ -152,5 +153,111 @@ test "a body that's cut off takes a name over as a whole one would" {
     expect shown("cut").body == upload.body
     listed = client().get("/uploads")
     expect listed.int_at("uploads.size") == 1 and listed.text_at("uploads.0.name") == "cut"
+  })
+}
+
+// Returns all that can be seen of an upload but its name, and when its contradictions came.
+fn view(name: Str) -> List<Text> {
+  paths = ["", "/content", "/bytes?from=0&to=1"]
+  var seen = paths.map(path => client().get("/uploads/{name}{path}").body.replace(name, ""))
+  listed = client().get("/uploads/{name}/contradictions")
+  for at in 0..listed.int_at("contradictions.size") {
+    seen.push(listed.json_at("contradictions.{at}.blocks"))
+  }
+
+  seen
+}
+
+type Bytes = List<u8> where it.size <= 8
+type BlockSize = Int where 1 <= it <= 4
+type Block = Int where 0 <= it <= 4
+type Mixes = List<(List<Block>, Bool)> where it.size <= 8  // with true for a damaged packet
+
+test "a takeover leaves what the batch would under an unused name, and goes on alike" (
+  bytes: Bytes,
+  block_size: BlockSize,
+  mixes: Mixes,
+  restarts: Bool,
+) {
+  set_time_limit(120s)
+  file = Sample { bytes, block_size }
+  packets = mixes.map(((blocks, is_damaged)) => {
+    if is_damaged { file.damaged_packet(blocks) } else { file.packet(blocks) }
+  })
+
+  with_server(() => {
+    _ = aurora.send([[9]], "taken")
+    _ = send("taken", ["noise"])
+    receipt = file.post(packets, "taken")
+    expect receipt.json_at("replaced") == aurora.file_json()
+    expect receipt.json_at("outcomes") == file.post(packets, "unused").json_at("outcomes")
+    if restarts { restart() }
+    expect view("taken") == view("unused")
+
+    for name in ["taken", "unused"] { _ = file.send([[0], [1], [2], [3]], name) }
+    expect view("taken") == view("unused")
+  })
+}
+
+test "whatever fails during a takeover, one upload or the other is left whole" {
+  correction = [threes_file_line, "noise", "noise", line_p]
+  with_server(() => {
+    _ = send("ice", [line_f, "noise", line_p])
+    _ = send("unused", correction)
+    earlier = view("ice")
+    receipt = simulate(() => send("ice", correction))
+    restart()
+    left = view("ice")
+    expect left == view("unused") or (left == earlier and receipt.end is not :status(200))
+    expect sky_in_threes.send([[0], [1]]).text_at("upload.status") == "complete"
+  })
+}
+
+test "a takeover that couldn't be saved leaves the earlier upload, which can go on" {
+  with_server(() => {
+    _ = sky.send([[9]])
+    earlier = view("ice")
+    set_disk_fault(:full)
+    expect sky_in_threes.send([[0]]).status() == 507
+    set_disk_fault(:ok)
+    wait(1m)
+    expect view("ice") == earlier
+    expect sky.send([[0], [1], [2]]).text_at("upload.status") == "complete"
+  })
+}
+
+test "of declarations that race with useful packets, the first stands and the rest are refused" {
+  files = [sky, sky_in_threes, zenith]
+  with_server(() => {
+    _ = sky.send([])
+    replies = simulate(only: [], () => {
+      tasks.map_index(3, i => {
+        if i == 2 { send("ice", [other_file_line, zenith_line]) } else { files[i].send([[0, 1]]) }
+      })
+    })
+
+    expect replies.count(reply => is_different_file(reply)) == 2
+    first = replies.find_where(reply => reply.status() == 200) else panic("one is accepted")
+    expect replies[first].contains("replaced") == (first != 0)
+    expect shown("ice").json_at("file") == files[first].file_json()
+    expect shown("ice").int_at("packets.useful") == 1
+  })
+}
+
+test "a takeover that races a removal is saved whole, or asked for again" {
+  with_server(() => {
+    _ = send("ice", [line_f, "noise"])
+    (removal, batch) = simulate(
+      only: [],
+      () => tasks.all(() => client().delete("/uploads/ice"), () => zenith.send([[0]])),
+    )
+    expect removal.status() == 204
+    if batch.status() != 200 { expect batch.text_at("error") == "busy" }
+
+    // The new upload is left only if the removal was over before its batch began.
+    is_left = batch.status() == 200 and not batch.contains("replaced")
+    expect shown("ice").status() == if is_left { 200 } else { 404 }
+    expect zenith.send([[0], [1], [2]]).int_at("upload.damaged_lines") == 0
+    expect client().get("/uploads/ice/content").body == "zenith"
   })
 }

@@ -13,6 +13,9 @@ with scenarios
 // Each block's two bits are the low bits of its two bytes. The last byte is padding.
 const declared = Sample { bytes: [1, 0, 0, 1, 1, 1, 1], block_size: 2 }
 
+// This has the same layout, so the same packets fit it.
+const mistaken = Sample { ..declared, bytes: [0, 0, 0, 1, 1, 1, 1] }
+
 type Choice = Int where 0 <= it < 16  // which blocks a packet names
 type Damage = intact | first_byte | second_byte
 
@@ -24,6 +27,8 @@ type Action =
   | send(Site, Sent)
   | send_intact(Site, Choice, Choice)
   | send_lines(Site, Sent, Sent)
+  | send_mistaken(Site, Sent)
+  | declare_by_line(Site, Bool)  // true for the mistaken declaration
   | remove(Site)
   | crash
   | power_cut
@@ -31,6 +36,7 @@ type Action =
 type Actions = List<Action> where it.size <= 10
 
 data Model {
+  file: Sample,  // what its declaration describes
   // Bit n of a file is its byte n.
   possible: List<Int> = List.filled_by(256, file => file),
   outcomes: List<Outcome> = [],
@@ -73,7 +79,7 @@ fn Model.bytes(self, from: Int, to: Int) -> List<u8> {
 fn Model.status(self) -> Status {
   if @possible.size > 1 { return :receiving }
   if byte_of(@possible[0], 7) != 0 { return :wrong_length }
-  if @bytes(0, 7) == declared.bytes { :complete } else { :wrong_checksum }
+  if @bytes(0, 7) == @file.bytes { :complete } else { :wrong_checksum }
 }
 
 fn Model.readable(self) -> List<Span> {
@@ -103,31 +109,56 @@ fn make_packets(sent: [(Choice, Damage)]) -> List<Packet> {
   sent.map(((choice, damage)) => make_packet(choice, damage))
 }
 
-fn send(edit slot: Model?, site: Site, sent: [(Choice, Damage)]) {
+fn send(edit slot: Model?, site: Site, sent: [(Choice, Damage)], file: Sample = declared) {
   packets = make_packets(sent)
-  expect_judged(edit slot, packets, declared.post(packets, site.name))
+  expect_judged(edit slot, file, packets, file.post(packets, site.name))
 }
 
-fn packet_line(packet: Packet) -> List<u8> {
-  declared.sound_line("{packet.blocks.map(n => "{n}").join(",")} {codec.base64(packet.data)}")
+fn packet_line(packet: Packet, file: Sample) -> List<u8> {
+  file.sound_line("{packet.blocks.map(n => "{n}").join(",")} {codec.base64(packet.data)}")
 }
+
+fn file_line(file: Sample) -> List<u8> { file.sound_line("file 7 2 {file.declaration().sha256}") }
 
 // The `spoiled` packets come first, with wrong checks. Only a new upload is declared.
 fn send_lines(edit slot: Model?, site: Site, sent: Sent, spoiled: Sent) {
   packets = make_packets(sent)
-  var lines = make_packets(spoiled).map(packet => concat(["1", packet_line(packet)]))
-  lines.append(packets.map(packet => packet_line(packet)))
-  if slot is none {
-    lines.push(declared.sound_line("file 7 2 {declared.declaration().sha256}"))
-  }
+  file = slot?.file else declared
+  var lines = make_packets(spoiled).map(packet => concat(["1", packet_line(packet, file)]))
+  lines.append(packets.map(packet => packet_line(packet, file)))
+  if slot is none { lines.push(file_line(file)) }
 
   receipt = post_lines(site.name, lines.join("\n"))
   expect receipt.int_at("damaged_lines") == spoiled.size
-  expect_judged(edit slot, packets, receipt, spoiled.size)
+  expect_judged(edit slot, file, packets, receipt, spoiled.size)
 }
 
-fn expect_judged(edit slot: Model?, packets: [Packet], receipt: Reply, damaged_lines: Int = 0) {
-  var model = slot.take() else Model {}
+fn declare_by_line(edit slot: Model?, site: Site, file: Sample) {
+  receipt = post_lines(site.name, concat([file_line(file), "\nnoise"]))
+  expect_judged(edit slot, file, [], receipt, 1)
+}
+
+fn expect_judged(
+  edit slot: Model?,
+  file: Sample,
+  packets: [Packet],
+  receipt: Reply,
+  damaged_lines: Int = 0,
+) {
+  if slot is some(earlier) and earlier.file != file {
+    // An upload gives way only if its packets have ruled out no file.
+    if earlier.possible.size < 256 {
+      expect receipt.status() == 409 and receipt.text_at("error") == "different_file"
+      return
+    }
+
+    expect receipt.json_at("replaced") == json.encode(earlier.file.declaration())
+    slot = none
+  } else {
+    expect not receipt.contains("replaced")
+  }
+
+  var model = slot.take() else Model { file }
   model.damaged_lines += damaged_lines
   expected = packets.map(packet => model.add(packet))
   expect receipt.json_at("outcomes") == json.encode(expected.map(it => it.name))
@@ -142,6 +173,7 @@ fn expect_judged(edit slot: Model?, packets: [Packet], receipt: Reply, damaged_l
 
 fn expect_same(model: Model, path: Str) {
   shown = client().get(path)
+  expect shown.json_at("file") == json.encode(model.file.declaration())
   expect shown.text_at("status") == model.status().name
   expect shown.json_at("readable") == json.encode(model.readable())
   expect shown.int_at("solved_blocks") == [0, 2, 4, 6].count(at => model.knows(at))
@@ -163,7 +195,7 @@ fn expect_same(model: Model, path: Str) {
 
   whole = client().get("{path}/content")
   if model.status() is :complete {
-    expect whole.bytes() == declared.bytes
+    expect whole.bytes() == model.file.bytes
   } else {
     expect whole.text_at("error") == "not_complete"
   }
@@ -183,6 +215,12 @@ fn play(actions: [Action]) {
         :send(site, sent) => send(edit models[Int(site)], site, sent)
         :send_intact(site, a, b) => send(edit models[Int(site)], site, [(a, :intact), (b, :intact)])
         :send_lines(site, sent, spoiled) => send_lines(edit models[Int(site)], site, sent, spoiled)
+        :send_mistaken(site, sent) => send(edit models[Int(site)], site, sent, mistaken)
+        :declare_by_line(site, is_mistaken) => declare_by_line(
+          edit models[Int(site)],
+          site,
+          if is_mistaken { mistaken } else { declared },
+        )
         :remove(site) => {
           status = if models[Int(site)].take() is none { 404 } else { 204 }
           expect client().delete("/uploads/{site.name}").status() == status
