@@ -181,6 +181,24 @@ fn apply(
         + (result.damaged_lines else 0)
   }
 
+  // The receipt gives the earlier declaration just when the name now has another.
+  claim if succeeds {
+    earlier = saved.uploads.row(name)?.file
+    result.replaced == if earlier == result.upload.file { none } else { earlier }
+  }
+
+  // No batch is answered for at the cost of a useful packet or a verdict.
+  claim if succeeds and saved.uploads.row(name) is some(earlier) {
+    earlier.file == result.upload.file or (earlier.useful == 0 and earlier.status is :receiving)
+  }
+
+  // A batch that takes a name over starts as it would under an unused one.
+  claim if succeeds and (saved.uploads.row(name) is none or result.replaced is not none) {
+    any uploads.save(_, _, step, _) returned _ {
+      step.old_upload == Upload { id: step.upload.id, file: result.upload.file }
+    }
+  }
+
   // Earlier work is only repeated if the cache lacks it, and each batch leaves its own work there.
   claim before restoring.restore(restored, _) {
     last Solvers.find(restored.id, restored.useful) returned none
@@ -216,7 +234,7 @@ fn apply(
       fail error.unavailable("the upload changed meanwhile", code: "busy")
     }
 
-    if replaced is some(earlier) { uploads.remove(edit state, name, earlier) }
+    uploads.make_way(edit state, name, step.upload)
     uploads.save(edit state, name, step, tx.now)
   })
 
@@ -226,16 +244,26 @@ fn apply(
     upload: uploads.summary(name, step.upload),
     first_malformed,
     damaged_lines,
-    replaced: replaced?.file,
+    replaced,
   }
 }
 
-// Returns the upload that a batch with this declaration takes the name from, if any.
-fn replaced_by(file: Declaration, stored: Upload?) -> Upload? {
+// Returns the declaration that a batch with this one takes the name from, if any.
+fn replaced_by(file: Declaration, stored: Upload?) -> Declaration? {
+  claim if stored is some(upload) and upload.file != file {
+    if upload.status is :receiving and upload.useful == 0 {
+      succeeds and result == upload.file
+    } else {
+      fails
+    }
+  } else {
+    succeeds and result is none
+  }
+
   earlier = try stored
   if earlier.file == file { return none }
   if not earlier.is_replaceable() { fail different_file() }
-  earlier
+  earlier.file
 }
 
 fn explain_first_malformed(

@@ -144,10 +144,12 @@ pub spec fn State.holds(self, upload: Upload, solver: Solver) -> Bool {
     }
 }
 
-// Whether an upload's spans and verdict are true of its stored blocks.
+// Whether an upload's spans and verdict are true of its stored blocks. Without a useful packet it
+// has no rows, so none is lost if its name is taken over.
 pub spec fn State.bears_out(self, upload: Upload) -> Bool {
   are_apart(upload.solved, upload.file.block_count())
     and (upload.status is :receiving) == (upload.useful < upload.file.block_count())
+    and (if upload.useful == 0 { @has_no_rows_under(upload.id) })
     and (every block: Int {
       if @blocks.row((upload.id, block)) is some(bytes) {
         upload.lists(block) and bytes.size == upload.file.block_size
@@ -224,8 +226,8 @@ pub spec fn State.has_same_rows(self, before: State, id: Uuid) -> Bool {
   }
 }
 
-// Whether each upload that's still there has kept what it knew. The cache of solvers relies on the
-// last part: an upload's rows only change when it gains a useful packet.
+// Whether each name that's still in use has kept what was known under it. The cache of solvers
+// relies on the last part: an upload's rows only change when it gains a useful packet.
 pub spec fn State.keeps_packets_of(self, before: State) -> Bool {
   every name: Text {
     if before.uploads.row(name) is some(was) and @uploads.row(name) is some(now) {

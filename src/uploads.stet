@@ -172,11 +172,39 @@ fn save_waiting(edit state: State, step: Step) {
   }
 }
 
+// Leaves the name unused if its upload has another declaration than `next`.
+pub fn make_way(edit state: State, name: Str, next: Upload) {
+  claim if (old state).is_valid() { state.is_valid() }
+
+  // No useful packet or verdict is dropped, and no other file is.
+  claim if (old state).uploads.row(name) is some(earlier) and earlier.file != next.file {
+    earlier.useful == 0
+      and earlier.status is :receiving
+      and state.uploads.row(name) is none
+      and state.has_no_rows_under(earlier.id)
+  } else {
+    identical(state, old state)
+  }
+
+  claim state.uploads.differs_only_at((old state).uploads, name)
+  claim identical(state.outgoing, (old state).outgoing)
+
+  earlier = state.uploads.get(name) else return
+  if earlier.file == next.file { return }
+  if not earlier.is_replaceable() { panic("only an upload that got nowhere is replaced") }
+  if not state.is_unused(next.id) { panic("a random id is new") }
+  remove(edit state, name, earlier)
+}
+
 pub fn remove(edit state: State, name: Str, upload: Upload) {
   claim if (old state).is_valid() and (old state).uploads.row(name) == upload { state.is_valid() }
 
   // This upload is gone, and no other file is.
   claim state.uploads.row(name) is none and state.has_no_rows_under(upload.id)
+  claim every other: Uuid {
+    if other != upload.id { state.has_same_rows(old state, other) }
+  }
+
   claim state.uploads.differs_only_at((old state).uploads, name)
   claim identical(state.outgoing, (old state).outgoing)
 

@@ -27,6 +27,22 @@ test "a removal frees all of that upload's rows, and no others" {
   expect state.contradictions.all().keys() == [(kept.id, 0)]
 }
 
+test "an upload that makes way leaves the tables as if its name had never been used" {
+  var unused = State {}
+  _ = add(edit unused, "snow", 2)
+  var state = copy unused
+  mistyped = Upload { id: uuid.v4([1; 16]), file: Declaration { ..file, block_size: 3 } }
+  malformed = advance(mistyped, Solver.new(1, 3), [Packet { blocks: [0], data: [1] }], 5)
+  save(edit state, "ice", malformed, Moment.epoch())
+  make_way(edit state, "ice", malformed.upload)
+  expect state.uploads.has("ice")
+  make_way(edit state, "ice", Upload { id: uuid.v4([3; 16]), file })
+  expect state.uploads.all().to_list() == unused.uploads.all().to_list()
+  expect state.blocks.all().keys() == unused.blocks.all().keys()
+  expect state.waiting.all().keys() == unused.waiting.all().keys()
+  expect state.contradictions.all().keys() == unused.contradictions.all().keys()
+}
+
 // Each packet holds one block, and they're numbered from `first`.
 fn step_with(upload: Upload, solver: Solver, first: Int, bytes: [u8]) -> Step {
   packets = List.filled_by(bytes.size, at => Packet { blocks: [first + at], data: [bytes[at]] })
