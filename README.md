@@ -140,4 +140,4 @@ That starts from an empty data folder. Nothing checks that rows from an earlier 
 - Before a verdict is saved, the blocks that were stored earlier are compared with the solver's.
 - A new file's random id isn't in use.
 
-**Only tested:** that the cache keeps the solvers that it's handed, so that later batches repeat no work; that a key changes no batch's or offer's answer, and that a repeated removal removes nothing; reading packets from JSON, so that a damaged one spoils no other; waiting out a silent link; staying within memory; that the routes pass these functions the right values and send their answers, with the summary and the pages of lists; that listed contradictions stay listed; that a saved change outlasts a crash; that about two spare outgoing packets are enough; and sign-in. The tests include crashes, power failures, a full disk and requests that race. They compare the solver, and the whole server across restarts, with a list of all possible small files. test/largest.py takes 64 MiB files through the built program, and test/crowded_lines.py sends it crowds of lines in 2 GB. test/cut_off.py closes real connections in the middle of a body. slow/crowded.py sends many of the largest JSON batches and offers at once, and slow/hardest.py tries the most blocks and dense packets. Those two are run by hand.
+**Only tested:** that the cache keeps the solvers that it's handed, so that later batches repeat no work; that a key changes no batch's or offer's answer, and that a repeated removal removes nothing; reading packets from JSON, so that a damaged one spoils no other; waiting out a silent link; staying within memory; that the routes pass these functions the right values and send their answers, with the summary and the pages of lists; that listed contradictions stay listed; that a saved change outlasts a crash; that about two spare outgoing packets are enough; and sign-in. The tests include crashes, power failures, a full disk and requests that race. They compare the solver, and the whole server across restarts, with a list of all possible small files. test/largest.py takes 64 MiB files through the built program, test/crowded.py sends it crowds of the largest JSON batches and offers in 2 GB, and test/crowded_lines.py crowds of lines. test/cut_off.py closes real connections in the middle of a body. slow/crowded.py spreads the JSON crowds over more uploads, and slow/hardest.py tries the most blocks and dense packets. Those two are run by hand.
