@@ -61,8 +61,25 @@ def dropped_link_with_much_to_solve(service):
         assert judged(service.wait_for_upload(f"hard-{n}", lambda _: True)) == 2000
 
 
+def dropped_link_with_corrections(service):
+    """Each name has a tiny file's declaration, which says nothing of what its batch will need."""
+    rng, tiny, many = random.Random(8), File(b"aurora", 2), File(bytes(16_384), 1)
+    packets = [many.packet(rng.sample(range(16_384), 3)) for _ in range(4096)]
+    sent = lines_body(many.declaration, packets)
+    names = [f"corrected-{n}" for n in range(300)]
+    for name in names:
+        service.send(name, tiny.declaration, [])
+    links = [service.begin_lines(name, sent, len(sent) + 1) for name in names]
+    for link in links:
+        link.close()
+    for name in names:
+        upload = service.wait_for_upload(name, lambda upload: upload["file"] == many.declaration)
+        assert judged(upload) == 4096, upload
+
+
 with Service() as service:
     whole_bodies(service)
     silent_senders(service)
     dropped_link(service)
     dropped_link_with_much_to_solve(service)
+    dropped_link_with_corrections(service)

@@ -78,6 +78,22 @@ def most_lines(service):
         service.call("DELETE", "/uploads/full")
 
 
+def largest_corrections(service):
+    """The longest file takes a name over with a full body, in JSON and as lines."""
+    content = random.Random(8).randbytes(64 << 20)
+    mistyped, file = File(content, 65_536).declaration, File(content, 4096)
+    packets = [file.packet([n]) for n in range(1500)]
+    for route, body_of in [("packets", batch_body), ("lines", lines_body)]:
+        assert set(service.send("typo", mistyped, packets)["outcomes"]) == {"malformed"}
+        body = body_of(file.declaration, packets)
+        receipt = json.loads(service.call("POST", f"/uploads/typo/{route}", body))
+        assert receipt["replaced"] == mistyped and set(receipt["outcomes"]) == {"useful"}
+        service.restart()
+        end = 1500 * 4096
+        assert service.call("GET", f"/uploads/typo/bytes?from=0&to={end}") == content[:end]
+        service.call("DELETE", "/uploads/typo")
+
+
 with Service() as service:
     lossy_round_trip(service, 64 << 20, 65_536)
     lossy_round_trip(service, 299_995, 100)
@@ -85,3 +101,4 @@ with Service() as service:
     largest_malformed_packets(service)
     round_trip_in_lines(service)
     most_lines(service)
+    largest_corrections(service)
