@@ -70,6 +70,16 @@ A name has up to 200 letters, digits, dots, hyphens and underscores. A file may 
 
 Allow the server 2 GB of memory, which `STET_MEMORY` sets. With that much, the largest files are worked on one at a time. More lets it work on several, and serve more large downloads at once.
 
+### Correcting a declaration
+
+A declaration can be corrected while its upload is `receiving` and has no useful packet, as when every line was damaged, or a mistyped `block_size` made every packet malformed. Just send a batch with the right one, in JSON or as lines. Its length, block size and checksum may all differ. The batch takes the name over as if it were unused, so all counts start from 0. Its receipt alone has `replaced`, which is the earlier declaration, in the form of `file`.
+
+    echo 'file 6 3 9b89025ce7a6d932b28f6e15132a70d402f723874a425e9b4c7cc3b179fa66ce 77bc8791' | lines typo.txt
+    api /uploads/typo.txt/packets --json '{"file": '"$file"', "packets": [{"blocks": [0], "data": "YXU="}]}'
+    # "replaced":{"length":6,"block_size":3,…}
+
+Once a packet has been useful, or there's a verdict, another declaration gets 409 `different_file`, and the upload has to be removed first. That's so even if no range is readable yet, since a packet that was answered for is never lost. Until then, a late batch with the old declaration takes the name back. A body with no sound file line goes by the upload's declaration, so repeat the file line in one that corrects it.
+
 ### Checked lines
 
 - A file line is `file LENGTH BLOCK_SIZE SHA256 CHECK`.
@@ -84,7 +94,7 @@ Sound file lines declare the file, wherever and however often they come, and an 
 These refuse a whole body, and change nothing. The first that applies decides.
 1. It has more than 8 MiB: 413.
 2. A sound file line isn't an allowed declaration: 400.
-3. Sound file lines declare different files, or not the upload's: 409 `different_file`.
+3. Sound file lines declare different files, or differ from a declaration that can no longer be corrected: 409 `different_file`.
 4. There's no upload and no sound file line: 400 `no_declaration`.
 5. It has more than 4,096 sound packet lines: 400.
 
@@ -109,10 +119,17 @@ The proofs take the libraries' word for tables, bit sets and SHA-256. They're ab
 **A body of lines** (src/lines.stet), once it's split into lines:
 - It's refused just for reasons 2 to 5 above, and for the first that applies. Otherwise its packets are just its sound packet lines, in order, and the count of damaged lines is that of all that aren't sound.
 - Putting a damaged line anywhere in a body that's accepted adds one to that count, and changes neither its declaration nor its packets.
-- Its packets go through the same code as JSON ones, so what's proved of a batch holds however many lines were damaged. The upload's total grows by just the receipt's `damaged_lines` (src/receiving.stet).
+- Its packets go through the same code as JSON ones, so what's proved of a batch holds however many lines were damaged. The upload's total grows by just the receipt's `damaged_lines`, from 0 if the body takes its name over (src/receiving.stet).
 - The memory that's promised to bodies of lines stays within its limit, and a body is only made to wait while another has all that it could need (src/body_room.stet).
 
 Splitting a body into lines, a line's check, reading its fields, and writing lines are only tested. So are the 8 MiB limit, and that a body that's cut off is kept, and holds up no other batch meanwhile.
+
+**Correcting a declaration** (src/receiving.stet and src/uploads.stet):
+- A batch is turned away for its declaration just when the upload has another, and has a useful packet or a verdict. Telling the reader of lines which case it is, is only tested.
+- A batch that takes a name over is worked out from a new upload with nothing counted, as under an unused name. The earlier upload is taken away, and no other file is.
+- A receipt has `replaced` just when the name had another declaration, and gives that one.
+
+That a refused batch or a crash leaves no mix of the two uploads is only tested.
 
 **Saving and restoring** (src/uploads.stet, src/restoring.stet and src/receiving.stet):
 - A new upload's rows say just what its solver knows. If they did before a batch, they do after it, although some useful packets aren't stored.
@@ -125,8 +142,8 @@ Splitting a body into lines, a line's check, reading its fields, and writing lin
 **The stored data,** after every change by any route (`State.rules` in src/state.stet):
 - An upload's stored blocks are just those that it lists as solved. If it has a verdict, they're all there, and the verdict is right for those stored bytes.
 - An outgoing file's blocks are all there, and have its declared length and checksum.
-- Until an upload is removed it loses no block, and until its verdict it loses no waiting packet. Neither changes unless it gains a useful packet.
-- A stored block never changes. An upload keeps its declaration, progress and verdict, and has a verdict just when it needs no more packets. These are also checked at every change.
+- Until an upload is removed it loses no block, and until its verdict it loses no waiting packet. Neither changes unless it gains a useful packet. One with no useful packet has neither, so a correction loses none.
+- A stored block never changes. An upload keeps its progress and verdict, and once it has either, its declaration. It has a verdict just when it needs no more packets. These are also checked at every change.
 
 That starts from an empty data folder. Nothing checks that rows from an earlier version or a backup obey it.
 
@@ -139,5 +156,6 @@ That starts from an empty data folder. Nothing checks that rows from an earlier 
 - On every batch, the solver has the upload's layout, progress and solved blocks, and the stored upload is the one that the batch started from.
 - Before a verdict is saved, the blocks that were stored earlier are compared with the solver's.
 - A new file's random id isn't in use.
+- An upload that's about to be replaced has no useful packet and no verdict.
 
 **Only tested:** that the cache keeps the solvers that it's handed, so that later batches repeat no work; that a key changes no batch's or offer's answer, and that a repeated removal removes nothing; reading packets from JSON, so that a damaged one spoils no other; waiting out a silent link; staying within memory; that the routes pass these functions the right values and send their answers, with the summary and the pages of lists; that listed contradictions stay listed; that a saved change outlasts a crash; that about two spare outgoing packets are enough; and sign-in. The tests include crashes, power failures, a full disk and requests that race. They compare the solver, and the whole server across restarts, with a list of all possible small files. test/largest.py takes 64 MiB files through the built program, test/crowded.py sends it crowds of the largest JSON batches and offers in 2 GB, and test/crowded_lines.py crowds of lines. test/cut_off.py closes real connections in the middle of a body. slow/crowded.py spreads the JSON crowds over more uploads, and slow/hardest.py tries the most blocks and dense packets. Those two are run by hand.
