@@ -102,60 +102,72 @@ A body may be cut off by a closed connection, by 15 minutes of silence, or becau
 
 ## What's proved, and what's tested
 
-The proofs take the libraries' word for tables, bit sets and SHA-256. They're about calls that return, so they don't rule out a request that fails with 500.
+Three limits apply to all of the proofs:
+- They take the libraries' word for tables, bit sets and SHA-256.
+- They're about calls that return. They don't rule out a request that fails with a 5xx, or that waits too long for its turn.
+- They cover each part on its own. That a route hands each part the right values, and sends back its answer, is only tested. So are reading and writing JSON and lines.
 
-**The solver,** for any file and any packets in any order (src/solver.stet and src/progress.stet):
-- It solves a block exactly when the accepted packets determine it, and gives the only bytes that they allow. The runs of solved blocks that it lists are just those blocks.
-- It gives its verdict on a file exactly when they determine every block.
-- A packet is useful only if it tells something new, redundant only if it follows from the earlier ones, and contradictory exactly when no file could give both it and them. Only a useful packet changes the solver, or counts as progress.
-- The verdict is `complete` exactly when the rebuilt blocks have only zeros after the declared length, and the bytes before that have the declared SHA-256. It's `wrong_length` exactly when something else follows that length.
+**Solving,** for any file and any packets in any order (src/solver.stet and src/progress.stet):
+- A block is solved exactly when the useful packets determine it, and has the only bytes that they allow. Those are the sender's bytes only if no useful packet was wrong.
+- A well-formed packet is useful if it tells something new, redundant if it follows from the useful ones before it, and contradictory if no file could give both it and them. Only a useful packet counts as progress.
+- A file gets its verdict as soon as every block is determined. It's `wrong_length` if anything but zeros follows the declared length. Otherwise it's `complete` exactly when it has the declared SHA-256.
 
-**A batch** (src/step.stet):
-- Each packet gets the right outcome, given the useful ones before it, and adds one to that outcome's count. The contradictory ones are listed in order, up to an upload's first 1,000.
-- The receipt has `first_malformed` just when a packet is malformed, and it gives the first one's place and at most 200 characters (src/receiving.stet). What's found wrong with a packet that could be read is true of it (src/packet.stet). Putting that into words, and explaining one that couldn't be read, are only tested.
-- Afterward the upload's progress and solved blocks are its solver's. It gets its verdict as soon as every block is determined, and no solved block changes.
-- If all of the packets are true of one file, that file is never ruled out, and none is called contradictory.
+**A batch,** once its packets have been read (src/step.stet, src/packet.stet and src/receiving.stet):
+- Each packet gets the right outcome, and adds one to that outcome's count. The contradictory ones are listed in order, up to an upload's first 1,000.
+- Afterward the upload shows just the progress that was made and the blocks that are solved. No solved block changes.
+- If all of an upload's packets were made from one file, none is called contradictory, and no block is solved wrongly.
+- The receipt has `first_malformed` just when a packet is malformed, with the first one's place and a reason of at most 200 characters. A flaw that's found in a packet's block numbers or size is really there. The reason's wording is only tested.
 
-**A body of lines** (src/lines.stet), once it's split into lines:
-- It's refused just for reasons 2 to 5 above, and for the first that applies. Otherwise its packets are just its sound packet lines, in order, and the count of damaged lines is that of all that aren't sound.
-- Putting a damaged line anywhere in a body that's accepted adds one to that count, and changes neither its declaration nor its packets.
-- Its packets go through the same code as JSON ones, so what's proved of a batch holds however many lines were damaged. The upload's total grows by just the receipt's `damaged_lines`, from 0 if the body takes its name over (src/receiving.stet).
-- The memory that's promised to bodies of lines stays within its limit, and a body is only made to wait while another has all that it could need (src/body_room.stet).
+**A body of lines,** once it's split into lines (src/lines.stet):
+- The reader refuses it just for reasons 2 to 5 above, and for the first that applies. Otherwise it picks out just the sound packet lines, in order, and counts every line that isn't sound as damaged.
+- Putting a damaged line anywhere in a body that's accepted adds one to that count, and changes neither its declaration nor its packets. Damage to a line's ending is different: it joins two lines, and costs both.
+- The upload's total grows by just the receipt's `damaged_lines`, from 0 if the body takes its name over (src/receiving.stet).
+- The memory that's promised to bodies of lines stays within its limit, and a body only waits for it while another has all that it could need (src/body_room.stet).
 
-Splitting a body into lines, a line's check, reading its fields, and writing lines are only tested. So are the 8 MiB limit, and that a body that's cut off is kept, and holds up no other batch meanwhile.
+Telling a sound line from a damaged one is only tested. So is passing the reader's packets and count on to the batch, and so is the 8 MiB limit. That a cut-off body is kept, and holds up no other batch, is only tested too. One that waits over 15 minutes for its turn is lost (see REVIEWS.md).
 
 **Correcting a declaration** (src/receiving.stet and src/uploads.stet):
-- A batch is turned away for its declaration just when the upload has another, and has a useful packet or a verdict. Telling the reader of lines which case it is, is only tested.
-- A batch that takes a name over is worked out from a new upload with nothing counted, as under an unused name. The earlier upload is taken away, and no other file is.
+- No batch takes a name from an upload that has a useful packet or a verdict.
+- A batch that takes a name over starts with nothing counted, as under an unused name. The earlier upload is taken away, and no other file is.
 - A receipt has `replaced` just when the name had another declaration, and gives that one.
 
-That a refused batch or a crash leaves no mix of the two uploads is only tested.
+That an allowed correction goes through is only tested. So is that a refused batch or a crash leaves no mix of the two uploads.
 
-**Saving and restoring** (src/uploads.stet, src/restoring.stet and src/receiving.stet):
-- A new upload's rows say just what its solver knows. If they did before a batch, they do after it, although some useful packets aren't stored.
-- Restoring from such rows doesn't give up, and makes a solver that allows the same files and has the same progress.
-- A batch is answered for, and its solver is cached, only after the store has accepted a change. Its receipt has the outcomes and summary that this request put in the tables under that name, so it's never an earlier request's.
-- An offer (src/outgoing.stet) likewise succeeds only after the store has accepted a change, and this request has put a file in the tables under that name, or found the same one there. For both, that the accepted change is the one that did so is only tested.
-- A batch restores a solver only if the cache has just been asked for that upload at its saved progress, and had none. Each batch that's answered for hands the cache the solver that it saved.
-- Saving a batch drops no other file. Removing an upload, or an outgoing file (src/outgoing.stet), takes it and its blocks away, and no other file.
+**Saving and restoring** (src/uploads.stet, src/restoring.stet, src/receiving.stet and src/outgoing.stet):
+- An upload's solved blocks are stored, with the useful packets that named an unsolved one. Together they hold all that its packets told, and restoring from them brings back the same progress.
+- A batch or an offer is answered with success only after the store has accepted a change. A receipt tells of what this request saved under that name, never an earlier request. An offer that succeeds has saved a file under its name, or found the same one there. That the accepted change is the one that saved them is only tested.
+- A batch repeats an upload's earlier work only if the cache lacks it, and leaves its own work in the cache only once that's saved.
+- Saving a batch drops no other file. Removing an upload or an outgoing file takes it and its blocks away, and no other file.
 
 **The stored data,** after every change by any route (`State.rules` in src/state.stet):
-- An upload's stored blocks are just those that it lists as solved. If it has a verdict, they're all there, and the verdict is right for those stored bytes.
+- An upload's stored blocks are just those that it shows as solved. It has a verdict just when it needs no more packets. Then every block is stored, and the verdict is right for those bytes.
 - An outgoing file's blocks are all there, and have its declared length and checksum.
-- Until an upload is removed it loses no block, and until its verdict it loses no waiting packet. Neither changes unless it gains a useful packet. One with no useful packet has neither, so a correction loses none.
-- A stored block never changes. An upload keeps its progress and verdict, and once it has either, its declaration. It has a verdict just when it needs no more packets. These are also checked at every change.
+- Until an upload is removed, it keeps its blocks unchanged, its progress and its verdict. Once it has progress or a verdict, it keeps its declaration. It keeps its stored packets until its verdict.
+- An upload's blocks and stored packets change only when it gains a useful packet. Until the first it has none, so a correction loses none.
 
-That starts from an empty data folder. Nothing checks that rows from an earlier version or a backup obey it.
+That starts from an empty data folder. Nothing checks that data from an earlier version or a backup obeys it.
 
 **What's served** from such data (src/reading.stet, src/outgoing.stet and src/cutting.stet):
-- The readable ranges are just the bytes of the solved blocks, without padding. A range is refused exactly when it's empty, goes past the end or touches another block. Otherwise it's those stored bytes.
-- A whole file is served only if it's complete, and what's served has the declared length and SHA-256.
+- The readable ranges are just the bytes of the solved blocks, without padding. A range is refused exactly when it's empty, goes past the end or touches an unsolved block. Otherwise it's those stored bytes.
+- A whole file is served just when it's complete, and what's served has the declared length and SHA-256.
 - An outgoing file's blocks are the bytes that were offered. Each of its packets is well formed, and is the exclusive-or of just the stored blocks that it names.
 
-**Checked at run time.** No proof follows a solver through the cache, or from reading the rows to the change that saves the batch. So that a batch starts from the right solver is only tested, and the proofs about the stored data rest on these checks instead. If one fails, the request gets 500 and saves nothing.
-- On every batch, the solver has the upload's layout, progress and solved blocks, and the stored upload is the one that the batch started from.
-- Before a verdict is saved, the blocks that were stored earlier are compared with the solver's.
+**Checked at run time.** Between batches, the work on an upload is kept in a cache, and no proof follows it there or back. So that a batch starts from the right work is only tested, and the proofs about the stored data rest on the checks below. If one fails, the request gets a 5xx and saves nothing.
+- On every batch, that work has the upload's layout and progress, and has solved the same blocks. The stored upload is still the one that the batch started from.
+- Before a verdict is saved, the blocks that were stored earlier are compared with those that it was reached on.
 - A new file's random id isn't in use.
 - An upload that's about to be replaced has no useful packet and no verdict.
 
-**Only tested:** that the cache keeps the solvers that it's handed, so that later batches repeat no work; that a key changes no batch's or offer's answer, and that a repeated removal removes nothing; reading packets from JSON, so that a damaged one spoils no other; waiting out a silent link; staying within memory; that the routes pass these functions the right values and send their answers, with the summary and the pages of lists; that listed contradictions stay listed; that a saved change outlasts a crash; that about two spare outgoing packets are enough; and sign-in. The tests include crashes, power failures, a full disk and requests that race. They compare the solver, and the whole server across restarts, with a list of all possible small files. test/largest.py takes 64 MiB files through the built program, test/crowded.py sends it crowds of the largest JSON batches and offers in 2 GB, and test/crowded_lines.py crowds of lines. test/cut_off.py closes real connections in the middle of a body. slow/crowded.py spreads the JSON crowds over more uploads, and slow/hardest.py tries the most blocks and dense packets. Those two are run by hand.
+**Also only tested:**
+- A saved change outlasts a crash, and listed contradictions stay listed.
+- A malformed JSON packet spoils no other.
+- The cache keeps the work that it's handed, so that later batches repeat none.
+- An `idempotency-key` changes no batch's or offer's answer, and a repeated removal removes nothing.
+- About two spare outgoing packets are enough.
+- Waiting out a silent link, staying within memory, summaries, the pages of lists, and sign-in.
+
+The tests include crashes, power failures, a full disk and requests that race. They compare the solver, and the whole server across restarts, with a list of all possible small files. These scripts run the built program:
+- test/largest.py sends 64 MiB files.
+- test/crowded.py sends crowds of the largest JSON batches and offers in 2 GB, and test/crowded_lines.py crowds of lines.
+- test/cut_off.py closes real connections in the middle of a body.
+- slow/crowded.py spreads the JSON crowds over more uploads, and slow/hardest.py tries the most blocks and dense packets. These two are run by hand.
