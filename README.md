@@ -105,7 +105,7 @@ A body may be cut off by a closed connection, by 15 minutes of silence, or becau
 Three limits apply to all of the proofs:
 - They take the libraries' word for tables, bit sets and SHA-256.
 - They're about calls that return. They don't rule out a request that fails with a 5xx, or that waits too long for its turn.
-- They cover each part on its own. That a route hands each part the right values, and sends back its answer, is only tested. So are reading and writing JSON and lines.
+- They cover each part on its own. That a route hands each part the right values, and sends back its answer, is only tested. So are reading and writing JSON, splitting a body into lines, and reading and writing a line's fields.
 
 **Solving,** for any file and any packets in any order (src/solver.stet and src/progress.stet):
 - A block is solved exactly when the useful packets determine it, and has the only bytes that they allow. Those are the sender's bytes only if no useful packet was wrong.
