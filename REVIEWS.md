@@ -41,3 +41,51 @@ README.md or NOTES.md names each of these, or they're too slight to call bugs. E
 - Files from empty to 64 MiB, out and in again in both forms. Up to 1,000 bodies whose connections closed at once.
 - Real silences of 14 minutes in bodies and responses, one of over 15, and bodies that trickled for 20.
 - Data from two earlier builds, a data folder behind a link, a second server on one folder, and store files that were cut short, changed or missing. A journal that's cut short loses its tail, and says so in the log.
+
+## 2027-01-09, a second review, of d3296af
+
+The code is the same as above, so that review's bug is still open. This one ran the built program in the same way, and looked where that one didn't.
+
+### Bugs
+
+**2. A crowd of downloads makes the server lose a cut-off body of lines.**
+
+Input, with `STET_MEMORY=2G`, as README.md asks:
+1. Upload five random files of 64 MiB in blocks of 4,096, until each is `complete`.
+2. Send `part` 64 MiB of zeros in blocks of 65,536, as lines, until it needs 3 more packets. Each packet names 24 or 25 random blocks.
+3. Begin a body of lines for `part` that has the file line and 20 more such packets. Send all but its last 100 bytes, and wait half a second.
+4. Start 48 `curl`s of `GET /uploads/NAME/content`, going round the five files. As soon as the last has started, close the body's connection.
+
+It depends on timing, so repeat steps 2 to 4 under new names.
+
+The right answer: `part` is `complete`, with 1 damaged line, as it is without the downloads. Rule 12 says that the sound lines of a cut-off body count, and README.md that they're saved even when the server is short of memory. NOTES.md says that a batch waits until there's memory, and that it's a download that gets 503.
+
+What it did: `part` stayed `receiving`, with 3 packets needed and no damaged line, and was the same after a restart. All 19 sound packets were lost, though they determined the file. Only the log told of it, mostly as `POST /uploads/:name/lines was stopped because the process is near its memory limit`. Often every download got 200. Sending the same cut-off body to the quiet server then completed the file.
+
+| Going on when the link dropped | Bodies lost |
+|-|-|
+| 48 downloads | 5 of 8 |
+| 32 downloads | 6 of 13 |
+| 16 downloads, and one offer of 64 MiB | 2 of 8 |
+| 16 or 24 downloads alone | 0 of 18 |
+
+With 32 downloads, none of 8 was lost when the connection closed a tenth of a second after the first began. This differs from bug 1, since the body is lost within seconds, and no other batch is waiting.
+
+### For the owner to decide
+
+Each was seen.
+
+- **Bug 1's slowness needs no large files.** Fifteen uploads of 4 MiB in the ticket's blocks of 256 bytes, each with 16,000 packets, are enough. One-packet batches that went round them took 8 to 10 s each, against 0.02 s with fourteen. README.md's "the latest 1,000 uploads, or five of the largest" wouldn't lead anyone to expect that.
+- **A body that gets further can keep less.** The ticket's 1 MiB in blocks of 256 has 4,096 blocks, so one body can't hold it with a spare. A body of 4,300 packets that was cut off after 4,000 kept them all. Cut off after 4,200, it kept none, and left no upload. Both got the same 408 `cut_off`. That's README.md's fifth refusal.
+- **A stalled body brings a removed upload back.** Let a body for `daily` stall after one sound packet. Complete the file on another connection, remove it, and then close the first. The old upload is back, and the next file under that name gets 409. Those lines arrived before the removal, and a dead link may go unnoticed for 15 minutes.
+- **A moment without room on the disk loses a cut-off body.** With writes refused for one second, by a limit on file size, its 10 sound packets were dropped. README.md names only the 15-minute wait as a way to lose one.
+- **Pipelined bodies are lost when the connection closes.** Five whole bodies of lines were sent on one connection without waiting for receipts. If it was then closed or half closed, only the first was saved. If it stayed open, all were.
+
+### What else was tried, and held
+
+- Batches in JSON and as lines that trickled for 62 minutes, and an offer that trickled for 32.
+- A store of 5 GiB in 2 GB of memory, and one of 10 million blocks, with restarts and removals. The space came back.
+- Finishing the largest upload after a restart, in JSON, in lines and cut off, while 32 other callers kept the server busy. None of them failed.
+- 25 kills around the one change that solves all of a 64 MiB file. Refused writes between batches, which got 507 and cost no packet that was answered for. A shutdown with 15 bodies waiting, which saved them all.
+- Chains, bands and the packets of an LT code, for 64 MiB in 16,384 blocks, which took 6 to 34 s. The ticket's file with one bit in 10,000 flipped. Outgoing files of 1 to 300 blocks, which needed under two spares on average.
+- Crowds of 8 MiB bodies with four million lines or block numbers. Repeated JSON fields, lone surrogates, deep nesting, odd headers, `expect`, HTTP/1.0, a cut-off offer, and whole bodies whose senders left at once.
