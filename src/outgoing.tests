@@ -1,3 +1,4 @@
+import gzip
 import tasks
 import server/scenarios { Reply }
 import ./helpers { Sample, aurora, client, line_f, restart, with_server }
@@ -111,5 +112,22 @@ test "lines are refused just as packets are" {
       expect reply.status() == status
       expect reply.body == client().get("/outgoing/{name}/packets?count={count}").body
     }
+  })
+}
+
+fn put_with(header: Str, value: Str, bytes: [u8]) -> Reply {
+  client().with_header(header, value).call_with_bytes("PUT", "/outgoing/plan", bytes)
+}
+
+test "an offer that's resumed or gzipped is refused, and changes nothing" {
+  with_server(() => {
+    resumed = put_with("content-range", "bytes 3-5/6", "ora")
+    expect resumed.status() == 400 and resumed.text_at("message").contains("whole file")
+    expect put_with("content-range", "bytes 0-5/6", "aurora").status() == 400
+    zipped = put_with("content-encoding", "gzip", gzip.compress("aurora"))
+    expect zipped.status() == 415 and zipped.text_at("error") == "bad_type"
+    expect client().get("/outgoing").int_at("outgoing.size") == 0
+    plain = put_with("content-encoding", "identity", "aurora")
+    expect plain.status() == 201 and plain.int_at("file.length") == 6
   })
 }

@@ -1,4 +1,5 @@
 // Batches of lines, sent to the whole server. src/main.tests also mixes them with JSON at random.
+import gzip
 import random
 import tasks
 import server/scenarios { Reply }
@@ -151,5 +152,18 @@ test "whatever fails, lines are saved with their count or not at all, and a rece
       expect shown.int_at("packets.useful") == 1
       expect shown.int_at("damaged_lines") == 1
     }
+  })
+}
+
+test "gzipped lines are refused, and aren't counted as damage" {
+  with_server(() => {
+    _ = send("zipped", [line_f])
+    body = gzip.compress("{line_f}\n{line_x}\n{line_y}\n{line_z}\n")
+    reply = client()
+      .with_header("content-encoding", "gzip")
+      .call_with_bytes("POST", "/uploads/zipped/lines", body)
+    expect reply.status() == 415 and reply.text_at("error") == "bad_type"
+    shown = client().get("/uploads/zipped")
+    expect shown.int_at("packets_needed") == 3 and shown.int_at("damaged_lines") == 0
   })
 }
