@@ -18,6 +18,7 @@
 12. The sound lines of a body that's cut off count as they would in a whole one.
 13. A batch that takes a name over leaves just the upload that it would have made under an unused name.
 14. A batch that's refused leaves the earlier upload as it was. A crash during a takeover leaves one upload or the other, never a mix.
+15. An offer that succeeds is of the whole file, as its sender has it.
 
 ## Other rules
 - Every route but /healthz needs a token. Any token may use any route, since the callers are one team.
@@ -42,6 +43,7 @@
 - A batch that arrives after its upload was removed starts a new one.
 - A removal's `idempotency-key` is remembered for a day if it removed something. Removing something else under that key gets 409.
 - An empty file is judged as soon as it's declared, and has no packets.
+- A `content-encoding` is read as a list, in which case and empty items don't matter.
 - An outgoing file is never replaced. Offering the same one again is fine, and another under its name gets 409.
 - An outgoing batch has at most 4 MiB of data, so it may have fewer packets than were asked for.
 - A batch or an outgoing file waits until there's memory to work on it, and gets 503 after 15 minutes. Smaller ones may go ahead. A batch waits as long for a core.

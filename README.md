@@ -62,6 +62,8 @@ A file is cut into blocks of `block_size` bytes, numbered from 0, and the last i
 
 If a batch has malformed packets, its receipt also explains the first, as in `"first_malformed": {"packet": 1, "reason": "\"data\" must be a string in base64"}`. `packet` is its place in the batch, from 0. The reason has at most 200 characters, and names the field at fault if there is one. It isn't stored.
 
+An offer can't be resumed, so one with any `content-range` gets 400. An offer or a body of lines whose `content-encoding` is anything but `identity` gets 415 `bad_type`, as gzipped JSON does. If both apply, it's 415. Neither refusal changes anything.
+
 Lists take `limit` and `cursor`, which is the last page's `next`. An error looks like `{"error": "not_readable", "message": "…"}`. After any 5xx, send the request again.
 
 An `idempotency-key` header makes no difference to a batch or an offer, which is judged against what's stored when its turn comes. A removal that repeats its key gets its first answer, and removes nothing more.
@@ -163,6 +165,7 @@ That starts from an empty data folder. Nothing checks that data from an earlier 
 - A malformed JSON packet spoils no other.
 - The cache keeps the work that it's handed, so that later batches repeat none.
 - An `idempotency-key` changes no batch's or offer's answer, and a repeated removal removes nothing.
+- An offer that's resumed or encoded is refused, and so are encoded lines.
 - About two spare outgoing packets are enough.
 - Waiting out a silent link, staying within memory, summaries, the pages of lists, and sign-in.
 

@@ -8,6 +8,7 @@ import server/saved_state
 import server/verbs { Verbs }
 import ./cutting { CutFile, has_all }
 import ./declaration { BlockSize, Declaration, Name, max_blocks, max_length }
+import ./headers
 import ./lines
 import ./mixer
 import ./packet { Batch, File, Packet, max_batch_packets }
@@ -48,6 +49,8 @@ fn publish(
   layout: Layout,
   body: http.Body,
 ) -> Response {
+  headers.refuse_encoded(request)
+  headers.refuse_partial(request)
   block_size = layout.block_size
   if body.bytes.size > block_size * max_blocks {
     fail error.bad_request("use a larger block_size", code: "too_many_blocks")

@@ -10,6 +10,7 @@ import server/store
 import server/verbs { Verbs }
 import ./arriving
 import ./declaration { Declaration, Name, max_blocks }
+import ./headers
 import ./lines { LineBatch }
 import ./packet { Incoming, RawBatch, max_batch_bytes, max_batch_packets }
 import ./restoring
@@ -82,6 +83,7 @@ fn receive(
 
 // The body is read before its turn, so one that's slow to arrive holds up no other.
 fn receive_lines(caller: SignedIn<Text>, edit out: http.Stream, request: Request, name: Name) {
+  headers.refuse_encoded(request)
   receipt = arriving.with_body(edit out, (body, is_whole) => {
     // A stream is canceled soon after its sender has gone. Each wait in here has its own limit.
     tasks.uncanceled(forever, () => {
