@@ -4,8 +4,8 @@ import server/scenarios {
 }
 import json
 import ./helpers {
-  begin_post, call_with_gap, client, line_a, line_b, line_c, line_f, line_x, other_file_line,
-  post_chunked, post_lines, restart, sky, with_server,
+  begin_post, call_with_gap, client, line_a, line_b, line_c, line_f, line_x, line_y, line_z,
+  other_file_line, post_chunked, post_lines, restart, sky, with_server,
 }
 
 import ./packet { Batch }
@@ -193,5 +193,22 @@ test "a body that gets no room is cut off after 2 minutes, and what was read of 
     expect reply.status() == 408 and reply.text_at("error") == "cut_off"
     expect client().get("/uploads/ice/content").status() == status
     expect client().get("/uploads").int_at("uploads.size") == if status == 200 { 1 } else { 0 }
+  })
+}
+
+fn expect_told_of_cut(connection: Str, time: Duration) {
+  response = write_bytes_until(connection, "", time, it => it.body.contains("cut_off")).body
+  expect response.starts_with("HTTP/1.1 408") and response.contains("cut_off")
+}
+
+test "a shutdown tells the sender of an open body that it was cut off" {
+  body = "{line_f}\n{line_x}\n{line_y}\n{line_z}\n"
+  with_server(() => {
+    begin_post("link", "/uploads/term/lines", 131, body[..126])
+    wait(1s)
+    _ = tasks.all(() => expect_told_of_cut("link", 2s), () => send_sigterm())
+    start([])
+    shown = client().get("/uploads/term")
+    expect shown.int_at("packets.useful") == 2 and shown.int_at("damaged_lines") == 1
   })
 }
