@@ -212,3 +212,77 @@ test "a shutdown tells the sender of an open body that it was cut off" {
     expect shown.int_at("packets.useful") == 2 and shown.int_at("damaged_lines") == 1
   })
 }
+
+// What follows `sky_body` in an open body, before the shutdown and during it.
+table Noise | size: Size {
+  no_noise  | 0
+  small     | 1000
+  large     | 100_000
+}
+
+data Sender { noise: Noise, keeps_sending: Bool }
+type Senders = List<Sender> where 1 <= it.size <= 3
+
+// Returns what the sender has heard two seconds from now.
+fn Sender.listen(self, connection: Str) -> Text {
+  var heard = "", until = Clock.now() + 2s
+  while heard.is_empty() and Clock.now() < until {
+    more = if @keeps_sending { "x" } else { "" }
+    heard = write_bytes_until(connection, more, 170ms, it => it.body.contains("cut_off")).body
+  }
+
+  heard
+}
+
+fn expect_told_at_shutdown(senders: [Sender]) {
+  for at, sender in senders {
+    begin_post(
+      "open{at}",
+      "/uploads/open{at}/lines",
+      1 << 20,
+      sky_body + "x".repeat(sender.noise.size),
+    )
+  }
+
+  wait(1s)
+  (answers, _) = tasks.all(
+    () => tasks.map_index(senders.size, at => senders[at].listen("open{at}")),
+    () => send_sigterm(),
+  )
+  start([])
+  for at, answer in answers {
+    expect answer.starts_with("HTTP/1.1 408") and answer.contains("cut_off")
+    expect client().get("/uploads/open{at}/content").body == "aurora"
+  }
+}
+
+test "whatever open bodies are doing at a shutdown, they're saved and their senders are told" (
+  senders: Senders,
+) {
+  set_time_limit(120s)
+  with_server(() => expect_told_at_shutdown(senders))
+}
+
+test "so is a body that's waiting for room at a shutdown" {
+  set_time_limit(120s)
+  with_server(() => {
+    fill_room()
+    expect_told_at_shutdown([Sender { noise: :large, keeps_sending: false }])
+  })
+}
+
+test "lines whose saving outlasts a shutdown's wait for answers still count" {
+  with_server(() => {
+    _ = sky.send([], "ice")
+    for link in 0..3 {
+      begin_post("link{link}", "/uploads/ice/lines", 139, sky_body[..134])
+    }
+
+    wait(1s)
+    set_disk_fault(:slow(5s))
+    send_sigterm()
+    set_disk_fault(:ok)
+    start([])
+    expect client().get("/uploads/ice").int_at("damaged_lines") == 3
+  })
+}
