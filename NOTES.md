@@ -49,5 +49,5 @@
 - A batch or an outgoing file waits until there's memory to work on it, and gets 503 after 15 minutes. Smaller ones may go ahead. A batch waits as long for a core.
 - Large bodies and responses share an eighth of the memory. When that's full, a download gets 503, a body waits up to 2 minutes, and a silent caller is cut off early.
 - Bodies of lines wait and give way like that too, in a sixteenth of their own. One that gets no room is cut off. A body's first 64 KiB need none.
-- A shutdown waits for the lines that have arrived to be judged.
+- A shutdown gives an open body of lines half a second to end, and then cuts it off. It waits for the lines that have arrived to be judged.
 - Files stay until someone removes them. The only quota is the disk.

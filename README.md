@@ -100,7 +100,7 @@ These refuse a whole body, and change nothing. The first that applies decides.
 4. There's no upload and no sound file line: 400 `no_declaration`.
 5. It has more than 4,096 sound packet lines: 400.
 
-A body may be cut off by a closed connection, by 15 minutes of silence, or because the server is short of memory or shutting down. What arrived is then judged and saved as if it were the whole body, so a piece of a line at its end is damaged. A sender who's still there gets 408 `cut_off`, and `GET /uploads/NAME` shows what's still needed. No line counts until its body ends or is cut off.
+A body may be cut off by a closed connection, by 15 minutes of silence, or because the server is short of memory or shutting down. What arrived is then judged and saved as if it were the whole body, so a piece of a line at its end is damaged. A sender who's still there gets 408 `cut_off`, and `GET /uploads/NAME` shows what's still needed. If saving the lines outlasts the 8 seconds that a shutdown waits for answers, the sender may get a 5xx instead, and they still count. No line counts until its body ends or is cut off.
 
 ## What's proved, and what's tested
 
@@ -172,5 +172,5 @@ That starts from an empty data folder. Nothing checks that data from an earlier 
 The tests include crashes, power failures, a full disk and requests that race. They compare the solver, and the whole server across restarts, with a list of all possible small files. These scripts run the built program:
 - test/largest.py sends 64 MiB files.
 - test/crowded.py sends crowds of the largest JSON batches and offers in 2 GB, and test/crowded_lines.py crowds of lines.
-- test/cut_off.py closes real connections in the middle of a body.
+- test/cut_off.py closes real connections in the middle of a body, and stops the server during one.
 - slow/crowded.py spreads the JSON crowds over more uploads, and slow/hardest.py tries the most blocks and dense packets. These two are run by hand.

@@ -11,6 +11,9 @@ pub const max_silence = 15m
 // The router allows for this much in every request, so a small body never waits.
 const small_body = 64 << 10
 
+// Once a shutdown has begun, a body has this long to end, so that what's on its way is still read.
+const last_call = 500ms
+
 // Each body that's waiting for room wakes this once a second.
 const room_wanted = tasks.Notify.new()
 
@@ -24,16 +27,28 @@ pub fn with_body<R: Owned>(
 ) -> R {
   share = Share { id: tasks.Notify.new() }
   var bytes = List<u8>()
+  is_whole =
+    tasks.cancel_when(() => read_all(edit out, share, edit bytes), () => wait_for_shutdown())
+  work(bytes, is_whole)
+}
+
+// Returns false if the body was cut off.
+fn read_all(edit out: http.Stream, share: Share, edit bytes: List<u8>) -> Bool {
   loop {
     match read_more(edit out, edit bytes) {
-      :ok => if bytes.size > small_body and not wait_for_room(share, bytes.size) { break }
-      :ended => return work(bytes, true)
+      :ok => if bytes.size > small_body and not wait_for_room(share, bytes.size) { return false }
+      :ended => return true
       :lost if out.read_error_status() == 413 => fail error.new(413, "the body is too large")
-      :lost => break
+      :lost => return false
     }
   }
+}
 
-  work(bytes, false)
+// The router would let a read go on until it's too late to answer.
+fn wait_for_shutdown() {
+  _ = Signal.wait_for_term()
+  while not http.is_draining() and tasks.sleep(100ms) is :woke {}
+  _ = tasks.sleep(last_call)
 }
 
 // `next_chunk` would drop the bytes that came together with a fault.
@@ -53,6 +68,7 @@ fn read_more(edit out: http.Stream, edit bytes: List<u8>) -> http.ReadResult {
 fn wait_for_room(share: Share, size: Size) -> Bool {
   for _ in 0..max_body_wait.seconds() {
     if body_room.freed.wait_until(1s, () => Room.grow(share.id, size)) { return true }
+    if tasks.is_canceled() { break }
     room_wanted.wake_all()
   }
 

@@ -1,6 +1,7 @@
 #!/usr/bin/env python3
-"""Bodies of lines on real connections, which end as soon as the last byte has been sent."""
-import pathlib, random, socket, sys
+"""Bodies of lines on real connections, which end as soon as the last byte has been sent, or
+at a shutdown."""
+import pathlib, random, socket, sys, time
 
 sys.dont_write_bytecode = True
 sys.path.insert(0, str(pathlib.Path(__file__).resolve().parent / "support"))
@@ -22,3 +23,15 @@ with Service() as service:
             upload = service.wait_for_upload(name, lambda _: True)
             assert upload["packets"]["useful"] == sent.count(b"\n") - 1, upload
             assert upload["damaged_lines"] == (0 if sent == body else 1), upload
+
+    with service.begin_lines("stopped", body[:6000], len(body)) as link:
+        time.sleep(1)
+        service.process.terminate()
+        link.settimeout(5)  # The router would answer after 8 s.
+        reply = link.makefile("rb").read()
+        assert reply.startswith(b"HTTP/1.1 408") and b"cut_off" in reply, reply
+
+    assert service.process.wait() == 0
+    service.start()
+    upload = service.wait_for_upload("stopped", lambda _: True)
+    assert (upload["packets"]["useful"], upload["damaged_lines"]) == (1, 1), upload
