@@ -1,5 +1,6 @@
 // Bodies of lines that are still open when their upload is removed.
-import server/scenarios { close, wait, write_bytes_until }
+import tasks
+import server/scenarios { DiskFault, close, set_disk_fault, wait, write_bytes_until }
 import ./helpers {
   begin_post, client, line_f, line_x, line_y, line_z, other_file_line, post_lines, with_server,
 }
@@ -43,5 +44,182 @@ test "it still counts if it declares another file, or went on after the removal"
       expect file_line.contains(shown.text_at("file.sha256"))
       expect shown.int_at("packets.useful") == useful
     }
+  })
+}
+
+// The first two are the same file in other blocks.
+table Sent | declaration: Str | packets: Str {
+  aurora   | "{line_f}\n"     | "{line_x}\n"
+  recut    | "file 6 3 9b89025ce7a6d932b28f6e15132a70d402f723874a425e9b4c7cc3b179fa66ce 77bc8791\n" | ""
+  zenith   | zenith_start     | ""
+  nameless | ""               | "{line_y}\nnoise\n"
+}
+
+fn Sent.text(self) -> Text { "{@declaration}{@packets}" }
+
+type Link = one | two
+
+type Action =
+  | send(Link, Sent)  // It opens a body, or adds to the open one.
+  | cut(Link)
+  | finish(Link)
+  | post(Sent)
+  | remove
+  | post_and_remove(Sent)
+  | remove_elsewhere
+
+type Actions = List<Action> where it.size <= 12
+
+// `removed` has the declarations that were removed since its last byte.
+data OpenBody { sent: List<Sent> = [], removed: List<Text> = [] }
+
+const body_size = 2000
+
+fn OpenBody.text(self) -> Text { @sent.map(sent => sent.text()).join("") }
+
+fn OpenBody.counts(self) -> Bool {
+  @removed.is_empty() or @sent.any(sent => {
+    sent is not :nameless and @removed.all(file => not sent.declaration.starts_with(file))
+  })
+}
+
+// Everything is done to both names, except that "twin" gets a body only if it counts, and whole.
+data Model { open: Map<Link, OpenBody> = Map() }
+
+fn Model.send(edit self, link: Link, sent: Sent) {
+  if not @open.has(link) { begin_post(link.name, "/uploads/ice/lines", body_size, "") }
+  send_more(link.name, sent.text())
+  @open[link] = OpenBody { sent: (@open.get(link)?.sent else []) + [sent] }
+}
+
+fn Model.end(edit self, link: Link, is_cut: Bool) {
+  body = @open.swap_remove(link) else return
+  if not is_cut {
+    send_more(link.name, "\n".repeat(body_size - body.text().size))
+  }
+
+  close(link.name)
+  if not is_cut or body.counts() { _ = post_lines("twin", body.text()) }
+}
+
+fn post_to_both(sent: Sent) {
+  for name in ["ice", "twin"] { _ = post_lines(name, sent.text()) }
+}
+
+fn Model.remove_both(edit self) {
+  shown = client().get("/uploads/twin")
+  expect remove("ice") == remove("twin")
+  if shown.status() == 404 { return }
+  file = "file 6 {shown.int_at("file.block_size")} {shown.text_at("file.sha256")}"
+  for _, edit body in @open { body.removed.push(file) }
+}
+
+fn view(name: Str) -> Text {
+  client().get("/uploads/{name}").body.replace("\"{name}\"", "")
+}
+
+// Begins with an open body, and ends by cutting off any that are left.
+fn play(first: Sent, actions: [Action]) {
+  with_server(() => {
+    var model = Model {}
+    for action in [Action.send(:one, first)] + actions + [Action.cut(:one), :cut(:two)] {
+      match action {
+        :send(link, sent) => model.send(link, sent)
+        :cut(link) => model.end(link, is_cut: true)
+        :finish(link) => model.end(link, is_cut: false)
+        :post(sent) => post_to_both(sent)
+        :remove => model.remove_both()
+        :post_and_remove(sent) => {
+          post_to_both(sent)
+          model.remove_both()
+        }
+        :remove_elsewhere => {
+          _ = post_lines("snow", line_f)
+          expect remove("snow") == 204
+        }
+      }
+
+      wait(1s)
+      expect view("ice") == view("twin")
+    }
+  })
+}
+
+test "a cut-off body counts as a whole one would, unless it would undo a later removal" (
+  first: Sent,
+  actions: Actions,
+) {
+  set_time_limit(120s)
+  play(first, actions)
+}
+
+test "so it does after any two removals, whatever has the name now" {
+  set_time_limit(120s)
+  (earlier, later) = (each(Sent.aurora, :zenith), each(Sent.all))
+  now = each(Sent.nameless, :aurora, :recut)
+  play(each(Sent.all), [:post_and_remove(earlier), :post_and_remove(later), :post(now)])
+}
+
+test "an upload stays removed, however its removal and the cut fall together" {
+  with_server(() => {
+    _ = post_lines("ice", line_f)
+    for link in Link.all {
+      begin_post(link.name, "/uploads/ice/lines", 131, Sent.aurora.text())
+    }
+
+    wait(1s)
+    simulate(only: [], () => {
+      _ = tasks.all(() => for link in Link.all { close(link.name) }, () => remove("ice"))
+      wait(5s)
+    })
+
+    expect client().get("/uploads/ice").status() == 404
+  })
+}
+
+test "a removal that failed, or only repeated its key, costs an open body nothing" {
+  is_repeat = each(false, true)
+  with_server(() => {
+    _ = post_lines("ice", line_f)
+    expect client("key").delete("/uploads/ice").status() == 204
+    _ = post_lines("ice", line_f)
+    begin_post("link", "/uploads/ice/lines", 131, Sent.aurora.text())
+    wait(1s)
+    if is_repeat {
+      expect client("key").delete("/uploads/ice").status() == 204
+    } else {
+      set_disk_fault(:error)
+      expect remove("ice") >= 500
+      set_disk_fault(:ok)
+      wait(1m)
+    }
+
+    is_stored = client().get("/uploads/ice").status() == 200
+    close("link")
+    wait(1s)
+    shown = client().get("/uploads/ice")
+    if is_stored {
+      expect shown.int_at("packets.useful") == 1
+    } else {
+      expect shown.status() == 404
+    }
+  })
+}
+
+test "a removal is remembered for an open body, even if the disk fails afterward" {
+  fault = each(DiskFault.full, :error)
+  with_server(() => {
+    _ = post_lines("ice", line_f)
+    begin_post("link", "/uploads/ice/lines", 131, Sent.aurora.text())
+    wait(1s)
+    expect remove("ice") == 204
+    set_disk_fault(fault)
+    expect post_lines("snow", line_f).status() >= 500
+    set_disk_fault(:ok)
+    wait(1m)
+    expect post_lines("snow", line_f).status() == 200
+    close("link")
+    wait(1s)
+    expect client().get("/uploads/ice").status() == 404
   })
 }
