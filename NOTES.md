@@ -1,7 +1,7 @@
 # Notes
 
 ## Open questions about the spec
-- May a corrected declaration throw away useful packets? The ticket on corrections lets a batch take a name over while nothing is readable. But mixed packets often make nothing readable until nearly the last, so one stray batch could wipe out days of packets that were answered for, against rule 6. The ticket doesn't name that rule, so it stands: an upload with a useful packet answers another declaration with 409, even if nothing of it is readable, and has to be removed first.
+- Is the same content in other blocks "a different file" from one that was removed? It's taken to be, as it is for 409 `different_file`. So a cut-off body still counts after a removal if it declares the same checksum with another block size.
 
 ## Rules that must always hold
 1. A file is rebuilt as soon as the packets that arrived determine every block, whatever their order. Nobody is asked for a particular piece.
@@ -15,10 +15,11 @@
 9. A batch that's sent again never counts as progress twice in one upload.
 10. A damaged line changes nothing but the count of damaged lines. Once the file is declared, it costs no other line.
 11. Sound packet lines get the same outcomes, and solve the same blocks, as those packets in JSON.
-12. The sound lines of a body that's cut off count as they would in a whole one.
+12. The sound lines of a body that's cut off count as they would in a whole one. Rule 16 is the exception.
 13. A batch that takes a name over leaves just the upload that it would have made under an unused name.
 14. A batch that's refused leaves the earlier upload as it was. A crash during a takeover leaves one upload or the other, never a mix.
 15. An offer that succeeds is of the whole file, as its sender has it.
+16. A cut-off body never brings back a file that was removed after its last byte arrived.
 
 ## Other rules
 - Every route but /healthz needs a token. Any token may use any route, since the callers are one team.
@@ -40,7 +41,8 @@
 - Packets that arrive after the verdict are still judged redundant or contradictory, and the verdict stands.
 - Every contradictory packet is counted and reported to its sender. Only an upload's first 1,000 are listed.
 - A batch that's sent again adds to the counts of redundant, contradictory and malformed packets.
-- A batch that arrives after its upload was removed starts a new one.
+- A cut-off body changes nothing if its name was removed after its last byte arrived, unless a sound file line declares another file than each one that was removed since. Any other batch that's judged after a removal starts a new upload.
+- A byte has arrived once the server has read it. That can be later than it was sent, as when its body is waiting for room.
 - A removal's `idempotency-key` is remembered for a day if it removed something. Removing something else under that key gets 409.
 - An empty file is judged as soon as it's declared, and has no packets.
 - A `content-encoding` is read as a list, in which case and empty items don't matter.

@@ -102,6 +102,8 @@ These refuse a whole body, and change nothing. The first that applies decides.
 
 A body may be cut off by a closed connection, by 15 minutes of silence, or because the server is short of memory or shutting down. What arrived is then judged and saved as if it were the whole body, so a piece of a line at its end is damaged. A sender who's still there gets 408 `cut_off`, and `GET /uploads/NAME` shows what's still needed. If saving the lines outlasts the 8 seconds that a shutdown waits for answers, the sender may get a 5xx instead, and they still count. No line counts until its body ends or is cut off.
 
+A cut-off body changes nothing if its name was removed after its last byte arrived, unless it declares a different file from the removed one. So a dead connection can't bring an upload back. Any other batch that's judged after a removal starts a new upload.
+
 ## What's proved, and what's tested
 
 Three limits apply to all of the proofs:
@@ -165,6 +167,7 @@ That starts from an empty data folder. Nothing checks that data from an earlier 
 - A malformed JSON packet spoils no other.
 - The cache keeps the work that it's handed, so that later batches repeat none.
 - An `idempotency-key` changes no batch's or offer's answer, and a repeated removal removes nothing.
+- A cut-off body brings back no upload that was removed after its last byte.
 - An offer that's resumed or encoded is refused, and so are encoded lines.
 - About two spare outgoing packets are enough.
 - Waiting out a silent link, staying within memory, summaries, the pages of lists, and sign-in.

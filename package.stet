@@ -8,4 +8,5 @@ limits src/main.stet
   may edit ($DATA or data) including $MORE_DATA
   nobody may use saved_state.Tx.skip_proof
   only src/arriving may use src/body_room.Room
+  only src/removals may use src/removals.Watches
   only src/receiving may use src/solver_cache.Solvers

@@ -3,6 +3,7 @@ import error
 import tasks
 import server/http
 import ./body_room { Room }
+import ./removals { Watch }
 import ./workroom { max_body_wait }
 
 // A connection can survive a fade of the link, and TCP itself gives up after about this long.
@@ -19,23 +20,28 @@ const room_wanted = tasks.Notify.new()
 
 unique type Share { id: tasks.Notify } cleanup Room.release(id)
 
-// Calls `work` with the bytes that arrived, and whether they're the whole body. Fails without
-// calling it if the body is too large.
+// Calls `work` with the bytes that arrived, whether they're the whole body, and a watch on the
+// removals since the last of them. Fails without calling it if the body is too large.
 pub fn with_body<R: Owned>(
   edit out: http.Stream,
-  work: fn([u8], Bool) -> R fails error.Error,
+  work: fn([u8], Bool, Watch) -> R fails error.Error,
 ) -> R {
   share = Share { id: tasks.Notify.new() }
-  var bytes = List<u8>()
-  is_whole =
-    tasks.cancel_when(() => read_all(edit out, share, edit bytes), () => wait_for_shutdown())
-  work(bytes, is_whole)
+  var bytes = List<u8>(), watch = Watch.new()
+  is_whole = tasks.cancel_when(
+    () => read_all(edit out, share, edit bytes, edit watch),
+    () => wait_for_shutdown(),
+  )
+  work(bytes, is_whole, watch)
 }
 
 // Returns false if the body was cut off.
-fn read_all(edit out: http.Stream, share: Share, edit bytes: List<u8>) -> Bool {
+fn read_all(edit out: http.Stream, share: Share, edit bytes: List<u8>, edit watch: Watch) -> Bool {
   loop {
-    match read_more(edit out, edit bytes) {
+    size_before = bytes.size
+    outcome = read_more(edit out, edit bytes)
+    if bytes.size > size_before { watch.restart() }
+    match outcome {
       :ok => if bytes.size > small_body and not wait_for_room(share, bytes.size) { return false }
       :ended => return true
       :lost if out.read_error_status() == 413 => fail error.new(413, "the body is too large")

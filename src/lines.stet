@@ -106,6 +106,11 @@ pub fn read(lines: [[u8]], stored: Declaration?, may_replace: Bool = false) -> L
   }
 }
 
+// Returns what the first sound file line declares.
+pub fn declared_by(lines: [[u8]]) -> Declaration? {
+  read_file_line(try lines.first_where(line => is_sound_file_line(line)))
+}
+
 spec fn first_declaration(lines: [[u8]], stored: Declaration?, may_replace: Bool) -> Declaration? {
   if stored is not none and not may_replace { return stored }
   file_line = lines.first_where(line => is_sound_file_line(line)) else return stored

@@ -15,6 +15,7 @@ import ./declaration
 import ./outgoing
 import ./reading
 import ./receiving
+import ./removals { WatchList, Watches }
 import ./solver_cache { SolverCache, Solvers }
 import ./state { database }
 import ./workroom
@@ -47,6 +48,7 @@ fn main() {
   http_config.validate(host)
   with Solvers = SolverCache.new(),
       Room = BodyRoom.new(workroom.room_for_lines()),
+      Watches = WatchList.new(),
       slots.Slots = slots.SlotTable.new(),
       saved_state.Store = saved_state_disk.open(database, store_options) {
     cores.each(config.core_count(port), _ => {

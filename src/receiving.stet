@@ -13,6 +13,7 @@ import ./declaration { Declaration, Name, max_blocks }
 import ./headers
 import ./lines { LineBatch }
 import ./packet { Incoming, RawBatch, max_batch_bytes, max_batch_packets }
+import ./removals { Watch }
 import ./restoring
 import ./solver { Outcome, Solver, rough_bytes }
 import ./solver_cache { Solvers }
@@ -84,17 +85,18 @@ fn receive(
 // The body is read before its turn, so one that's slow to arrive holds up no other.
 fn receive_lines(caller: SignedIn<Text>, edit out: http.Stream, request: Request, name: Name) {
   headers.refuse_encoded(request)
-  receipt = arriving.with_body(edit out, (body, is_whole) => {
+  receipt = arriving.with_body(edit out, (body, is_whole, watch) => {
     // A stream is canceled soon after its sender has gone. Each wait in here has its own limit.
     tasks.uncanceled(forever, () => {
-      if is_whole { return apply_lines(caller, request, name, body) }
-
-      // The rest might have had the file line, so its sender is told of the break, not of a
-      // refusal.
-      _ = apply_lines(caller, request, name, body) catch failure {
-        if failure.status >= 500 { fail failure }
+      if is_whole {
+        return in_turn(
+          name,
+          body.size,
+          () => apply_lines(caller, request, name, database.state(), body),
+        )
       }
 
+      in_turn(name, body.size, () => apply_cut_off(caller, request, name, body, watch))
       fail error.new(408, "the body was cut off", code: "cut_off")
     })
   })
@@ -102,13 +104,32 @@ fn receive_lines(caller: SignedIn<Text>, edit out: http.Stream, request: Request
   out.send(http.json_of(200, receipt))
 }
 
-fn apply_lines(caller: SignedIn<Text>, request: Request, name: Name, body: [u8]) -> Receipt {
-  in_turn(name, body.size, () => {
-    // The lines are checked against the upload that they're applied to, even if it's being removed.
-    saved = database.state()
-    stored = saved.uploads.get(name)
-    apply(caller, request, name, saved, compute(request, () => read_lines(body, stored)))
-  })
+fn apply_cut_off(caller: SignedIn<Text>, request: Request, name: Name, body: [u8], watch: Watch) {
+  saved = database.state()
+  removed = watch.removed(saved.value, name)
+  if not removed.is_empty() and compute(request, () => could_bring_back(body, removed)) { return }
+
+  // The rest might have had the file line, so its sender is told of the break, not of a refusal.
+  _ = apply_lines(caller, request, name, saved, body) catch failure {
+    if failure.status >= 500 { fail failure }
+  }
+}
+
+// A body with no sound file line was meant for an upload that its name had at the time.
+fn could_bring_back(body: [u8], removed: [Declaration]) -> Bool {
+  removed.has(lines.declared_by(lines.split(body)) else return true)
+}
+
+// The lines are checked against the upload that they're applied to, even if it's being removed.
+fn apply_lines(
+  caller: SignedIn<Text>,
+  request: Request,
+  name: Name,
+  saved: Frozen<State>,
+  body: [u8],
+) -> Receipt {
+  stored = saved.uploads.get(name)
+  apply(caller, request, name, saved, compute(request, () => read_lines(body, stored)))
 }
 
 fn read_lines(body: [u8], stored: Upload?) -> LineBatch {
@@ -132,7 +153,7 @@ fn different_file() -> error.Error {
 }
 
 // Runs `work` once the upload's earlier batches are done, and there's memory for this one.
-fn in_turn(name: Name, body_size: Size, work: fn() -> Receipt fails error.Error) -> Receipt {
+fn in_turn<R>(name: Name, body_size: Size, work: fn() -> R fails error.Error) -> R {
   slots.run_when_free(name, () => 1, workroom.max_wait, () => {
     workroom.run(bytes_to_apply(name, body_size), work)
   }) else fail error.unavailable("the upload is busy", code: "busy")
@@ -300,8 +321,11 @@ fn compute<R: Copy + Owned>(request: Request, work: pure fn() -> R fails error.E
 }
 
 fn remove(caller: SignedIn<Text>, request: Request, name: Name) -> Response {
+  keep_from = removals.first_needed()
   database.write(request, caller, (state, _) => {
-    uploads.remove(edit state, name, error.found(state.uploads.get(name)))
+    upload = error.found(state.uploads.get(name))
+    removals.record(edit state, name, upload.file, keep_from)
+    uploads.remove(edit state, name, upload)
     http.empty(204)
   })
 }

@@ -1,8 +1,9 @@
 // Bodies of lines that are still open when their upload is removed.
+import runtime
 import tasks
 import server/scenarios { DiskFault, close, set_disk_fault, wait, write_bytes_until }
 import ./helpers {
-  begin_post, client, line_f, line_x, line_y, line_z, other_file_line, post_lines, with_server,
+  begin_post, client, line_f, line_x, line_y, line_z, other_file_line, post_lines, sky, with_server,
 }
 
 with scenarios
@@ -194,15 +195,9 @@ test "a removal that failed, or only repeated its key, costs an open body nothin
       wait(1m)
     }
 
-    is_stored = client().get("/uploads/ice").status() == 200
     close("link")
     wait(1s)
-    shown = client().get("/uploads/ice")
-    if is_stored {
-      expect shown.int_at("packets.useful") == 1
-    } else {
-      expect shown.status() == 404
-    }
+    expect client().get("/uploads/ice").int_at("packets.useful") == 1
   })
 }
 
@@ -221,5 +216,35 @@ test "a removal is remembered for an open body, even if the disk fails afterward
     close("link")
     wait(1s)
     expect client().get("/uploads/ice").status() == 404
+  })
+}
+
+test "a body that has been judged no longer keeps removals from being forgotten" {
+  with_server(() => {
+    begin_post("link", "/uploads/ice/lines", 131, line_f)
+    wait(1s)
+    _ = remove("snow")
+    close("link")
+    wait(1s)
+    _ = remove("snow")
+    expect Watches.oldest.calls.map(call => call.result is some(none)) == [false, true]
+  })
+}
+
+test "a removal forgets just those that aren't needed, and no number is used twice" {
+  var state = State {}
+  for _ in 0..3 { record(edit state, "ice", sky.declaration(), keep_from: 1) }
+  record(edit state, "ice", sky.declaration(), keep_from: 3)
+  expect state.removals.all().keys() == [3, 4]
+  record(edit state, "ice", sky.declaration(), keep_from: 5)
+  expect state.removals.all().keys() == [5]
+}
+
+test "an upload can be removed while memory is short" {
+  with_server(() => {
+    _ = post_lines("ice", line_f)
+    runtime.simulate_memory_shortage(true)
+    expect post_lines("snow", line_f).status() == 507
+    expect remove("ice") == 204
   })
 }

@@ -85,6 +85,8 @@ pub data Contradiction is Json { received_at: Moment, blocks: List<Int> }
 
 pub data Outgoing { id: Uuid, file: Declaration }
 
+pub data Removal { name: Text, file: Declaration }
+
 pub data UploadsById { id: store.Index<Uuid> }
 
 pub UploadsById is store.Indexes<Text, Upload> {
@@ -107,6 +109,8 @@ pub type State {
   pub waiting: store.Table<(Uuid, Int), StoredPacket, store.OnDisk> = store.Table(),
   // By the upload's id and in order of arrival.
   pub contradictions: store.Table<(Uuid, Int), Contradiction, store.OnDisk> = store.Table(),
+  // The uploads that were removed lately, in order. No open body outlives the process.
+  pub removals: store.Table<Int, Removal, store.Unsaved> = store.Table(),
 }
 
 pub State is store.Tables
@@ -261,7 +265,7 @@ pub const database = saved_state.Database<State>.new()
 
 pub State is saved_state.Stored {
   fn rules(before: State, after: State, edit tx: Tx) {
-    State { uploads, outgoing: _, blocks, waiting: _, contradictions: _ } = after
+    State { uploads, outgoing: _, blocks, waiting: _, contradictions: _, removals: _ } = after
 
     only_advances = uploads.all_changes(before.uploads, (_, old_upload, new_upload) => {
       was = old_upload else return true

@@ -1,0 +1,53 @@
+// Remembers which uploads were removed, for as long as a body that arrived earlier may be judged.
+import tasks
+import ./declaration { Declaration }
+import ./state { database, Removal, State }
+
+// Each watch, with the latest removal's number when it began.
+pub type WatchList { began: Map<tasks.Notify, Int> = Map() }
+
+pub locked port Watches = WatchList { begin, end, oldest }
+
+pub fn WatchList.new() -> WatchList { WatchList {} }
+
+pub fn WatchList.begin(edit self, id: tasks.Notify, latest: Int) { @began[id] = latest }
+
+pub fn WatchList.end(edit self, id: tasks.Notify) { _ = @began.swap_remove(id) }
+
+pub fn WatchList.oldest(self) -> Int? { @began.values().min() }
+
+// While this exists, the removals that are numbered after `since` aren't forgotten.
+pub unique type Watch { id: tasks.Notify, since: Int } cleanup Watches.end(id)
+
+pub fn Watch.new() -> Watch {
+  var watch = Watch { id: tasks.Notify.new(), since: 0 }
+  Watches.begin(watch.id, latest(database.state().value))
+  watch.restart()
+  watch
+}
+
+// From now on, only later removals matter.
+pub fn Watch.restart(edit self) { @since = latest(database.state().value) }
+
+// Returns the declarations of the uploads that have been removed from this name since.
+pub fn Watch.removed(self, state: State, name: Str) -> List<Declaration> {
+  later = state.removals.all().after(@since).values()
+  later.filter(removal => removal.name == name).map(removal => removal.file)
+}
+
+fn latest(state: State) -> Int {
+  state.removals.all().reversed().limit(1).keys().first() else 0
+}
+
+// Returns the number of the first removal that any watch may need.
+pub fn first_needed() -> Int {
+  // This is read first, since a watch may begin at any time.
+  number = latest(database.state().value)
+  min(number, Watches.oldest() else number) + 1
+}
+
+// Call this in the change that removes the upload. It forgets the removals before `keep_from`.
+pub fn record(edit state: State, name: Str, file: Declaration, keep_from: Int) {
+  state.removals.insert(latest(state) + 1, Removal { name, file })
+  _ = state.removals.remove_range(:before(keep_from))
+}
