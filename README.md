@@ -68,7 +68,9 @@ Lists take `limit` and `cursor`, which is the last page's `next`. An error looks
 
 An `idempotency-key` header makes no difference to a batch or an offer, which is judged against what's stored when its turn comes. A removal that repeats its key gets its first answer, and removes nothing more.
 
-A name has up to 200 letters, digits, dots, hyphens and underscores. A file may have 64 MiB, in up to 16,384 blocks of up to 64 KiB. A batch may have 4,096 packets and 8 MiB. Fewer blocks are quicker: 64 MiB takes a second or two to solve in 1,024 blocks, and one or two minutes in 16,384, spread over its batches. The first batch of an unfinished upload after a restart repeats that work. So does one whose upload has dropped out of the cache, which holds the latest 1,000 uploads, or five of the largest. An upload also drops out if one of its batches is saved, but then fails with a 5xx.
+A name has up to 200 letters, digits, dots, hyphens and underscores. A file may have 64 MiB, in up to 16,384 blocks of up to 64 KiB. A batch may have 4,096 packets and 8 MiB. Fewer blocks are quicker: 64 MiB takes a second or two to solve in 1,024 blocks, and one or two minutes in 16,384, spread over its batches. The first batch of an unfinished upload after a restart repeats that work. So does the one after a batch that was saved, but then failed with a 5xx.
+
+Memory holds the work on the latest 1,000 uploads, or on as few as five of the largest. The work on any other unfinished upload waits in a file in data/solvers/, and its next batch takes up to a second or two longer. Such a file has up to 100 MB, and goes with its upload's verdict or removal, or at a restart. If the disk has no room for it, the work is repeated.
 
 Allow the server 2 GB of memory, which `STET_MEMORY` sets. With that much, the largest files are worked on one at a time. More lets it work on several, and serve more large downloads at once.
 
@@ -165,7 +167,7 @@ That starts from an empty data folder. Nothing checks that data from an earlier 
 **Also only tested:**
 - A saved change outlasts a crash, and listed contradictions stay listed.
 - A malformed JSON packet spoils no other.
-- The cache keeps the work that it's handed, so that later batches repeat none.
+- The cache keeps the work that it's handed, in memory or in a file, so that later batches repeat none.
 - An `idempotency-key` changes no batch's or offer's answer, and a repeated removal removes nothing.
 - A cut-off body brings back no upload that was removed after its last byte.
 - An offer that's resumed or encoded is refused, and so are encoded lines.
@@ -176,4 +178,5 @@ The tests include crashes, power failures, a full disk and requests that race. T
 - test/largest.py sends 64 MiB files.
 - test/crowded.py sends crowds of the largest JSON batches and offers in 2 GB, and test/crowded_lines.py crowds of lines.
 - test/cut_off.py closes real connections in the middle of a body, and stops the server during one.
-- slow/crowded.py spreads the JSON crowds over more uploads, and slow/hardest.py tries the most blocks and dense packets. These two are run by hand.
+- test/pushed_out.py times a batch whose upload has been pushed out of memory.
+- slow/crowded.py spreads the JSON crowds over more uploads, slow/many_uploads.py goes round twelve of the largest, and slow/hardest.py tries the most blocks and dense packets. These three are run by hand.

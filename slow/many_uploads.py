@@ -19,9 +19,9 @@ def fill(service, file, names, batches, size):
 
 
 def go_round_twice(service, file, names):
-    for name in names * 2:
-        seconds = file.time_one_packet(service, name)
-        assert seconds < 4, f"A batch for {name} took {seconds:.1f} s."
+    slowest = max(file.time_one_packet(service, name) for name in names * 2)
+    print(f"The slowest batch round {len(names)} uploads took {slowest:.1f} s.")
+    assert slowest < 4
 
 
 def cut_off_together(service, names):

@@ -1,8 +1,9 @@
 // Batches for an upload whose solver has had to make room for others.
 import random
 import runtime
-import server/scenarios
-import ./helpers { Sample, client, restart, with_server }
+import server/scenarios { read_file_bytes, remove_file, write_file }
+import ./helpers { Sample, aurora, client, restart, with_server }
+import ./solver_cache
 
 with scenarios
 
@@ -43,5 +44,44 @@ test "whatever other uploads arrive, a batch doesn't repeat its own upload's wor
     expect relay(1) < repeated_work / 4
     _ = relay(64)
     expect client().get("/uploads/survey/content").bytes() == survey
+  })
+}
+
+// Leaves "ice" with two packets, and its solver in the file whose path this returns.
+fn push_out() -> Text {
+  _ = aurora.send([[0, 1], [1, 2]])
+  id = solver_cache.Solvers.keep.calls[0].args.id
+  Crowd.many.arrive()
+  path = "data/solvers/{id}"
+  expect read_file_bytes(path) is not none
+  path
+}
+
+fn finish() {
+  expect aurora.send([[2, 3], [3, 4], [0, 2, 4]]).text_at("upload.status") == "complete"
+}
+
+test "a solver's file goes with its upload's verdict or removal, and at a restart" {
+  set_time_limit(120s)
+  ending = each("verdict", "removal", "restart")
+  with_server(() => {
+    path = push_out()
+    match ending {
+      "verdict" => finish()
+      "removal" => expect client().delete("/uploads/ice").status() == 204
+      else => restart()
+    }
+
+    expect read_file_bytes(path) is none
+  })
+}
+
+test "an upload can be finished though its solver's file is damaged or missing" {
+  set_time_limit(120s)
+  is_missing = each(false, true)
+  with_server(() => {
+    path = push_out()
+    if is_missing { remove_file(path) } else { write_file(path, "noise") }
+    finish()
   })
 }

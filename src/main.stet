@@ -17,6 +17,7 @@ import ./reading
 import ./receiving
 import ./removals { WatchList, Watches }
 import ./solver_cache { SolverCache, Solvers }
+import ./solver_files
 import ./state { database }
 import ./workroom
 
@@ -51,6 +52,7 @@ fn main() {
       Watches = WatchList.new(),
       slots.Slots = slots.SlotTable.new(),
       saved_state.Store = saved_state_disk.open(database, store_options) {
+    solver_files.clear()
     cores.each(config.core_count(port), _ => {
       http.serve(
         host,

@@ -17,6 +17,7 @@ import ./removals { Watch }
 import ./restoring
 import ./solver { Outcome, Solver, rough_bytes }
 import ./solver_cache { Solvers }
+import ./solver_files
 import ./state { database, State, Upload }
 import ./step { advance }
 import ./uploads { Summary }
@@ -262,6 +263,8 @@ fn apply(
   })
 
   Solvers.keep(step.upload.id, step.solver, rough_bytes(upload.file, step.upload.useful))
+  solver_files.write_leaving()
+  if step.upload.status != upload.status { solver_files.discard(upload.id) }
   Receipt {
     outcomes: step.outcomes,
     upload: uploads.summary(name, step.upload),
@@ -301,6 +304,11 @@ fn explain_first_malformed(
 }
 
 fn restore(request: Request, saved: Frozen<State>, upload: Upload) -> Frozen<Solver> {
+  if solver_files.read(upload) is some(contents)
+      and compute(request, () => solver_files.decode(contents, upload)) is some(solver) {
+    return solver
+  }
+
   stored = store.read_state(saved, state => restoring.stored_packets(state, upload))
   compute(request, () => {
     Frozen.of(restoring.restore(upload, stored) else panic("the rows hold the upload's progress"))
@@ -322,10 +330,14 @@ fn compute<R: Copy + Owned>(request: Request, work: pure fn() -> R fails error.E
 
 fn remove(caller: SignedIn<Text>, request: Request, name: Name) -> Response {
   keep_from = removals.first_needed()
-  database.write(request, caller, (state, _) => {
+  id = database.state().uploads.get(name)?.id
+  response = database.write(request, caller, (state, _) => {
     upload = error.found(state.uploads.get(name))
     removals.record(edit state, name, upload.file, keep_from)
     uploads.remove(edit state, name, upload)
     http.empty(204)
   })
+
+  if id is some(removed) { solver_files.discard(removed) }
+  response
 }

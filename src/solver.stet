@@ -7,13 +7,15 @@
 part proofs/solver
 
 import bitset { BitSet }
+import bytes as binary { Bytes }
 import ./declaration { BlockSize, Declaration }
 import ./packet { File, Packet, xor_into }
 
 pub type Outcome = useful | redundant | contradictory | malformed
 
 // Says that the exclusive-or of `blocks` is `data`.
-type Equation { blocks: BitSet, data: List<u8> }
+pub data Equation { blocks: BitSet, data: List<u8> }
+pub Equation is Bytes
 
 fn Equation.mix_in(edit self, other: Equation) {
   require @data.size == other.data.size
@@ -185,6 +187,10 @@ pub fn Solver.solution(self, block: Size) -> [u8]? {
   proof solved_means_determined(self, block)
   if @is_solved(block) and @rows[block] is some(row) { row.data } else { none }
 }
+
+// Together the rows say all that the solver knows, and another can take them in with no
+// elimination.
+pub fn Solver.row(self, block: Size) -> Equation? { @rows[block] }
 
 // Returns all of the blocks, in order.
 pub fn Solver.contents(self) -> List<u8> {

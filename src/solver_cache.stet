@@ -10,9 +10,11 @@ const max_bytes = 512 << 20
 
 pub type SolverCache {
   solvers: Lru<Uuid, Frozen<Solver>> = Lru.new(max_entries: max_solvers, max_weight: max_bytes),
+  // Those that had to make room, until they're in files.
+  leaving: Map<Uuid, Frozen<Solver>> = Map(),
 }
 
-pub locked port Solvers = SolverCache { find, keep }
+pub locked port Solvers = SolverCache { find, keep, next_leaving, has_left }
 
 pub fn SolverCache.new() -> SolverCache { SolverCache {} }
 
@@ -20,11 +22,28 @@ pub fn SolverCache.new() -> SolverCache { SolverCache {} }
 pub fn SolverCache.find(edit self, id: Uuid, useful_packets: Size) -> Frozen<Solver>? {
   claim if result is some(found) { found.rank == useful_packets }
 
-  solver = try @solvers.get(id)
+  solver = @solvers.get(id) else try @leaving.get(id)
   if solver.rank == useful_packets { solver } else { none }
 }
 
 // Call this only once the solver's packets are saved.
 pub fn SolverCache.keep(edit self, id: Uuid, take solver: Frozen<Solver>, bytes: Size) {
+  @solvers.remove(id)
+  _ = @leaving.swap_remove(id)
+  while @solvers.size() >= max_solvers or @solvers.free_weight < bytes {
+    (oldest_id, oldest) = @solvers.pop_oldest() else break
+    @leaving[oldest_id] = oldest
+  }
+
   _ = @solvers.put(id, solver, weight: bytes)
+}
+
+pub fn SolverCache.next_leaving(self) -> (Uuid, Frozen<Solver>)? {
+  for id, solver in @leaving { return (id, solver) }
+  none
+}
+
+// The upload may have had a batch meanwhile, and then its later solver stays.
+pub fn SolverCache.has_left(edit self, id: Uuid, rank: Size) {
+  if @leaving.get(id)?.rank == rank { _ = @leaving.swap_remove(id) }
 }
