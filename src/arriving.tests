@@ -286,3 +286,18 @@ test "lines whose saving outlasts a shutdown's wait for answers still count" {
     expect client().get("/uploads/ice").int_at("damaged_lines") == 3
   })
 }
+
+test "cut-off lines count however long they wait for their turn" {
+  with_server(() => {
+    _ = sky.send([], "ice")
+    set_disk_fault(:slow(20s))
+    for link in 0..60 {
+      begin_post("link{link}", "/uploads/ice/lines", 139, sky_body[..134])
+    }
+
+    for link in 0..60 { close("link{link}") }
+    for _ in 0..6 { wait(10m) }
+    set_disk_fault(:ok)
+    expect client().get("/uploads/ice").int_at("damaged_lines") == 60
+  })
+}

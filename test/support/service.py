@@ -53,10 +53,17 @@ class Service:
         link.sendall(head.encode() + first_part)
         return link
 
-    def wait_for_upload(self, name, is_ready):
+    def begin_get(self, path):
+        """Returns the connection, which the server closes after its response."""
+        link = socket.create_connection(("127.0.0.1", int(os.environ["PORT"])), timeout=600)
+        head = f"GET {path} HTTP/1.1\r\nhost: 127.0.0.1\r\nconnection: close\r\n"
+        link.sendall(f"{head}authorization: Bearer {TOKEN}\r\n\r\n".encode())
+        return link
+
+    def wait_for_upload(self, name, is_ready, seconds=300):
         """Returns the upload's summary once it passes that test."""
         upload = None
-        for _ in range(3000):
+        for _ in range(10 * seconds):
             try:
                 upload = json.loads(self.call("GET", f"/uploads/{name}"))
                 if is_ready(upload):

@@ -1,0 +1,52 @@
+#!/usr/bin/env python3
+"""The link drops on a body of lines just as a crowd of large downloads begins, in 2 GB."""
+import os, pathlib, random, sys, time
+from concurrent.futures import ThreadPoolExecutor
+
+sys.dont_write_bytecode = True
+sys.path.insert(0, str(pathlib.Path(__file__).resolve().parent / "support"))
+from service import File, Service
+from zeros import Zeros
+
+os.environ["STET_MEMORY"] = "2G"
+zeros = Zeros(64 << 20, 65_536)
+
+
+def upload_files(service, names):
+    file = File(random.Random(10).randbytes(64 << 20), 4096)
+    for at in range(0, len(file.blocks), 1024):
+        packets = [file.packet([n]) for n in range(at, at + 1024)]
+        for name in names:
+            service.send(name, file.declaration, packets)
+
+
+def drain(link):
+    """Returns the response's status."""
+    with link, link.makefile("rb") as response:
+        status = int(response.readline().split()[1])
+        while response.read(1 << 20):
+            pass
+        return status
+
+
+def cut_off_during(service, name, paths):
+    needed = zeros.block_count
+    while needed > 3:
+        needed = zeros.send(service, name, min(needed - 3, 90))["packets_needed"]
+
+    with ThreadPoolExecutor(len(paths)) as pool:
+        with zeros.begin_lines(service, name, 20):
+            time.sleep(0.5)
+            statuses = [pool.submit(drain, service.begin_get(path)) for path in paths]
+            time.sleep(0.03)
+
+    assert {status.result() for status in statuses} <= {200, 503}
+    upload = service.wait_for_upload(name, lambda upload: upload["status"] == "complete", 30)
+    assert upload["damaged_lines"] == 1, upload
+
+
+with Service() as service:
+    upload_files(service, [f"file-{n}" for n in range(5)])
+    for attempt in range(8):
+        paths = [f"/uploads/file-{n % 5}/content" for n in range(48)]
+        cut_off_during(service, f"part-{attempt}", paths)
