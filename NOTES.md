@@ -15,7 +15,7 @@
 9. A batch that's sent again never counts as progress twice in one upload.
 10. A damaged line changes nothing but the count of damaged lines. Once the file is declared, it costs no other line.
 11. Sound packet lines get the same outcomes, and solve the same blocks, as those packets in JSON.
-12. The sound lines of a body that's cut off count as they would in a whole one. Rule 16 is the exception.
+12. The sound lines that were read from a cut-off body count as they would in a whole one on a quiet server, however busy it is. Rule 16 is the exception.
 13. A batch that takes a name over leaves just the upload that it would have made under an unused name.
 14. A batch that's refused leaves the earlier upload as it was. A crash during a takeover leaves one upload or the other, never a mix.
 15. An offer that succeeds is of the whole file, as its sender has it.
@@ -49,6 +49,7 @@
 - An outgoing file is never replaced. Offering the same one again is fine, and another under its name gets 409.
 - An outgoing batch has at most 4 MiB of data, so it may have fewer packets than were asked for.
 - A batch or an outgoing file waits until there's memory to work on it, and gets 503 after 15 minutes. Smaller ones may go ahead. A batch waits as long for a core.
+- A cut-off body has no such limit, and is tried again if the server runs short of memory. If the disk fails, it's tried for 15 minutes or more, but a full disk loses it at once.
 - Large bodies and responses share an eighth of the memory. When that's full, a download gets 503, a body waits up to 2 minutes, and a silent caller is cut off early.
 - Bodies of lines wait and give way like that too, in a sixteenth of their own. One that gets no room is cut off. A body's first 64 KiB need none.
 - A shutdown gives an open body of lines half a second to end, and then cuts it off. It waits for the lines that have arrived to be judged.

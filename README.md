@@ -130,7 +130,7 @@ Three limits apply to all of the proofs:
 - The upload's total grows by just the receipt's `damaged_lines`, from 0 if the body takes its name over (src/receiving.stet).
 - The memory that's promised to bodies of lines stays within its limit, and a body only waits for it while another has all that it could need (src/body_room.stet).
 
-Telling a sound line from a damaged one is only tested. So is passing the reader's packets and count on to the batch, and so is the 8 MiB limit. That a cut-off body is kept, and holds up no other batch, is only tested too. One that waits over 15 minutes for its turn is lost (see REVIEWS.md).
+Telling a sound line from a damaged one is only tested. So is passing the reader's packets and count on to the batch, and so is the 8 MiB limit. That a cut-off body is kept, and holds up no other batch, is only tested too. So is that it counts just once, however busy the server is.
 
 **Correcting a declaration** (src/receiving.stet and src/uploads.stet):
 - No batch takes a name from an upload that has a useful packet or a verdict.

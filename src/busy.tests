@@ -1,10 +1,11 @@
 // Bodies that are cut off while the server is hindered. Their senders can't be told to send again.
 import runtime
 import tasks
-import server/scenarios { DiskFault, close, send_sigterm, set_disk_fault, start, wait }
+import server/scenarios {
+  DiskFault, close, send_sigterm, set_disk_fault, start, wait, write_bytes_until,
+}
 import ./helpers {
-  begin_post, client, line_f, line_x, line_y, other_file_line, post_chunked, post_lines, sky,
-  with_server,
+  begin_post, client, line_f, line_x, line_y, other_file_line, post_lines, sky, with_server,
 }
 import ./solver_cache
 
@@ -114,13 +115,27 @@ test "a shutdown waits for them while memory is short" {
   })
 }
 
-test "a disk that refuses them loses them, and their sender is told" {
-  fault = each(DiskFault.full, :error)
+test "a disk that's full, or goes on failing, loses them, and their sender is told" {
+  (fault, time, status) = each((DiskFault.full, 1s, 507), (DiskFault.error, 20m, 500))
   with_server(() => {
     _ = sky.send([])
+    begin_bodies(1)
+    wait(15m - 5s)
     set_disk_fault(fault)
-    for _ in 0..2 {
-      expect post_chunked("/uploads/ice/lines", cut_body, "zz\r\n").starts_with("HTTP/1.1 5")
-    }
+    wait(5s + time, jumps: 2000)
+    expect write_bytes_until("link0", "", 1s, _ => false).body.starts_with("HTTP/1.1 {status}")
+  })
+}
+
+test "after a sync that fails they count once, whether or not it had saved them" {
+  with_server(() => {
+    _ = sky.send([])
+    begin_bodies(2)
+    set_disk_fault(:error)
+    cut_bodies(2)
+    wait(10s)
+    set_disk_fault(:ok)
+    wait(1m)
+    expect_counted(2)
   })
 }

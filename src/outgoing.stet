@@ -60,6 +60,7 @@ fn publish(
   // The fifth share is a margin, since offers make the server's peak when every room is full.
   workroom.run(
     5 * body.bytes.size,
+    workroom.max_wait,
     () => cut_and_save(caller, request, name, body.bytes, block_size),
   )
 }

@@ -15,6 +15,7 @@ import ./lines { LineBatch }
 import ./packet { Incoming, RawBatch, max_batch_bytes, max_batch_packets }
 import ./removals { Watch }
 import ./restoring
+import ./retrying
 import ./solver { Outcome, Solver, rough_bytes }
 import ./solver_cache { Solvers }
 import ./solver_files
@@ -77,7 +78,7 @@ fn receive(
   body: http.Body,
   unread: http.Later<RawBatch>,
 ) -> Receipt {
-  in_turn(name, body.bytes.size, () => {
+  in_turn(name, body.bytes.size, workroom.max_wait, () => {
     batch = unread.read() catch refusal { RawBatch.salvage(body.bytes) else fail refusal }
     apply(caller, request, name, database.state(), batch)
   })
@@ -87,22 +88,38 @@ fn receive(
 fn receive_lines(caller: SignedIn<Text>, edit out: http.Stream, request: Request, name: Name) {
   headers.refuse_encoded(request)
   receipt = arriving.with_body(edit out, (body, is_whole, watch) => {
-    // A stream is canceled soon after its sender has gone. Each wait in here has its own limit.
+    // A stream is canceled soon after its sender has gone.
     tasks.uncanceled(forever, () => {
       if is_whole {
-        return in_turn(
-          name,
-          body.size,
-          () => apply_lines(caller, request, name, database.state(), body),
-        )
+        return in_turn(name, body.size, workroom.max_wait, () => {
+          apply_lines(caller, request, name, database.state(), body)
+        })
       }
 
-      in_turn(name, body.size, () => apply_cut_off(caller, request, name, body, watch))
+      in_turn(name, body.size, forever, () => {
+        change_once(caller, name, () => apply_cut_off(caller, request, name, body, watch))
+      })
+
       fail error.new(408, "the body was cut off", code: "cut_off")
     })
   })
 
   out.send(http.json_of(200, receipt))
+}
+
+// Tries `work` until it has had its say, however busy the server is. This needs the upload's turn,
+// in which only a removal can change it otherwise. So if it has changed, an earlier try was saved.
+fn change_once(caller: SignedIn<Text>, name: Name, work: concurrent fn() fails error.Error) {
+  before = retrying.until_done(() => settled_upload(caller, name))
+  retrying.until_done(() => {
+    now = settled_upload(caller, name)
+    if now is none or now == before { work() }
+  })
+}
+
+// A change may outlive the work that began it, so this reads in a change of its own, after those.
+fn settled_upload(caller: SignedIn<Text>, name: Name) -> Upload? {
+  database.change(caller, (state, _) => copy state.uploads.get(name))
 }
 
 fn apply_cut_off(caller: SignedIn<Text>, request: Request, name: Name, body: [u8], watch: Watch) {
@@ -154,9 +171,14 @@ fn different_file() -> error.Error {
 }
 
 // Runs `work` once the upload's earlier batches are done, and there's memory for this one.
-fn in_turn<R>(name: Name, body_size: Size, work: fn() -> R fails error.Error) -> R {
-  slots.run_when_free(name, () => 1, workroom.max_wait, () => {
-    workroom.run(bytes_to_apply(name, body_size), work)
+fn in_turn<R>(
+  name: Name,
+  body_size: Size,
+  patience: Duration,
+  work: fn() -> R fails error.Error,
+) -> R {
+  slots.run_when_free(name, () => 1, patience, () => {
+    workroom.run(bytes_to_apply(name, body_size), patience, work)
   }) else fail error.unavailable("the upload is busy", code: "busy")
 }
 

@@ -14,7 +14,7 @@ pub type SolverCache {
   leaving: Map<Uuid, Frozen<Solver>> = Map(),
 }
 
-pub locked port Solvers = SolverCache { find, keep, next_leaving, has_left }
+pub locked port Solvers = SolverCache { find, keep, evict_all, next_leaving, has_left }
 
 pub fn SolverCache.new() -> SolverCache { SolverCache {} }
 
@@ -30,12 +30,19 @@ pub fn SolverCache.find(edit self, id: Uuid, useful_packets: Size) -> Frozen<Sol
 pub fn SolverCache.keep(edit self, id: Uuid, take solver: Frozen<Solver>, bytes: Size) {
   @solvers.remove(id)
   _ = @leaving.swap_remove(id)
-  while @solvers.size() >= max_solvers or @solvers.free_weight < bytes {
-    (oldest_id, oldest) = @solvers.pop_oldest() else break
-    @leaving[oldest_id] = oldest
-  }
-
+  while (@solvers.size() >= max_solvers or @solvers.free_weight < bytes) and @evict_oldest() {}
   _ = @solvers.put(id, solver, weight: bytes)
+}
+
+pub fn SolverCache.evict_all(edit self) {
+  while @evict_oldest() {}
+}
+
+// Returns false if there's none.
+fn SolverCache.evict_oldest(edit self) -> Bool {
+  (id, solver) = @solvers.pop_oldest() else return false
+  @leaving[id] = solver
+  true
 }
 
 pub fn SolverCache.next_leaving(self) -> (Uuid, Frozen<Solver>)? {

@@ -34,6 +34,12 @@ pub fn write_leaving() {
   })
 }
 
+// Frees all of the cache's memory.
+pub fn write_all() {
+  Solvers.evict_all()
+  write_leaving()
+}
+
 // Call this once an upload has been removed, or has its verdict.
 pub fn discard(id: Uuid) {
   one_at_a_time(() => {

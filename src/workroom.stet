@@ -22,9 +22,9 @@ pub fn room_for_bodies() -> Size { memory_limit() / 8 }
 // Bodies of lines are counted apart from those.
 pub fn room_for_lines() -> Size { memory_limit() / 16 }
 
-// Runs `work` once there's room for about this many bytes.
-pub fn run<R>(bytes: Size, work: fn() -> R fails error.Error) -> R {
+// Runs `work` once there's room for about this many bytes, or fails with 503 after `patience`.
+pub fn run<R>(bytes: Size, patience: Duration, work: fn() -> R fails error.Error) -> R {
   // No upload's name has a space, so this key is apart from theirs.
-  slots.run_when_free_by_size("work room", bytes, memory_limit() / 4, max_wait, work)
+  slots.run_when_free_by_size("work room", bytes, memory_limit() / 4, patience, work)
     else fail error.unavailable("the server is busy", code: "busy")
 }
