@@ -5,7 +5,7 @@ from concurrent.futures import ThreadPoolExecutor
 
 sys.dont_write_bytecode = True
 sys.path.insert(0, str(pathlib.Path(__file__).resolve().parent / "support"))
-from service import File, Service
+from service import File, Service, status_of
 from zeros import Zeros
 
 os.environ["STET_MEMORY"] = "2G"
@@ -20,15 +20,6 @@ def upload_files(service, names):
             service.send(name, file.declaration, packets)
 
 
-def drain(link):
-    """Returns the response's status."""
-    with link, link.makefile("rb") as response:
-        status = int(response.readline().split()[1])
-        while response.read(1 << 20):
-            pass
-        return status
-
-
 def cut_off_during(service, name, paths):
     needed = zeros.block_count
     while needed > 3:
@@ -37,7 +28,7 @@ def cut_off_during(service, name, paths):
     with ThreadPoolExecutor(len(paths)) as pool:
         with zeros.begin_lines(service, name, 20):
             time.sleep(0.5)
-            statuses = [pool.submit(drain, service.begin_get(path)) for path in paths]
+            statuses = [pool.submit(status_of, service.begin_get(path)) for path in paths]
             time.sleep(0.03)
 
     assert {status.result() for status in statuses} <= {200, 503}

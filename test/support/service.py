@@ -32,6 +32,11 @@ class Service:
         self.kill()
         self.start()
 
+    def peak_memory(self):
+        """Returns the most that the server has held since it started, in MiB."""
+        with open(f"/proc/{self.process.pid}/status") as status:
+            return next(int(line.split()[1]) for line in status if line.startswith("VmHWM")) >> 10
+
     def call(self, method, path, body=None):
         kind = "text/plain" if path.endswith("/lines") else "application/json"
         headers = {"authorization": f"Bearer {TOKEN}", "content-type": kind}
@@ -72,6 +77,15 @@ class Service:
                 assert refusal.code in (404, 503)  # A server that's overloaded sheds reads.
             time.sleep(0.1)
         raise SystemExit(f"{name} stayed as {upload}")
+
+
+def status_of(link):
+    """Reads the whole response."""
+    with link, link.makefile("rb") as response:
+        status = int(response.readline().split()[1])
+        while response.read(1 << 20):
+            pass
+        return status
 
 
 def checked_line(content, sha256=""):
