@@ -50,6 +50,7 @@
 - An outgoing batch has at most 4 MiB of data, so it may have fewer packets than were asked for.
 - A batch or an outgoing file waits until there's memory to work on it, and gets 503 after 15 minutes. Smaller ones may go ahead. A batch waits as long for a core.
 - A cut-off body has no such limit, and is tried again if the server runs short of memory. If the disk fails, it's tried for 15 minutes or more, but a full disk loses it at once.
+- A download of over 64 KiB waits for that memory too, and gets 503 after 20 seconds.
 - Large bodies and responses share an eighth of the memory. When that's full, a download gets 503, a body waits up to 2 minutes, and a silent caller is cut off early.
 - Bodies of lines wait and give way like that too, in a sixteenth of their own. One that gets no room is cut off. A body's first 64 KiB need none.
 - A shutdown gives an open body of lines half a second to end, and then cuts it off. It waits for the lines that have arrived to be judged.

@@ -4,13 +4,10 @@ import tasks
 import server/http
 import ./body_room { Room }
 import ./removals { Watch }
-import ./workroom { max_body_wait }
+import ./workroom { max_body_wait, small_size }
 
 // A connection can survive a fade of the link, and TCP itself gives up after about this long.
 pub const max_silence = 15m
-
-// The router allows for this much in every request, so a small body never waits.
-const small_body = 64 << 10
 
 // Once a shutdown has begun, a body has this long to end, so that what's on its way is still read.
 const last_call = 500ms
@@ -42,7 +39,7 @@ fn read_all(edit out: http.Stream, share: Share, edit bytes: List<u8>, edit watc
     outcome = read_more(edit out, edit bytes)
     if bytes.size > size_before { watch.restart() }
     match outcome {
-      :ok => if bytes.size > small_body and not wait_for_room(share, bytes.size) { return false }
+      :ok => if bytes.size > small_size and not wait_for_room(share, bytes.size) { return false }
       :ended => return true
       :lost if out.read_error_status() == 413 => fail error.new(413, "the body is too large")
       :lost => return false
@@ -59,7 +56,7 @@ fn wait_for_shutdown() {
 
 // `next_chunk` would drop the bytes that came together with a fault.
 fn read_more(edit out: http.Stream, edit bytes: List<u8>) -> http.ReadResult {
-  if bytes.size <= small_body { return out.read(edit bytes, max_silence) }
+  if bytes.size <= small_size { return out.read(edit bytes, max_silence) }
 
   // A sender who holds room gives way to those who want it, after the silence that the router
   // allows.

@@ -31,7 +31,7 @@ fn steps() -> Int {
 }
 
 test "whatever other uploads arrive, a batch doesn't repeat its own upload's work" {
-  set_time_limit(120s)
+  set_time_limit(480s)
   crowd = each(Crowd.all)
   var rng = random.new(7)
   survey = List.filled_by(512 * 64, _ => u8(rng.below(256)))

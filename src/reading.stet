@@ -8,12 +8,16 @@ import json { Json }
 import sha256
 import server/http { Request, Response, SignedIn }
 import server/verbs { Verbs }
-import ./declaration { Length, Name }
+import ./declaration { Length, Name, max_length }
 import ./packet { File }
 import ./paging { Paging }
 import ./progress { Span, are_apart, is_declared, is_verdict_on, run_is_in_one_span }
 import ./state { database, Contradiction, State, Upload }
 import ./uploads { Summary }
+import ./workroom
+
+// This leaves a download time to be made within the router's 30 seconds.
+const max_download_wait = 20s
 
 pub fn add_routes(edit router: http.Router<Text>) {
   router.read("GET /uploads", list)
@@ -72,10 +76,25 @@ data Wanted is http.Query { from: Length, to: Length }
 // No checksum vouches for these bytes until the upload is complete, so a header gives its status.
 fn read_range(_: SignedIn<Text>, request: Request, name: Name, wanted: Wanted) -> Response {
   range = Span { from: wanted.from, to: wanted.to }
-  database.read(request, state => {
+  when_room(name, max(range.to - range.from, 0), () => database.read(request, state => {
     upload = error.found(state.uploads.get(name))
     http.download(name, range_of(state, upload, range)).header("upload-status", upload.status.name)
-  })
+  }))
+}
+
+// The router only counts a response once it's made. Until then its bytes are in a list that grows,
+// and are then copied out of the read.
+fn when_room(
+  name: Name,
+  most_bytes: Size,
+  respond: fn() -> Response fails error.Error,
+) -> Response {
+  size = min(most_bytes, database.state().uploads.get(name)?.file.length else 0)
+  if size <= workroom.small_size {
+    respond()
+  } else {
+    workroom.run(3 * size, max_download_wait, respond)
+  }
 }
 
 fn range_of(state: State, upload: Upload, range: Span) -> List<u8> {
@@ -120,7 +139,11 @@ fn is_readable(upload: Upload, range: Span) -> Bool {
 }
 
 fn download(_: SignedIn<Text>, request: Request, name: Name) -> Response {
-  database.read(request, state => http.download(name, content(state, name)))
+  when_room(
+    name,
+    max_length,
+    () => database.read(request, state => http.download(name, content(state, name))),
+  )
 }
 
 fn content(state: State, name: Str) -> List<u8> {

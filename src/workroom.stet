@@ -11,6 +11,9 @@ pub const max_wait = 15m
 // A body may wait this long for room, and after a tenth of it, a silent sender has to give way.
 pub const max_body_wait = 2m
 
+// The router allows for this much in every request, so a small body or download never waits.
+pub const small_size = 64 << 10
+
 // README.md asks for this much.
 const least_memory = 2 << 30
 
