@@ -1,11 +1,11 @@
 #!/usr/bin/env python3
 """Crowds of bodies of lines, in the memory that README.md asks for."""
-import os, pathlib, random, sys
+import os, pathlib, random, sys, time
 from concurrent.futures import ThreadPoolExecutor
 
 sys.dont_write_bytecode = True
 sys.path.insert(0, str(pathlib.Path(__file__).resolve().parent / "support"))
-from service import File, Service, lines_body
+from service import File, Service, lines_body, status_of
 
 os.environ["STET_MEMORY"] = "2G"
 file = File(random.Random(6).randbytes(8 * 4096), 4096)
@@ -77,9 +77,38 @@ def dropped_link_with_corrections(service):
         assert judged(upload) == 4096, upload
 
 
+def read_after_removal(service):
+    """These bodies have all arrived, but the room is full, so most of each is read only later."""
+    filler = [body[:-100]] * 8 + [body[:100_000]] * 8
+    links = []
+    for sent in filler:
+        links.append(service.begin_lines("filler", sent, len(body)))
+        time.sleep(0.1)
+
+    sent = body[:110_000]
+    waiting = {}
+    for name in ["dead", "alive"]:
+        service.send(name, file.declaration, [])
+        waiting[name] = service.begin_lines(name, sent[:70_000], len(body))
+        time.sleep(0.5)
+        waiting[name].sendall(sent[70_000:-1])
+        time.sleep(0.5)
+        service.call("DELETE", f"/uploads/{name}")
+
+    waiting["alive"].sendall(sent[-1:])
+    time.sleep(0.5)
+    for link in [waiting["dead"], *links]:
+        link.close()
+    service.wait_for_upload("filler", lambda upload: upload["damaged_lines"] == 16)
+    waiting["alive"].close()
+    assert judged(service.wait_for_upload("alive", lambda _: True, 30)) == sent.count(b"\n") - 1
+    assert status_of(service.begin_get("/uploads/dead")) == 404
+
+
 with Service() as service:
     whole_bodies(service)
     silent_senders(service)
+    read_after_removal(service)
     dropped_link(service)
     dropped_link_with_much_to_solve(service)
     dropped_link_with_corrections(service)
