@@ -42,7 +42,7 @@
 - Every contradictory packet is counted and reported to its sender. Only an upload's first 1,000 are listed.
 - A batch that's sent again adds to the counts of redundant, contradictory and malformed packets.
 - A cut-off body changes nothing if its name was removed after its last byte arrived, unless a sound file line declares another file than each one that was removed since. Any other batch that's judged after a removal starts a new upload.
-- A byte has arrived once the server has read it. That can be later than it was sent, as when its body is waiting for room.
+- A byte has arrived once it reaches the server's machine, even if its body is waiting for room. Over a Unix socket, or on a system other than Linux, it arrives when the server reads it.
 - A removal's `idempotency-key` is remembered for a day if it removed something. Removing something else under that key gets 409.
 - An empty file is judged as soon as it's declared, and has no packets.
 - A `content-encoding` is read as a list, in which case and empty items don't matter.

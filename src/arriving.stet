@@ -1,5 +1,6 @@
 // Reads a body as it arrives, so that what came before a break in the link isn't lost.
 import error
+import runtime
 import tasks
 import server/http
 import ./body_room { Room }
@@ -11,6 +12,9 @@ pub const max_silence = 15m
 
 // Once a shutdown has begun, a body has this long to end, so that what's on its way is still read.
 const last_call = 500ms
+
+// The system counts a connection's silence in steps of up to this, so it may overstate it.
+const system_tick = 10ms
 
 // Each body that's waiting for room wakes this once a second.
 const room_wanted = tasks.Notify.new()
@@ -37,7 +41,7 @@ fn read_all(edit out: http.Stream, share: Share, edit bytes: List<u8>, edit watc
   loop {
     size_before = bytes.size
     outcome = read_more(edit out, edit bytes)
-    if bytes.size > size_before { watch.restart() }
+    if bytes.size > size_before { watch.restart(last_arrival()) }
     match outcome {
       :ok => if bytes.size > small_size and not wait_for_room(share, bytes.size) { return false }
       :ended => return true
@@ -45,6 +49,12 @@ fn read_all(edit out: http.Stream, share: Share, edit bytes: List<u8>, edit watc
       :lost => return false
     }
   }
+}
+
+// Bytes may wait in the system long before they're read, as when their body is waiting for room.
+fn last_arrival() -> MonotonicTime {
+  silence = Duration.from_ms(runtime.read(:since_received_ms) else 0)
+  Clock.monotonic() - max(silence - system_tick, 0s)
 }
 
 // The router would let a read go on until it's too late to answer.

@@ -20,14 +20,18 @@ pub fn WatchList.oldest(self) -> Int? { @began.values().min() }
 pub unique type Watch { id: tasks.Notify, since: Int } cleanup Watches.end(id)
 
 pub fn Watch.new() -> Watch {
-  var watch = Watch { id: tasks.Notify.new(), since: 0 }
-  Watches.begin(watch.id, latest(database.state().value))
-  watch.restart()
+  watch = Watch { id: tasks.Notify.new(), since: latest(database.state().value) }
+  Watches.begin(watch.id, watch.since)
   watch
 }
 
-// From now on, only later removals matter.
-pub fn Watch.restart(edit self) { @since = latest(database.state().value) }
+// From now on, only the removals after this time matter.
+pub fn Watch.restart(edit self, time: MonotonicTime) {
+  for row in database.state().removals.all().after(@since) {
+    if row.value().at > time { break }
+    @since = row.key()
+  }
+}
 
 // Returns the declarations of the uploads that have been removed from this name since.
 pub fn Watch.removed(self, state: State, name: Str) -> List<Declaration> {
@@ -48,6 +52,6 @@ pub fn first_needed() -> Int {
 
 // Call this in the change that removes the upload. It forgets the removals before `keep_from`.
 pub fn record(edit state: State, name: Str, file: Declaration, keep_from: Int) {
-  state.removals.insert(latest(state) + 1, Removal { name, file })
+  state.removals.insert(latest(state) + 1, Removal { name, file, at: Clock.monotonic() })
   _ = state.removals.remove_range(:before(keep_from))
 }

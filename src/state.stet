@@ -85,7 +85,7 @@ pub data Contradiction is Json { received_at: Moment, blocks: List<Int> }
 
 pub data Outgoing { id: Uuid, file: Declaration }
 
-pub data Removal { name: Text, file: Declaration }
+pub data Removal { name: Text, file: Declaration, at: MonotonicTime }
 
 pub data UploadsById { id: store.Index<Uuid> }
 
