@@ -180,4 +180,4 @@ The tests include crashes, power failures, a full disk and requests that race. T
 - test/cut_off.py closes real connections in the middle of a body, and stops the server during one.
 - test/crowded_reads.py asks for crowds of the largest responses, and test/downloads.py drops a link during one.
 - test/pushed_out.py times a batch whose upload has been pushed out of memory.
-- slow/crowded.py spreads the JSON crowds over more uploads, slow/many_uploads.py goes round twelve of the largest, and slow/hardest.py tries the most blocks and dense packets. These three are run by hand.
+- slow/crowded.py spreads the JSON crowds over more uploads, slow/many_uploads.py goes round twelve of the largest, slow/storm.py cuts off 5,000 bodies while memory runs short, and slow/hardest.py tries the most blocks and dense packets. These four are run by hand.

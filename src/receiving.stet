@@ -22,7 +22,7 @@ import ./solver_files
 import ./state { database, State, Upload }
 import ./step { advance }
 import ./uploads { Summary }
-import ./workroom
+import ./workroom { max_wait }
 
 // A batch that has crossed the link is costly to send again, so it's worked on even if its sender
 // has gone, and may wait long for its turn.
@@ -78,7 +78,7 @@ fn receive(
   body: http.Body,
   unread: http.Later<RawBatch>,
 ) -> Receipt {
-  in_turn(name, body.bytes.size, workroom.max_wait, () => {
+  in_turn(name, body.bytes.size, () => {
     batch = unread.read() catch refusal { RawBatch.salvage(body.bytes) else fail refusal }
     apply(caller, request, name, database.state(), batch)
   })
@@ -91,13 +91,20 @@ fn receive_lines(caller: SignedIn<Text>, edit out: http.Stream, request: Request
     // A stream is canceled soon after its sender has gone.
     tasks.uncanceled(forever, () => {
       if is_whole {
-        return in_turn(name, body.size, workroom.max_wait, () => {
-          apply_lines(caller, request, name, database.state(), body)
-        })
+        return in_turn(
+          name,
+          body.size,
+          () => apply_lines(caller, request, name, database.state(), body),
+        )
       }
 
-      in_turn(name, body.size, forever, () => {
-        change_once(caller, name, () => apply_cut_off(caller, request, name, body, watch))
+      // Each try gives its memory back, since the bodies behind it may hold what it lacked.
+      change_once(caller, name, () => {
+        workroom.run(
+          bytes_to_apply(name, body.size),
+          forever,
+          () => apply_cut_off(caller, request, name, body, watch),
+        )
       })
 
       fail error.new(408, "the body was cut off", code: "cut_off")
@@ -107,13 +114,15 @@ fn receive_lines(caller: SignedIn<Text>, edit out: http.Stream, request: Request
   out.send(http.json_of(200, receipt))
 }
 
-// Tries `work` until it has had its say, however busy the server is. This needs the upload's turn,
-// in which only a removal can change it otherwise. So if it has changed, an earlier try was saved.
+// Waits for the upload's turn and tries `work` until it's done, however long that takes. Only a
+// removal doesn't take turns, so if the upload has changed otherwise, an earlier try was saved.
 fn change_once(caller: SignedIn<Text>, name: Name, work: concurrent fn() fails error.Error) {
-  before = retrying.until_done(() => settled_upload(caller, name))
-  retrying.until_done(() => {
-    now = settled_upload(caller, name)
-    if now is none or now == before { work() }
+  take_turn(name, forever, () => {
+    before = retrying.until_done(() => settled_upload(caller, name))
+    retrying.until_done(() => {
+      now = settled_upload(caller, name)
+      if now is none or now == before { work() }
+    })
   })
 }
 
@@ -171,15 +180,13 @@ fn different_file() -> error.Error {
 }
 
 // Runs `work` once the upload's earlier batches are done, and there's memory for this one.
-fn in_turn<R>(
-  name: Name,
-  body_size: Size,
-  patience: Duration,
-  work: fn() -> R fails error.Error,
-) -> R {
-  slots.run_when_free(name, () => 1, patience, () => {
-    workroom.run(bytes_to_apply(name, body_size), patience, work)
-  }) else fail error.unavailable("the upload is busy", code: "busy")
+fn in_turn(name: Name, body_size: Size, work: fn() -> Receipt fails error.Error) -> Receipt {
+  take_turn(name, max_wait, () => workroom.run(bytes_to_apply(name, body_size), max_wait, work))
+}
+
+fn take_turn<R>(name: Name, patience: Duration, work: fn() -> R fails error.Error) -> R {
+  slots.run_when_free(name, () => 1, patience, work)
+    else fail error.unavailable("the upload is busy", code: "busy")
 }
 
 // Estimates the memory that a batch needs. An earlier packet may be held four times over: in the
@@ -340,7 +347,7 @@ fn restore(request: Request, saved: Frozen<State>, upload: Upload) -> Frozen<Sol
 // A busy server sheds such work before it begins, but a batch's sender may not be there to send it
 // again. So it's offered again each second, for as long as it may wait for memory.
 fn compute<R: Copy + Owned>(request: Request, work: pure fn() -> R fails error.Error) -> R {
-  for _ in 0..workroom.max_wait.seconds() {
+  for _ in 0..max_wait.seconds() {
     return request.compute(work) catch failure {
       if failure.status == 503 and tasks.sleep(1s) is :woke { continue }
       fail failure
