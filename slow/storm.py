@@ -60,11 +60,13 @@ with Service() as service:
     links = begin(service, large_names, large.declaration, [last, last])
     packets = [tiny.packet([n % 40]) for n in range(4000)]
     links += begin(service, tiny_names * 10, tiny.declaration, packets[:45])
-    links += begin(service, ["long"] * 14, tiny.declaration, packets)
     for number, request in enumerate([offer] * 6 + [download] * 48):
         threading.Thread(target=repeat, args=(request, service, number), daemon=True).start()
 
-    time.sleep(8)
+    for _ in range(14):
+        time.sleep(0.5)
+        links += begin(service, ["long"], tiny.declaration, packets)
+
     began = time.time()
     for link in links:
         link.close()

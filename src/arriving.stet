@@ -21,29 +21,50 @@ const room_wanted = tasks.Notify.new()
 
 unique type Share { id: tasks.Notify } cleanup Room.release(id)
 
+// A server that's short of memory stops the requests that hold the most, and their lines would be
+// lost. Frozen pieces don't count as the request's.
+pub type Body { pieces: List<Frozen<List<u8>>> = [], rest: List<u8> = [], frozen_size: Size = 0 }
+
+pub fn Body.size(self) -> Size { @frozen_size + @rest.size }
+
+pub fn Body.bytes(self) -> List<u8> {
+  var bytes = List<u8>()
+  bytes.reserve(@size())
+  for piece in @pieces { bytes.extend(piece.value) }
+  bytes.extend(@rest)
+  bytes
+}
+
+fn Body.freeze_rest(edit self) {
+  @frozen_size += @rest.size
+  @pieces.push(Frozen.of(copy @rest))
+  @rest.clear()
+}
+
 // Calls `work` with the bytes that arrived, whether they're the whole body, and a watch on the
 // removals since the last of them. Fails without calling it if the body is too large.
 pub fn with_body<R: Owned>(
   edit out: http.Stream,
-  work: fn([u8], Bool, Watch) -> R fails error.Error,
+  work: fn(Body, Bool, Watch) -> R fails error.Error,
 ) -> R {
   share = Share { id: tasks.Notify.new() }
-  var bytes = List<u8>(), watch = Watch.new()
+  var body = Body {}, watch = Watch.new()
   is_whole = tasks.cancel_when(
-    () => read_all(edit out, share, edit bytes, edit watch),
+    () => read_all(edit out, share, edit body, edit watch),
     () => wait_for_shutdown(),
   )
-  work(bytes, is_whole, watch)
+  work(body, is_whole, watch)
 }
 
 // Returns false if the body was cut off.
-fn read_all(edit out: http.Stream, share: Share, edit bytes: List<u8>, edit watch: Watch) -> Bool {
+fn read_all(edit out: http.Stream, share: Share, edit body: Body, edit watch: Watch) -> Bool {
   loop {
-    size_before = bytes.size
-    outcome = read_more(edit out, edit bytes)
-    if bytes.size > size_before { watch.restart(last_arrival()) }
+    size_before = body.size()
+    outcome = read_more(edit out, edit body)
+    if body.size() > size_before { watch.restart(last_arrival()) }
+    if body.rest.size > small_size { body.freeze_rest() }
     match outcome {
-      :ok => if bytes.size > small_size and not wait_for_room(share, bytes.size) { return false }
+      :ok => if body.size() > small_size and not wait_for_room(share, body.size()) { return false }
       :ended => return true
       :lost if out.read_error_status() == 413 => fail error.new(413, "the body is too large")
       :lost => return false
@@ -65,13 +86,13 @@ fn wait_for_shutdown() {
 }
 
 // `next_chunk` would drop the bytes that came together with a fault.
-fn read_more(edit out: http.Stream, edit bytes: List<u8>) -> http.ReadResult {
-  if bytes.size <= small_size { return out.read(edit bytes, max_silence) }
+fn read_more(edit out: http.Stream, edit body: Body) -> http.ReadResult {
+  if body.size() <= small_size { return out.read(edit body.rest, max_silence) }
 
   // A sender who holds room gives way to those who want it, after the silence that the router
   // allows.
   tasks.cancel_when(
-    () => out.read(edit bytes, max_silence),
+    () => out.read(edit body.rest, max_silence),
     () => {
       if tasks.sleep(max_body_wait / 10) is :woke { _ = room_wanted.wait() }
     },

@@ -8,7 +8,7 @@ import server/saved_state
 import server/slots
 import server/store
 import server/verbs { Verbs }
-import ./arriving
+import ./arriving { Body }
 import ./declaration { Declaration, Name, max_blocks }
 import ./headers
 import ./lines { LineBatch }
@@ -93,7 +93,7 @@ fn receive_lines(caller: SignedIn<Text>, edit out: http.Stream, request: Request
       if is_whole {
         return in_turn(
           name,
-          body.size,
+          body.size(),
           () => apply_lines(caller, request, name, database.state(), body),
         )
       }
@@ -101,7 +101,7 @@ fn receive_lines(caller: SignedIn<Text>, edit out: http.Stream, request: Request
       // Each try gives its memory back, since the bodies behind it may hold what it lacked.
       change_once(caller, name, () => {
         workroom.run(
-          bytes_to_apply(name, body.size),
+          bytes_to_apply(name, body.size()),
           forever,
           () => apply_cut_off(caller, request, name, body, watch),
         )
@@ -131,7 +131,7 @@ fn settled_upload(caller: SignedIn<Text>, name: Name) -> Upload? {
   database.change(caller, (state, _) => copy state.uploads.get(name))
 }
 
-fn apply_cut_off(caller: SignedIn<Text>, request: Request, name: Name, body: [u8], watch: Watch) {
+fn apply_cut_off(caller: SignedIn<Text>, request: Request, name: Name, body: Body, watch: Watch) {
   saved = database.state()
   removed = watch.removed(saved.value, name)
   if not removed.is_empty() and compute(request, () => could_bring_back(body, removed)) { return }
@@ -143,8 +143,8 @@ fn apply_cut_off(caller: SignedIn<Text>, request: Request, name: Name, body: [u8
 }
 
 // A body with no sound file line was meant for an upload that its name had at the time.
-fn could_bring_back(body: [u8], removed: [Declaration]) -> Bool {
-  removed.has(lines.declared_by(lines.split(body)) else return true)
+fn could_bring_back(body: Body, removed: [Declaration]) -> Bool {
+  removed.has(lines.declared_by(lines.split(body.bytes())) else return true)
 }
 
 // The lines are checked against the upload that they're applied to, even if it's being removed.
@@ -153,15 +153,15 @@ fn apply_lines(
   request: Request,
   name: Name,
   saved: Frozen<State>,
-  body: [u8],
+  body: Body,
 ) -> Receipt {
   stored = saved.uploads.get(name)
   apply(caller, request, name, saved, compute(request, () => read_lines(body, stored)))
 }
 
-fn read_lines(body: [u8], stored: Upload?) -> LineBatch {
+fn read_lines(body: Body, stored: Upload?) -> LineBatch {
   lines.read(
-    lines.split(body),
+    lines.split(body.bytes()),
     stored?.file,
     may_replace: stored?.is_replaceable() == true,
   ) catch refusal {
