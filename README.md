@@ -70,7 +70,7 @@ An `idempotency-key` header makes no difference to a batch or an offer, which is
 
 A name has up to 200 letters, digits, dots, hyphens and underscores. A file may have 64 MiB, in up to 16,384 blocks of up to 64 KiB. A batch may have 4,096 packets and 8 MiB. Fewer blocks are quicker: 64 MiB takes a second or two to solve in 1,024 blocks, and one or two minutes in 16,384, spread over its batches. The first batch of an unfinished upload after a restart repeats that work. So does the one after a batch that was saved, but then failed with a 5xx.
 
-Memory holds the work on the latest 1,000 uploads, or on as few as five of the largest. The work on any other unfinished upload waits in a file in data/solvers/, and its next batch takes up to a second or two longer. Such a file has up to 100 MB, and goes with its upload's verdict or removal, or at a restart. If the disk has no room for it, the work is repeated.
+Memory holds the work on the latest 1,000 uploads, or on as few as five of the largest, and on fewer while memory is short or thousands of bodies are open. The work on any other unfinished upload waits in a file in data/solvers/, and its next batch takes up to a second or two longer. Such a file has up to 100 MB, and goes with its upload's verdict or removal, or at a restart. If the disk has no room for it, the work is repeated.
 
 Allow the server 2 GB of memory, which `STET_MEMORY` sets. With that much, the largest files are worked on one at a time. More lets it work on several, and serve more large downloads at once.
 

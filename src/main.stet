@@ -31,6 +31,7 @@ fn add_routes(edit router: http.Router<Text>) {
     outgoing.add_routes(edit group)
   })
 
+  router.background(() => solver_files.give_way_to_crowds())
   router.health("/healthz", () => true)
 }
 

@@ -1,6 +1,7 @@
 // For work whose sender can't be told to send it again.
 import error
 import tasks
+import ./solver_cache
 import ./solver_files
 import ./workroom
 
@@ -27,5 +28,5 @@ pub fn until_done<R: Copy + Owned>(work: concurrent fn() -> R fails error.Error)
 
 // Bodies that wait for this work may hold the memory that it lacks, so the cache has to give way.
 fn make_room() {
-  tasks.isolated(() => solver_files.write_all()) catch tasks.StopReport(_) {}
+  tasks.isolated(() => solver_files.free_up(solver_cache.max_bytes)) catch tasks.StopReport(_) {}
 }

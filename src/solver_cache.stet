@@ -6,7 +6,7 @@ import uuid { Uuid }
 import ./solver { Solver }
 
 const max_solvers = 1000
-const max_bytes = 512 << 20
+pub const max_bytes = 512 << 20
 
 pub type SolverCache {
   solvers: Lru<Uuid, Frozen<Solver>> = Lru.new(max_entries: max_solvers, max_weight: max_bytes),
@@ -14,7 +14,7 @@ pub type SolverCache {
   leaving: Map<Uuid, Frozen<Solver>> = Map(),
 }
 
-pub locked port Solvers = SolverCache { find, keep, evict_all, next_leaving, has_left }
+pub locked port Solvers = SolverCache { find, keep, free_up, next_leaving, has_left }
 
 pub fn SolverCache.new() -> SolverCache { SolverCache {} }
 
@@ -30,12 +30,14 @@ pub fn SolverCache.find(edit self, id: Uuid, useful_packets: Size) -> Frozen<Sol
 pub fn SolverCache.keep(edit self, id: Uuid, take solver: Frozen<Solver>, bytes: Size) {
   @solvers.remove(id)
   _ = @leaving.swap_remove(id)
-  while (@solvers.size() >= max_solvers or @solvers.free_weight < bytes) and @evict_oldest() {}
+  if @solvers.size() >= max_solvers { _ = @evict_oldest() }
+  @free_up(bytes)
   _ = @solvers.put(id, solver, weight: bytes)
 }
 
-pub fn SolverCache.evict_all(edit self) {
-  while @evict_oldest() {}
+// Leaves this much of the cache unused, or all of it.
+pub fn SolverCache.free_up(edit self, bytes: Size) {
+  while @solvers.free_weight < bytes and @evict_oldest() {}
 }
 
 // Returns false if there's none.

@@ -6,12 +6,14 @@ import crc
 import cursor
 import io
 import settings
+import tasks
 import uuid { Uuid }
 import server/slots
 import ./restoring
 import ./solver { Equation, Solver }
 import ./solver_cache { Solvers }
 import ./state { database, StoredPacket, Upload }
+import ./workroom
 
 fn folder() -> Path {
   data = settings.path("DATA") else "data"
@@ -34,10 +36,14 @@ pub fn write_leaving() {
   })
 }
 
-// Frees all of the cache's memory.
-pub fn write_all() {
-  Solvers.evict_all()
+pub fn free_up(size: Size) {
+  Solvers.free_up(size)
   write_leaving()
+}
+
+// A crowd of open bodies takes memory that nothing else allows for, so it comes out of the cache.
+pub fn give_way_to_crowds() {
+  while tasks.sleep(1s) is :woke { free_up(workroom.taken_by_crowd()) }
 }
 
 // Call this once an upload has been removed, or has its verdict.

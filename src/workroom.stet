@@ -3,6 +3,7 @@
 // too.
 import error
 import runtime
+import server/http
 import server/slots
 
 // What has crossed the link is costly to send again, so it may wait long for its turn.
@@ -24,6 +25,9 @@ pub fn room_for_bodies() -> Size { memory_limit() / 8 }
 
 // Bodies of lines are counted apart from those.
 pub fn room_for_lines() -> Size { memory_limit() / 16 }
+
+// Any request may hold a small body, and as much again. The rooms leave enough for a thousand.
+pub fn taken_by_crowd() -> Size { max(http.long_running_count() - 1000, 0) * 2 * small_size }
 
 // Runs `work` once there's room for about this many bytes, or fails with 503 after `patience`.
 pub fn run<R>(bytes: Size, patience: Duration, work: fn() -> R fails error.Error) -> R {
