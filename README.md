@@ -106,6 +106,25 @@ A body may be cut off by a closed connection, by 15 minutes of silence, or becau
 
 A cut-off body changes nothing if its name was removed after its last byte arrived, unless it declares a different file from the removed one. So a dead connection can't bring an upload back. Any other batch that's judged after a removal starts a new upload.
 
+### How lines can still be lost
+
+A receipt means that a body's sound lines are saved. With no receipt, the sound lines that were read from a cut-off body still count, however long they wait for their turn. But lines that were sent can be lost in these ways, so look at `GET /uploads/NAME` after a break.
+
+The server had read them:
+- It crashes, is killed or loses power before they're saved. A body that's still open has saved nothing, and a shutdown that's ended by SIGKILL loses those that are waiting.
+- The disk refuses writes. A full one loses them at once, and one that's failing after 15 minutes.
+- A cut-off body is one that would be refused if it were whole, as when it has over 4,096 sound packet lines, or was cut off before a new upload's file line. It keeps none, and gets the same 408 as one that kept them all.
+- A cut-off body's name was removed after its last byte arrived, as above.
+- A whole body gets a 5xx, as after 15 minutes' wait, and isn't sent again.
+- A fault in the server stops the request, or it has less memory than the 2 GB that it needs.
+
+The server never read them:
+- The connection is reset at once, within about a millisecond of sending.
+- Bodies are pipelined on a connection that closes. Only the first is saved.
+- A body is cut off by a shutdown, or by 2 minutes without room. The part that was read counts, and the rest doesn't.
+- The request is turned away before its body, as with 401, 413 or 415, or with 503 when thousands of bodies are open or arrive in one burst.
+- A proxy collects the body first, and it's cut off.
+
 ## What's proved, and what's tested
 
 Three limits apply to all of the proofs:
@@ -130,7 +149,7 @@ Three limits apply to all of the proofs:
 - The upload's total grows by just the receipt's `damaged_lines`, from 0 if the body takes its name over (src/receiving.stet).
 - The memory that's promised to bodies of lines stays within its limit, and a body only waits for it while another has all that it could need (src/body_room.stet).
 
-Telling a sound line from a damaged one is only tested. So is passing the reader's packets and count on to the batch, and so is the 8 MiB limit. That a cut-off body is kept, and holds up no other batch, is only tested too. So is that it counts just once, however busy the server is.
+Telling a sound line from a damaged one is only tested. So is passing the reader's packets and count on to the batch, and so is the 8 MiB limit. That a cut-off body is kept, and holds up no other batch, is only tested too. So is that it counts just once, however busy the server is, and that its sender is told at a shutdown.
 
 **Correcting a declaration** (src/receiving.stet and src/uploads.stet):
 - No batch takes a name from an upload that has a useful packet or a verdict.
@@ -158,7 +177,7 @@ That starts from an empty data folder. Nothing checks that data from an earlier 
 - A whole file is served just when it's complete, and what's served has the declared length and SHA-256.
 - An outgoing file's blocks are the bytes that were offered. Each of its packets is well formed, and is the exclusive-or of just the stored blocks that it names.
 
-**Checked at run time.** Between batches, the work on an upload is kept in a cache, and no proof follows it there or back. So that a batch starts from the right work is only tested, and the proofs about the stored data rest on the checks below. If one fails, the request gets a 5xx and saves nothing.
+**Checked at run time.** Between batches, the work on an upload is kept in a cache or a file, and no proof follows it there or back. So that a batch starts from the right work is only tested, and the proofs about the stored data rest on the checks below. If one fails, the request gets a 5xx and saves nothing.
 - On every batch, that work has the upload's layout and progress, and has solved the same blocks. The stored upload is still the one that the batch started from.
 - Before a verdict is saved, the blocks that were stored earlier are compared with those that it was reached on.
 - A new file's random id isn't in use.

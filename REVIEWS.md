@@ -89,3 +89,7 @@ Each was seen.
 - 25 kills around the one change that solves all of a 64 MiB file. Refused writes between batches, which got 507 and cost no packet that was answered for. A shutdown with 15 bodies waiting, which saved them all.
 - Chains, bands and the packets of an LT code, for 64 MiB in 16,384 blocks, which took 6 to 34 s. The ticket's file with one bit in 10,000 flipped. Outgoing files of 1 to 300 blocks, which needed under two spares on average.
 - Crowds of 8 MiB bodies with four million lines or block numbers. Repeated JSON fields, lone surrogates, deep nesting, odd headers, `expect`, HTTP/1.0, a cut-off offer, and whole bodies whose senders left at once.
+
+## Since those reviews
+
+Bugs 1 and 2 are fixed, and slow/many_uploads.py and test/downloads.py have their inputs. So are the shutdown's 504, the resumed or gzipped offer, and the stalled body that brought an upload back. The question about corrections is settled. README.md lists the ways in which lines can still be lost.

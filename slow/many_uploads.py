@@ -1,6 +1,6 @@
 #!/usr/bin/env python3
-"""More unfinished uploads than fit in the cache of solvers, in 2 GB. It takes about ten minutes, and
-is run as slow/hardest.py is."""
+"""More unfinished uploads than fit in the cache of solvers, in 2 GB. It takes over five minutes,
+and is run as slow/hardest.py is."""
 import os, pathlib, sys, time
 
 sys.dont_write_bytecode = True
