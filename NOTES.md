@@ -45,7 +45,7 @@
 - A byte has arrived once it reaches the server's machine, even if its body is waiting for room. Over a Unix socket, or on a system other than Linux, it arrives when the server reads it.
 - A removal's `idempotency-key` is remembered for a day if it removed something. Removing something else under that key gets 409.
 - An empty file is judged as soon as it's declared, and has no packets.
-- A `content-encoding` is read as a list, in which case and empty items don't matter.
+- A `content-encoding` is read as a list of codings, in capitals or not, and empty items are skipped.
 - An outgoing file is never replaced. Offering the same one again is fine, and another under its name gets 409.
 - An outgoing batch has at most 4 MiB of data, so it may have fewer packets than were asked for.
 - A batch or an outgoing file waits until there's memory to work on it, and gets 503 after 15 minutes. Smaller ones may go ahead. A batch waits as long for a core.

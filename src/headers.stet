@@ -2,7 +2,7 @@
 import error
 import server/http { Request }
 
-// This reads the header as the router does for JSON, as a list in which case doesn't matter.
+// This reads the header as the router does for JSON, as a list that may be in capitals.
 pub fn refuse_encoded(request: Request) {
   codings = request.header_bytes("content-encoding") else return
   for coding in codings.split(',') {

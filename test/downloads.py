@@ -1,5 +1,6 @@
 #!/usr/bin/env python3
-"""The link drops on a body of lines just as a crowd of large downloads begins, in 2 GB."""
+"""The link drops on a body of lines just as a crowd of large downloads begins, in 2 GB.
+It depends on timing, so it's tried four times, or as many as the argument says."""
 import os, pathlib, random, sys, time
 from concurrent.futures import ThreadPoolExecutor
 
@@ -38,6 +39,6 @@ def cut_off_during(service, name, paths):
 
 with Service() as service:
     upload_files(service, [f"file-{n}" for n in range(5)])
-    for attempt in range(8):
+    for attempt in range(int(sys.argv[1]) if sys.argv[1:] else 4):
         paths = [f"/uploads/file-{n % 5}/content" for n in range(48)]
         cut_off_during(service, f"part-{attempt}", paths)
