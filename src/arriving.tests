@@ -1,22 +1,19 @@
 // Bodies of lines that are slow, or never end.
-import server/scenarios {
-  becomes_true, close, send_sigterm, set_disk_fault, start, wait, write_bytes_until,
-}
 import json
+import server/scenarios { close, send_sigterm, set_disk_fault, start, wait, write_bytes_until }
 import ./helpers {
-  begin_post, call_with_gap, client, line_a, line_b, line_c, line_f, line_x, line_y, line_z,
-  other_file_line, post_chunked, post_lines, restart, sky, with_server,
+  begin_post, call_with_gap, client, post_chunked, post_lines, restart, with_server,
 }
-
 import ./packet { Batch }
+import ./samples { aurora, line_a, line_b, line_c, line_f, line_x, line_y, line_z, other_file_line }
 
 with scenarios
 
-const sky_body = "{line_f}\n{line_a}\n{line_b}\n{line_c}\n"
+const aurora_body = "{line_f}\n{line_a}\n{line_b}\n{line_c}\n"
 
-// Sends `sky_body` as far as the middle of its last line's check.
-fn begin_sky(name: Str) {
-  begin_post(name, "/uploads/{name}/lines", 139, sky_body[..134])
+// Sends `aurora_body` as far as the middle of its last line's check.
+fn begin_aurora(name: Str) {
+  begin_post(name, "/uploads/{name}/lines", 139, aurora_body[..134])
 }
 
 fn expect_two_packets(name: Str) {
@@ -27,19 +24,19 @@ fn expect_two_packets(name: Str) {
 
 test "what came before a connection closed is saved" {
   with_server(() => {
-    begin_sky("cut")
+    begin_aurora("cut")
     close("cut")
     wait(1s)
     expect_two_packets("cut")
     restart()
     expect_two_packets("cut")
-    expect sky.send([[0, 1]], "cut").text_at("upload.status") == "complete"
+    expect aurora.send([[0, 1]], "cut").text_at("upload.status") == "complete"
   })
 }
 
 test "a body that's still open holds up no other batch of its upload" {
   with_server(() => {
-    begin_sky("quiet")
+    begin_aurora("quiet")
     wait(1s)
     began = Clock.now()
     expect post_lines("quiet", "{line_f}\n{line_x}\n").json_at("outcomes") == `["useful"]`
@@ -71,9 +68,9 @@ test "wherever a body is cut off, it counts as that much would if it were whole"
 
 test "lines outlast a silence of up to 15 minutes, and those before a longer one are saved" {
   with_server(() => {
-    (status, _) = call_with_gap("POST", "/uploads/ice/lines", sky_body, 134, 15m - 5s)
+    (status, _) = call_with_gap("POST", "/uploads/ice/lines", aurora_body, 134, 15m - 5s)
     expect status == "HTTP/1.1 200 OK" and client().get("/uploads/ice/content").body == "aurora"
-    begin_sky("lost")
+    begin_aurora("lost")
     wait(15m + 5s)
     expect_two_packets("lost")
     expect write_bytes_until("lost", "", 1s, _ => false).body.starts_with("HTTP/1.1 408")
@@ -82,8 +79,8 @@ test "lines outlast a silence of up to 15 minutes, and those before a longer one
 
 test "a body may take hours to arrive" {
   with_server(() => {
-    begin_post("link", "/uploads/ice/lines", sky_body.size, "")
-    for piece in sky_body.bytes.chunks(10) {
+    begin_post("link", "/uploads/ice/lines", aurora_body.size, "")
+    for piece in aurora_body.bytes.chunks(10) {
       wait(14m)
       _ = write_bytes_until("link", piece, 0s, _ => true)
     }
@@ -96,10 +93,10 @@ test "a body may take hours to arrive" {
 test "lines whose sender has gone still wait for their turn" {
   size = each(134, 139)
   with_server(() => {
-    _ = sky.send([], "ice")
+    _ = aurora.send([], "ice")
     set_disk_fault(:slow(20s))
     for link in 0..6 {
-      begin_post("link{link}", "/uploads/ice/lines", 139, sky_body[..size])
+      begin_post("link{link}", "/uploads/ice/lines", 139, aurora_body[..size])
       close("link{link}")
     }
 
@@ -112,7 +109,7 @@ test "lines whose sender has gone still wait for their turn" {
 
 test "what came before a shutdown is saved" {
   with_server(() => {
-    begin_sky("ice")
+    begin_aurora("ice")
     wait(1s)
     send_sigterm()
     wait(1m)
@@ -123,15 +120,16 @@ test "what came before a shutdown is saved" {
 
 test "a body in chunks counts too, as far as its framing holds" {
   with_server(() => {
-    expect post_chunked("/uploads/ice/lines", sky_body).contains(`"status":"complete"`)
-    expect post_chunked("/uploads/cut/lines", sky_body[..134], "zz\r\n").starts_with("HTTP/1.1 408")
+    expect post_chunked("/uploads/ice/lines", aurora_body).contains(`"status":"complete"`)
+    expect post_chunked("/uploads/cut/lines", aurora_body[..134], "zz\r\n")
+      .starts_with("HTTP/1.1 408")
     expect_two_packets("cut")
   })
 }
 
 test "a body of over 8 MiB changes nothing, whether or not it states its size" {
   set_time_limit(120s)
-  largest = sky_body + "x".repeat((8 << 20) - sky_body.size)
+  largest = aurora_body + "x".repeat((8 << 20) - aurora_body.size)
   with_server(() => {
     expect post_lines("ice", largest + "x").status() == 413
     expect post_chunked("/uploads/ice/lines", largest + "x").starts_with("HTTP/1.1 413")
@@ -142,7 +140,7 @@ test "a body of over 8 MiB changes nothing, whether or not it states its size" {
 
 test "a JSON batch that's cut off is still lost whole" {
   with_server(() => {
-    body = json.encode(Batch { file: sky.declaration(), packets: [sky.packet([0])] })
+    body = json.encode(Batch { file: aurora.declaration(), packets: [aurora.packet([0])] })
     begin_post("link", "/uploads/ice/packets", body.size + 1, body)
     close("link")
     wait(1m)
@@ -154,18 +152,18 @@ test "a JSON batch that's cut off is still lost whole" {
 fn fill_room() {
   for link in 0..16 {
     noise = "x".repeat(if link < 8 { (8 << 20) - 1000 } else { 100_000 })
-    begin_post("link{link}", "/uploads/held{link}/lines", 8 << 20, sky_body + noise)
+    begin_post("link{link}", "/uploads/held{link}/lines", 8 << 20, aurora_body + noise)
     wait(100ms)
   }
 }
 
-const large_body = sky_body + "x".repeat(1 << 20)
+const large_body = aurora_body + "x".repeat(1 << 20)
 
 test "when memory is full, silent senders give way to a large body, and their lines are saved" {
   set_time_limit(120s)
   with_server(() => {
     fill_room()
-    begin_sky("small")
+    begin_aurora("small")
     wait(5m)
     expect post_lines("held0", line_f).int_at("upload.packets.useful") == 0
     expect post_lines("ice", large_body).text_at("upload.status") == "complete"
@@ -174,13 +172,13 @@ test "when memory is full, silent senders give way to a large body, and their li
       expect client().get("/uploads/held{link}/content").body == "aurora"
     }
 
-    expect write_bytes_until("small", sky_body[134..], 1m, _ => false).body.contains("complete")
+    expect write_bytes_until("small", aurora_body[134..], 1m, _ => false).body.contains("complete")
   })
 }
 
 test "a body that gets no room is cut off after 2 minutes, and what was read of it is saved" {
   set_time_limit(120s)
-  (body, status) = each((large_body, 200), ("x".repeat(1 << 20) + "\n{sky_body}", 404))
+  (body, status) = each((large_body, 200), ("x".repeat(1 << 20) + "\n{aurora_body}", 404))
   with_server(() => {
     fill_room()
     (reply, _) = tasks.all(
@@ -213,7 +211,7 @@ test "a shutdown tells the sender of an open body that it was cut off" {
   })
 }
 
-// What follows `sky_body` in an open body, before the shutdown and during it.
+// What follows `aurora_body` in an open body, before the shutdown and during it.
 table Noise | size: Size {
   no_noise  | 0
   small     | 1000
@@ -240,7 +238,7 @@ fn expect_told_at_shutdown(senders: [Sender]) {
       "open{at}",
       "/uploads/open{at}/lines",
       1 << 20,
-      sky_body + "x".repeat(sender.noise.size),
+      aurora_body + "x".repeat(sender.noise.size),
     )
   }
 
@@ -273,9 +271,9 @@ test "so is a body that's waiting for room at a shutdown" {
 
 test "lines whose saving outlasts a shutdown's wait for answers still count" {
   with_server(() => {
-    _ = sky.send([], "ice")
+    _ = aurora.send([], "ice")
     for link in 0..3 {
-      begin_post("link{link}", "/uploads/ice/lines", 139, sky_body[..134])
+      begin_post("link{link}", "/uploads/ice/lines", 139, aurora_body[..134])
     }
 
     wait(1s)
@@ -289,10 +287,10 @@ test "lines whose saving outlasts a shutdown's wait for answers still count" {
 
 test "cut-off lines count however long they wait for their turn" {
   with_server(() => {
-    _ = sky.send([], "ice")
+    _ = aurora.send([], "ice")
     set_disk_fault(:slow(20s))
     for link in 0..60 {
-      begin_post("link{link}", "/uploads/ice/lines", 139, sky_body[..134])
+      begin_post("link{link}", "/uploads/ice/lines", 139, aurora_body[..134])
     }
 
     for link in 0..60 { close("link{link}") }

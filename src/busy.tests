@@ -4,9 +4,8 @@ import tasks
 import server/scenarios {
   DiskFault, close, send_sigterm, set_disk_fault, start, wait, write_bytes_until,
 }
-import ./helpers {
-  begin_post, client, line_f, line_x, line_y, other_file_line, post_lines, sky, with_server,
-}
+import ./helpers { begin_post, client, post_lines, with_server }
+import ./samples { aurora, line_f, line_x, line_y, other_file_line }
 import ./solver_cache
 
 with scenarios
@@ -57,7 +56,7 @@ fn Hindrance.endure(self, begun: fn()) {
       wait(spell.time)
       set_disk_fault(:ok)
     }
-    :other_batches => _ = tasks.all(() => begun(), () => tasks.map_index(3, _ => sky.send([])))
+    :other_batches => _ = tasks.all(() => begun(), () => tasks.map_index(3, _ => aurora.send([])))
   }
 }
 
@@ -118,7 +117,7 @@ test "a shutdown waits for them while memory is short" {
 test "a disk that's full, or goes on failing, loses them, and their sender is told" {
   (fault, time, status) = each((DiskFault.full, 1s, 507), (DiskFault.error, 20m, 500))
   with_server(() => {
-    _ = sky.send([])
+    _ = aurora.send([])
     begin_bodies(1)
     wait(15m - 5s)
     set_disk_fault(fault)
@@ -129,7 +128,7 @@ test "a disk that's full, or goes on failing, loses them, and their sender is to
 
 test "after a sync that fails they count once, whether or not it had saved them" {
   with_server(() => {
-    _ = sky.send([])
+    _ = aurora.send([])
     begin_bodies(2)
     set_disk_fault(:error)
     cut_bodies(2)

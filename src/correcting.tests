@@ -2,17 +2,12 @@
 import json
 import tasks
 import server/scenarios { Reply, close, set_disk_fault, wait }
-import ./helpers {
-  Sample, aurora, begin_post, client, line_f, line_x, other_file_line, post_lines, restart, sky,
-  with_server,
+import ./helpers { begin_post, client, post_lines, restart, with_server }
+import ./samples {
+  Sample, aurora, aurora_in_threes, empty_file, line_f, line_x, other_file_line, sighting, zenith,
 }
 
 with scenarios
-
-// These differ from `sky` in their block size, their checksum and their length.
-const sky_in_threes = Sample { ..sky, block_size: 3 }
-const zenith = Sample { ..sky, bytes: "zenith".bytes }
-const nothing = Sample { ..sky, bytes: [] }
 
 const threes_file_line =
   "file 6 3 9b89025ce7a6d932b28f6e15132a70d402f723874a425e9b4c7cc3b179fa66ce 77bc8791"
@@ -20,7 +15,7 @@ const threes_file_line =
 const empty_file_line =
   "file 0 2 e3b0c44298fc1c149afbf4c8996fb92427ae41e4649b934ca495991b7852b855 84e18e7f"
 
-// The two blocks of `sky_in_threes`, and the first of `zenith`.
+// The two blocks of `aurora_in_threes`, and the first of `zenith`.
 const line_p = "0 YXVy c60a8e71"
 const line_q = "1 b3Jh e2397b1a"
 const zenith_line = "0 emU= 9c69e6f8"
@@ -38,46 +33,49 @@ fn Sample.file_json(self) -> Text { json.encode(@declaration()) }
 fn shown(name: Str) -> Reply { client().get("/uploads/{name}") }
 
 test "a mistyped block size can be corrected, and only that batch's receipt says so" {
-  packets = [sky_in_threes.packet([0]), sky_in_threes.packet([1])]
+  packets = [aurora_in_threes.packet([0]), aurora_in_threes.packet([1])]
   with_server(() => {
-    mistyped = sky.post(packets, "typo")
+    mistyped = aurora.post(packets, "typo")
     expect mistyped.json_at("outcomes") == `["malformed","malformed"]`
     expect not mistyped.contains("replaced")
 
-    corrected = sky_in_threes.post(packets, "typo")
+    corrected = aurora_in_threes.post(packets, "typo")
     expect corrected.json_at("outcomes") == `["useful","useful"]`
-    expect corrected.json_at("replaced") == sky.file_json()
+    expect corrected.json_at("replaced") == aurora.file_json()
     upload = shown("typo")
     expect upload.text_at("status") == "complete" and not upload.contains("replaced")
     expect upload.int_at("blocks") == 2 and upload.int_at("packets.malformed") == 0
     expect client().get("/uploads/typo/content").body == "aurora"
 
     restart()
-    again = sky_in_threes.post(packets, "typo")
+    again = aurora_in_threes.post(packets, "typo")
     expect again.json_at("outcomes") == `["redundant","redundant"]`
     expect not again.contains("replaced")
   })
 }
 
 test "a useful packet is never lost to another declaration, even if nothing is readable" {
-  (other, file_line) =
-    each((sky_in_threes, threes_file_line), (zenith, other_file_line), (nothing, empty_file_line))
+  (other, file_line) = each(
+    (aurora_in_threes, threes_file_line),
+    (zenith, other_file_line),
+    (empty_file, empty_file_line),
+  )
   restarts = each(false, true)
   with_server(() => {
-    _ = sky.send([[0, 1], [1, 2]])
+    _ = aurora.send([[0, 1], [1, 2]])
     if restarts { restart() }
     before = shown("ice")
     expect before.json_at("readable") == "[]"
     expect is_different_file(other.send([[0]]))
     expect is_different_file(send("ice", [file_line]))
     expect shown("ice").body == before.body
-    expect sky.send([[2]]).text_at("upload.status") == "complete"
+    expect aurora.send([[2]]).text_at("upload.status") == "complete"
   })
 }
 
 test "a JSON batch that's refused takes nothing over" {
   with_server(() => {
-    _ = sky.send([[9]])
+    _ = aurora.send([[9]])
     before = shown("ice").body
     packets = List.filled(4097, json.encode(zenith.packet([0]))).join(",")
     for rest in ["\"packets\":[{packets}]", `"packets":[`, `"extra":1`] {
@@ -93,7 +91,7 @@ test "lines correct a declaration too, and the count of damaged ones starts agai
     expect send("noisy", [line_f, "noise"]).int_at("upload.damaged_lines") == 1
     corrected = send("noisy", [line_p, threes_file_line, line_q])
     expect corrected.json_at("outcomes") == `["useful","useful"]`
-    expect corrected.json_at("replaced") == sky.file_json()
+    expect corrected.json_at("replaced") == aurora.file_json()
     upload = shown("noisy")
     expect upload.text_at("status") == "complete" and upload.int_at("damaged_lines") == 0
   })
@@ -120,7 +118,7 @@ test "lines that are refused, or have no file line, take nothing over" {
     expect shown("kept").body == before
     alone = send("kept", [line_p])
     expect alone.json_at("outcomes") == `["malformed"]` and not alone.contains("replaced")
-    expect shown("kept").json_at("file") == sky.file_json()
+    expect shown("kept").json_at("file") == aurora.file_json()
   })
 }
 
@@ -128,10 +126,10 @@ test "an empty file can take a name over, but its verdict keeps it from being re
   with_server(() => {
     expect send("empty", [empty_file_line]).text_at("upload.status") == "complete"
     expect is_different_file(send("empty", [line_f, line_x]))
-    expect is_different_file(sky.send([[0]], "empty"))
+    expect is_different_file(aurora.send([[0]], "empty"))
 
     _ = send("shrunk", [line_f])
-    expect send("shrunk", [empty_file_line]).json_at("replaced") == sky.file_json()
+    expect send("shrunk", [empty_file_line]).json_at("replaced") == aurora.file_json()
     expect shown("shrunk").text_at("status") == "complete"
     content = client().get("/uploads/shrunk/content")
     expect content.status() == 200 and content.body == ""
@@ -146,7 +144,7 @@ test "a body that's cut off takes a name over as a whole one would" {
     close("link")
     wait(1s)
     upload = shown("cut")
-    expect upload.json_at("file") == sky_in_threes.file_json()
+    expect upload.json_at("file") == aurora_in_threes.file_json()
     expect upload.int_at("packets.useful") == 1 and upload.int_at("damaged_lines") == 1
     expect upload.json_at("readable") == `[{"from":0,"to":3}]`
     restart()
@@ -186,10 +184,10 @@ test "a takeover leaves what the batch would under an unused name, and goes on a
   })
 
   with_server(() => {
-    _ = aurora.send([[9]], "taken")
+    _ = sighting.send([[9]], "taken")
     _ = send("taken", ["noise"])
     receipt = file.post(packets, "taken")
-    expect receipt.json_at("replaced") == aurora.file_json()
+    expect receipt.json_at("replaced") == sighting.file_json()
     expect receipt.json_at("outcomes") == file.post(packets, "unused").json_at("outcomes")
     if restarts { restart() }
     expect view("taken") == view("unused")
@@ -209,27 +207,27 @@ test "whatever fails during a takeover, one upload or the other is left whole" {
     restart()
     left = view("ice")
     expect left == view("unused") or (left == earlier and receipt.end is not :status(200))
-    expect sky_in_threes.send([[0], [1]]).text_at("upload.status") == "complete"
+    expect aurora_in_threes.send([[0], [1]]).text_at("upload.status") == "complete"
   })
 }
 
 test "a takeover that couldn't be saved leaves the earlier upload, which can go on" {
   with_server(() => {
-    _ = sky.send([[9]])
+    _ = aurora.send([[9]])
     earlier = view("ice")
     set_disk_fault(:full)
-    expect sky_in_threes.send([[0]]).status() == 507
+    expect aurora_in_threes.send([[0]]).status() == 507
     set_disk_fault(:ok)
     wait(1m)
     expect view("ice") == earlier
-    expect sky.send([[0], [1], [2]]).text_at("upload.status") == "complete"
+    expect aurora.send([[0], [1], [2]]).text_at("upload.status") == "complete"
   })
 }
 
 test "of declarations that race with useful packets, the first stands and the rest are refused" {
-  files = [sky, sky_in_threes, zenith]
+  files = [aurora, aurora_in_threes, zenith]
   with_server(() => {
-    _ = sky.send([])
+    _ = aurora.send([])
     replies = simulate(only: [], () => {
       tasks.map_index(3, i => {
         if i == 2 { send("ice", [other_file_line, zenith_line]) } else { files[i].send([[0, 1]]) }

@@ -2,7 +2,8 @@
 import random
 import runtime
 import server/scenarios { read_file_bytes, remove_file, write_file }
-import ./helpers { Sample, aurora, client, restart, with_server }
+import ./helpers { client, restart, with_server }
+import ./samples { Sample, sighting }
 import ./solver_cache
 
 with scenarios
@@ -49,7 +50,7 @@ test "whatever other uploads arrive, a batch doesn't repeat its own upload's wor
 
 // Leaves "ice" with two packets, and its solver in the file whose path this returns.
 fn push_out() -> Text {
-  _ = aurora.send([[0, 1], [1, 2]])
+  _ = sighting.send([[0, 1], [1, 2]])
   id = solver_cache.Solvers.keep.calls[0].args.id
   Crowd.many.arrive()
   path = "data/solvers/{id}"
@@ -58,7 +59,7 @@ fn push_out() -> Text {
 }
 
 fn finish() {
-  expect aurora.send([[2, 3], [3, 4], [0, 2, 4]]).text_at("upload.status") == "complete"
+  expect sighting.send([[2, 3], [3, 4], [0, 2, 4]]).text_at("upload.status") == "complete"
 }
 
 test "a solver's file goes with its upload's verdict or removal, and at a restart" {

@@ -2,7 +2,8 @@
 import gzip
 import json
 import server/scenarios
-import ./helpers { Sample, call_with_headers, client, line_f, line_x, with_server }
+import ./helpers { call_with_headers, client, with_server }
+import ./samples { Sample, line_f, line_x }
 
 with scenarios
 

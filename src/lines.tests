@@ -1,24 +1,24 @@
 import json
-import ./helpers { line_a, line_b, line_c, line_f, line_x, line_y, line_z, other_file_line, sky }
 import ./packet { RawBatch }
+import ./samples { aurora, line_a, line_b, line_c, line_f, line_x, line_y, line_z, other_file_line }
 
 test "a batch is written as its file line, and then a line for each packet" {
-  packets = [sky.packet([0, 1, 2]), sky.packet([1, 2]), sky.packet([0, 1])]
-  expect write(Batch { file: sky.declaration(), packets })
+  packets = [aurora.packet([0, 1, 2]), aurora.packet([1, 2]), aurora.packet([0, 1])]
+  expect write(Batch { file: aurora.declaration(), packets })
     == "{line_f}\n{line_a}\n{line_b}\n{line_c}\n"
 }
 
 fn read_body(body: [u8], stored: Declaration? = none) -> LineBatch { read(split(body), stored) }
 
-const sky_file = sky.declaration()
+const aurora_file = aurora.declaration()
 
 type Packets = List<(List<u16>, List<u8>)> where it.size <= 45
 
 test "what's written is read back, with either line ending" (drawn: Packets, is_dos: Bool) {
   packets = drawn.map(((more, data)) => Packet { blocks: [0] + more.map(n => Int(n)), data })
-  text = write(Batch { file: sky_file, packets })
+  text = write(Batch { file: aurora_file, packets })
   batch = read_body(if is_dos { text.replace("\n", "\r\n") } else { text })
-  expect batch.file == sky_file and batch.read_packets() == packets and batch.damaged_lines == 0
+  expect batch.file == aurora_file and batch.read_packets() == packets and batch.damaged_lines == 0
 }
 
 test "only LF or CR LF ends a line, and empty lines are skipped" {
@@ -37,15 +37,15 @@ test "a line with any one bit flipped, or any piece of a line, is damaged" {
         hurt.push(flipped)
       }
 
-      expect read(hurt.map(it => it[..]), sky_file)
-        == LineBatch { file: sky_file, packets: [], damaged_lines: hurt.size }
+      expect read(hurt.map(it => it[..]), aurora_file)
+        == LineBatch { file: aurora_file, packets: [], damaged_lines: hurt.size }
     }
   }
 }
 
 test "a check is just eight lower-case digits at the end of its line" {
   line = each("0 YXU= 9C96583B", "0 YXU= 09c96583b", "{line_x} ", " {line_x}", "0 YXU=\t9c96583b")
-  expect read_body(line, sky_file).damaged_lines == 1
+  expect read_body(line, aurora_file).damaged_lines == 1
 }
 
 type Place = Int where 0 <= it <= 4
@@ -59,11 +59,11 @@ test "whatever a damaged line holds, it changes only their count" (noise: List<(
 }
 
 test "a sound file line has to be an allowed declaration" {
-  sum = sky_file.sha256
+  sum = aurora_file.sha256
   for layout in [
     "-1 2", "+6 2", "6.0 2", "6 0", "6 65537", "16385 1", "67108865 65536", "6", " 6 2",
   ] {
-    expect read_body(sky.sound_line("file {layout} {sum}")) fails :bad_declaration
+    expect read_body(aurora.sound_line("file {layout} {sum}")) fails :bad_declaration
   }
 
   for rest in [
@@ -73,35 +73,39 @@ test "a sound file line has to be an allowed declaration" {
     "6 2 {sum.upper_ascii()}",
     "6 2 {sum} 1",
   ] {
-    expect read_body(sky.sound_line("file {rest}")) fails :bad_declaration
+    expect read_body(aurora.sound_line("file {rest}")) fails :bad_declaration
   }
 
-  expect read_body(sky.sound_line(concat(["file 6 2 ", [0xff]]))) fails :bad_declaration
-  expect read_body(sky.sound_line("file 67108864 4096 {sum}")).file.block_count() == 16_384
-  expect read_body(sky.sound_line("file 06 02 {sum}")).file == sky_file
+  expect read_body(aurora.sound_line(concat(["file 6 2 ", [0xff]]))) fails :bad_declaration
+  expect read_body(aurora.sound_line("file 67108864 4096 {sum}")).file.block_count() == 16_384
+  expect read_body(aurora.sound_line("file 06 02 {sum}")).file == aurora_file
 }
 
 test "of the reasons to refuse a body, the first that applies decides" {
   crowd = "{line_x}\n".repeat(4097)
   clash = "{line_f}\n{other_file_line}\n"
-  expect read_body(concat([crowd, clash, sky.sound_line("file 6")])) fails :bad_declaration
+  expect read_body(concat([crowd, clash, aurora.sound_line("file 6")])) fails :bad_declaration
   expect read_body(crowd + clash) fails :different_file
-  expect read_body(crowd + other_file_line, sky_file) fails :different_file
+  expect read_body(crowd + other_file_line, aurora_file) fails :different_file
   expect read_body(crowd) fails :no_declaration
   expect read_body(crowd + line_f) fails :too_many_packets
-  expect read_body(crowd, sky_file) fails :too_many_packets
+  expect read_body(crowd, aurora_file) fails :too_many_packets
   expect read_body("{line_f}\n{line_x}\n".repeat(4096)).packets.size == 4096
 }
 
 test "a body that may replace the declaration is refused for the other reasons, in their order" {
   crowd = "0 emU= 9c69e6f8\n".repeat(4097)
   clash = "{other_file_line}\n{line_f}\n"
-  bad = concat([crowd, clash, sky.sound_line("file 6")])
-  expect read(split(bad), sky_file, may_replace: true) fails :bad_declaration
-  expect read(split(crowd + clash), sky_file, may_replace: true) fails :different_file
-  expect read(split(crowd + other_file_line), sky_file, may_replace: true) fails :too_many_packets
-  expect read(split(crowd), sky_file, may_replace: true)
-    == LineBatch { file: sky_file, packets: [], damaged_lines: 4097 }
+  bad = concat([crowd, clash, aurora.sound_line("file 6")])
+  expect read(split(bad), aurora_file, may_replace: true) fails :bad_declaration
+  expect read(split(crowd + clash), aurora_file, may_replace: true) fails :different_file
+  expect read(
+    split(crowd + other_file_line),
+    aurora_file,
+    may_replace: true,
+  ) fails :too_many_packets
+  expect read(split(crowd), aurora_file, may_replace: true)
+    == LineBatch { file: aurora_file, packets: [], damaged_lines: 4097 }
 }
 
 test "a sound line that isn't a packet is malformed, and the reason names what's at fault" {
@@ -113,13 +117,13 @@ test "a sound line that isn't a packet is malformed, and the reason names what's
   ]
   for (subject, contents) in cases {
     for content in contents {
-      batch = read_body(sky.sound_line(content), sky_file)
+      batch = read_body(aurora.sound_line(content), aurora_file)
       expect batch.damaged_lines == 0 and not batch.read_packets()[0].is_well_formed(3, 2)
       expect batch.why_malformed(0)?.starts_with(subject) == true
     }
   }
 
-  expect read_body(line_x, sky_file).why_malformed(0) is none
+  expect read_body(line_x, aurora_file).why_malformed(0) is none
 }
 
 test "a line's data is read just as it is in JSON" {
@@ -129,8 +133,8 @@ test "a line's data is read just as it is in JSON" {
       for c in symbols {
         data = "Y{a}{b}{c}"
         packet = "\{\"blocks\":[0],\"data\":{json.quote(data)}}"
-        in_json = RawBatch { file: sky_file, packets: [json.decode<json.RawJson>(packet)] }
-        in_lines = read_body(sky.sound_line("0 {data}"), sky_file)
+        in_json = RawBatch { file: aurora_file, packets: [json.decode<json.RawJson>(packet)] }
+        in_lines = read_body(aurora.sound_line("0 {data}"), aurora_file)
         expect in_lines.read_packets() == in_json.read_packets()
       }
     }

@@ -3,9 +3,10 @@
 import codec
 import json
 import server/scenarios { Reply, kill, start }
-import ./helpers { Sample, call_with_gap, client, post_lines, restart, with_server }
+import ./helpers { call_with_gap, client, post_lines, restart, with_server }
 import ./packet { Batch, Packet }
 import ./progress { Span, Status }
+import ./samples { Sample }
 import ./solver { Outcome }
 
 with scenarios

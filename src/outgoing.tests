@@ -1,7 +1,8 @@
 import gzip
 import tasks
 import server/scenarios { Reply }
-import ./helpers { Sample, aurora, client, line_f, restart, with_server }
+import ./helpers { client, restart, with_server }
+import ./samples { Sample, line_f, sighting }
 
 with scenarios
 
@@ -15,12 +16,12 @@ fn get_batch(count: Int) -> Batch {
 
 test "each packet mixes just the blocks that it names" {
   with_server(() => {
-    expect put(aurora.bytes).status() == 201
+    expect put(sighting.bytes).status() == 201
     restart()
     batch = get_batch(50)
-    expect batch.file == aurora.declaration() and batch.packets.size == 50
+    expect batch.file == sighting.declaration() and batch.packets.size == 50
     for packet in batch.packets {
-      expect packet.is_well_formed(5, 3) and packet == aurora.packet(packet.blocks)
+      expect packet.is_well_formed(5, 3) and packet == sighting.packet(packet.blocks)
     }
 
     expect get_batch(50) != batch
@@ -53,20 +54,20 @@ test "an outgoing file is replaced only by removing it first" {
 
 test "whatever fails, a file is either on offer whole, or not at all" {
   with_server(() => {
-    reply = simulate(() => put(aurora.bytes))
+    reply = simulate(() => put(sighting.bytes))
     restart()
-    if reply.end is :status(201) { expect put(aurora.bytes).status() == 200 }
+    if reply.end is :status(201) { expect put(sighting.bytes).status() == 200 }
     if client().get("/outgoing").int_at("outgoing.size") == 0 {
-      expect put(aurora.bytes).status() == 201
+      expect put(sighting.bytes).status() == 201
     }
 
-    expect get_batch(20).packets.all(packet => packet == aurora.packet(packet.blocks))
+    expect get_batch(20).packets.all(packet => packet == sighting.packet(packet.blocks))
   })
 }
 
 test "of two files that are offered together under one name, only one is sent" {
   with_server(() => {
-    files = [aurora, Sample { bytes: "no aurora".bytes, block_size: 3 }]
+    files = [sighting, Sample { bytes: "no aurora".bytes, block_size: 3 }]
     statuses = simulate(only: [], () => tasks.map_index(2, i => put(files[i].bytes).status()))
     expect statuses.sorted() == [201, 409]
     offered = files[if statuses[0] == 201 { 0 } else { 1 }]

@@ -1,5 +1,6 @@
 import server/scenarios { Reply }
-import ./helpers { Sample, aurora, client, restart, with_server }
+import ./helpers { client, restart, with_server }
+import ./samples { Sample, sighting }
 
 with scenarios
 
@@ -7,8 +8,8 @@ fn get_range(from: Int, to: Int) -> Reply { client().get("/uploads/ice/bytes?fro
 
 test "just the solved ranges of an unfinished upload can be read" {
   with_server(() => {
-    _ = aurora.send([[0, 1, 3], [0, 1], [0], [2, 4], [2, 3]])
-    _ = aurora.send([[0, 1, 3], [0, 1], [0], [2, 4]], name: "other")
+    _ = sighting.send([[0, 1, 3], [0, 1], [0], [2, 4], [2, 3]])
+    _ = sighting.send([[0, 1, 3], [0, 1], [0], [2, 4]], name: "other")
     expect client().get("/uploads/other").json_at("readable")
       == `[{"from":0,"to":6},{"from":9,"to":12}]`
     expect client().get("/uploads/other/bytes?from=1&to=5").body == "uror"
@@ -25,9 +26,11 @@ test "just the solved ranges of an unfinished upload can be read" {
 
 test "every range of a file has the right bytes, and no other range can be read" {
   with_server(() => {
-    _ = aurora.send([[0], [1], [2], [3], [4]])
+    _ = sighting.send([[0], [1], [2], [3], [4]])
     for from in 0..13 {
-      for to in from + 1..=13 { expect get_range(from, to).bytes() == aurora.bytes[from..to] }
+      for to in from + 1..=13 {
+        expect get_range(from, to).bytes() == sighting.bytes[from..to]
+      }
     }
 
     for (from, to) in [(0, 14), (3, 3), (4, 3), (-1, 3)] {
@@ -38,8 +41,8 @@ test "every range of a file has the right bytes, and no other range can be read"
 
 test "a file that doesn't match its declaration is only given out as a range, with a warning" {
   with_server(() => {
-    _ = aurora.post([aurora.damaged_packet([0])])
-    _ = aurora.send([[1], [2], [3], [4]])
+    _ = sighting.post([sighting.damaged_packet([0])])
+    _ = sighting.send([[1], [2], [3], [4]])
     expect client().get("/uploads/ice/content").text_at("error") == "not_complete"
     expect get_range(0, 13).header("upload-status") == "wrong_checksum"
   })
@@ -55,7 +58,7 @@ test "an empty file is complete once it's declared" {
 
 test "uploads are listed by name, in pages" {
   with_server(() => {
-    for name in ["b", "c", "a"] { _ = aurora.send([[0]], name) }
+    for name in ["b", "c", "a"] { _ = sighting.send([[0]], name) }
     first = client().get("/uploads?limit=2")
     expect first.int_at("uploads.size") == 2 and first.text_at("uploads.0.name") == "a"
     second = client().get("/uploads?cursor={first.text_at("next")}")
@@ -66,11 +69,11 @@ test "uploads are listed by name, in pages" {
 
 test "a contradiction stays on record, and changes no block" {
   with_server(() => {
-    _ = aurora.send([[0, 1], [1, 2]])
-    _ = aurora.send([[0]], name: "other")
-    _ = aurora.post([aurora.damaged_packet([0, 2])])
-    _ = aurora.send([[2], [3], [4]])
-    _ = aurora.post([aurora.damaged_packet([4])])
+    _ = sighting.send([[0, 1], [1, 2]])
+    _ = sighting.send([[0]], name: "other")
+    _ = sighting.post([sighting.damaged_packet([0, 2])])
+    _ = sighting.send([[2], [3], [4]])
+    _ = sighting.post([sighting.damaged_packet([4])])
     restart()
     listed = client().get("/uploads/ice/contradictions")
     expect listed.int_at("contradictions.size") == 2
@@ -83,8 +86,8 @@ test "a contradiction stays on record, and changes no block" {
 
 test "every contradiction is counted, and the first thousand are listed" {
   with_server(() => {
-    _ = aurora.send([[0]])
-    reply = aurora.post(List.filled(1001, aurora.damaged_packet([0])))
+    _ = sighting.send([[0]])
+    reply = sighting.post(List.filled(1001, sighting.damaged_packet([0])))
     expect reply.int_at("upload.packets.contradictory") == 1001
     var cursor = ""
     for number in 1..=5 {

@@ -1,8 +1,9 @@
 import random
 import tasks
 import server/scenarios { Reply, anonymous, kill, set_disk_fault, start, wait }
-import ./helpers { Sample, aurora, call_with_gap, client, restart, sky, with_server }
+import ./helpers { call_with_gap, client, restart, with_server }
 import ./packet { Batch }
+import ./samples { Sample, aurora, sighting }
 
 with scenarios
 
@@ -17,11 +18,11 @@ test "a declaration outlasts a crash, and can be repeated but not changed once a
     kill()
     start([])
     expect client().get("/uploads/ice").int_at("file.length") == 10
-    expect aurora.send([[0]]).status() == 200
+    expect sighting.send([[0]]).status() == 200
     kill()
     start([])
     expect declare(11, 4).text_at("error") == "different_file"
-    expect aurora.send([]).status() == 200
+    expect sighting.send([]).status() == 200
   })
 }
 
@@ -62,25 +63,25 @@ test "a file is rebuilt by the packet that determines it, even across restarts" 
   restarts = each(false, true)
   with_server(() => {
     for at, blocks in tangle {
-      reply = aurora.send([blocks])
+      reply = sighting.send([blocks])
       expect reply.int_at("upload.packets_needed") == 4 - at
       expect reply.int_at("upload.solved_blocks") == if at < 4 { 0 } else { 5 }
       expect reply.text_at("upload.status") == if at < 4 { "receiving" } else { "complete" }
       if restarts { restart() }
     }
 
-    expect aurora.send([[1, 4]]).json_at("outcomes") == `["redundant"]`
+    expect sighting.send([[1, 4]]).json_at("outcomes") == `["redundant"]`
   })
 }
 
 test "each packet of a batch has its own outcome, and only a useful one is progress" {
   with_server(() => {
-    reply = aurora.post([
-      aurora.packet([0, 1]),
-      aurora.packet([5]),
-      aurora.packet([1, 0]),
-      aurora.damaged_packet([0, 1]),
-      aurora.packet([1]),
+    reply = sighting.post([
+      sighting.packet([0, 1]),
+      sighting.packet([5]),
+      sighting.packet([1, 0]),
+      sighting.damaged_packet([0, 1]),
+      sighting.packet([1]),
     ])
 
     expect reply.json_at("outcomes")
@@ -94,8 +95,8 @@ test "each packet of a batch has its own outcome, and only a useful one is progr
 test "a damaged packet that nothing contradicts keeps the file from being complete" {
   (bad, status) = each((0, "wrong_checksum"), (4, "wrong_length"))
   with_server(() => {
-    _ = aurora.post([aurora.damaged_packet([bad])])
-    reply = aurora.send([[0], [1], [2], [3], [4]])
+    _ = sighting.post([sighting.damaged_packet([bad])])
+    reply = sighting.send([[0], [1], [2], [3], [4]])
     expect reply.text_at("outcomes.{bad}") == "contradictory"
     expect reply.text_at("upload.status") == status
   })
@@ -103,9 +104,10 @@ test "a damaged packet that nothing contradicts keeps the file from being comple
 
 test "batches that arrive together all count, and a packet that's in each counts once" {
   with_server(() => {
-    replies = simulate(only: [], () => tasks.map_index(3, i => aurora.send([tangle[i], tangle[3]])))
+    replies =
+      simulate(only: [], () => tasks.map_index(3, i => sighting.send([tangle[i], tangle[3]])))
     expect replies.count(reply => reply.text_at("outcomes.1") == "useful") == 1
-    reply = aurora.send([tangle[4]])
+    reply = sighting.send([tangle[4]])
     expect reply.text_at("upload.status") == "complete"
     expect reply.int_at("upload.packets.redundant") == 2
   })
@@ -113,9 +115,9 @@ test "batches that arrive together all count, and a packet that's in each counts
 
 test "of two contradictory packets that arrive together, one stands and the other is reported" {
   with_server(() => {
-    _ = aurora.send([[1]])
-    packets = [aurora.packet([0, 1]), aurora.damaged_packet([0, 1])]
-    replies = simulate(only: [], () => tasks.map_index(2, i => aurora.post([packets[i]])))
+    _ = sighting.send([[1]])
+    packets = [sighting.packet([0, 1]), sighting.damaged_packet([0, 1])]
+    replies = simulate(only: [], () => tasks.map_index(2, i => sighting.post([packets[i]])))
     outcomes = replies.map(reply => reply.text_at("outcomes.0"))
     expect outcomes.sorted() == ["contradictory", "useful"]
     expect client().get("/uploads/ice/contradictions").int_at("contradictions.size") == 1
@@ -124,37 +126,39 @@ test "of two contradictory packets that arrive together, one stands and the othe
   })
 }
 
-fn send_last_two_batches() -> List<Reply> { [aurora.send(tangle[2..4]), aurora.send(tangle[4..])] }
+fn send_last_two_batches() -> List<Reply> {
+  [sighting.send(tangle[2..4]), sighting.send(tangle[4..])]
+}
 
 fn expect_kept(replies: [Reply]) {
   // A change that outlives its failed request may turn the next batch away, and it's sent again.
-  var first = aurora.send(tangle[..2])
+  var first = sighting.send(tangle[..2])
   if first.status() == 503 and replies[1].end is not :status(200) {
     expect first.text_at("error") == "busy"
-    first = aurora.send(tangle[..2])
+    first = sighting.send(tangle[..2])
   }
 
   expect first.json_at("outcomes") == `["redundant","redundant"]`
   for at, mixes in [tangle[2..4], tangle[4..]] {
-    again = aurora.send(mixes)
+    again = sighting.send(mixes)
     if replies[at].end is :status(200) { expect not again.json_at("outcomes").contains("useful") }
   }
 
   restart()
-  expect aurora.send([]).text_at("upload.status") == "complete"
+  expect sighting.send([]).text_at("upload.status") == "complete"
   expect client().get("/uploads/ice/content").body == "aurora at 03h"
 }
 
 test "whatever fails, a packet that was answered for is kept" {
   with_server(() => {
-    _ = aurora.send(tangle[..2])
+    _ = sighting.send(tangle[..2])
     expect_kept(simulate(() => send_last_two_batches()))
   })
 }
 
 test "so it is when a batch's change outlives its request" {
   with_server(() => {
-    _ = aurora.send(tangle[..2])
+    _ = sighting.send(tangle[..2])
     expect_kept(
       simulate(
         replay: "task_panic(Disk.sync_yielding, 2), cancel(Disk.sync_yielding, 3)",
@@ -166,38 +170,38 @@ test "so it is when a batch's change outlives its request" {
 
 test "a packet that couldn't be saved isn't remembered" {
   with_server(() => {
-    _ = aurora.send([[0, 1]])
+    _ = sighting.send([[0, 1]])
     set_disk_fault(:full)
-    expect aurora.send([[1, 2]]).status() == 507
+    expect sighting.send([[1, 2]]).status() == 507
     set_disk_fault(:ok)
     wait(1m)
-    expect aurora.send([[3, 4]]).json_at("outcomes") == `["useful"]`
-    expect aurora.send([[1, 2]]).json_at("outcomes") == `["useful"]`
+    expect sighting.send([[3, 4]]).json_at("outcomes") == `["useful"]`
+    expect sighting.send([[1, 2]]).json_at("outcomes") == `["useful"]`
   })
 }
 
 test "a spoiled upload can be removed and sent again" {
   with_server(() => {
-    _ = aurora.post([aurora.damaged_packet([0]), aurora.packet([0]), aurora.packet([1, 2])])
+    _ = sighting.post([sighting.damaged_packet([0]), sighting.packet([0]), sighting.packet([1, 2])])
     expect client().delete("/uploads/ice").status() == 204
     expect client().delete("/uploads/ice").status() == 404
-    _ = aurora.send(tangle[..2])
-    expect aurora.send(tangle[2..]).text_at("upload.status") == "complete"
+    _ = sighting.send(tangle[..2])
+    expect sighting.send(tangle[2..]).text_at("upload.status") == "complete"
     expect client().get("/uploads/ice/contradictions").int_at("contradictions.size") == 0
   })
 }
 
 test "a batch that races a removal doesn't bring back the packets that were removed" {
   with_server(() => {
-    _ = aurora.send([[0], [1, 2]])
+    _ = sighting.send([[0], [1, 2]])
     (removal, batch) = simulate(
       only: [],
-      () => tasks.all(() => client().delete("/uploads/ice"), () => aurora.send([[3]])),
+      () => tasks.all(() => client().delete("/uploads/ice"), () => sighting.send([[3]])),
     )
     expect removal.status() == 204
     if batch.status() != 200 { expect batch.text_at("error") == "busy" }
-    expect aurora.send([[0], [1, 2]]).json_at("outcomes") == `["useful","useful"]`
-    expect aurora.send([[2], [3], [4]]).text_at("upload.status") == "complete"
+    expect sighting.send([[0], [1, 2]]).json_at("outcomes") == `["useful","useful"]`
+    expect sighting.send([[2], [3], [4]]).text_at("upload.status") == "complete"
     expect client().get("/uploads/ice/content").body == "aurora at 03h"
   })
 }
@@ -205,13 +209,13 @@ test "a batch that races a removal doesn't bring back the packets that were remo
 test "a batch that repeats a removed upload's key is saved, as well as held in memory" {
   restarts = each(false, true)
   with_server(() => {
-    _ = aurora.send([[0, 1]], key: "first")
+    _ = sighting.send([[0, 1]], key: "first")
     _ = client().delete("/uploads/ice")
-    _ = aurora.send([])
-    expect aurora.send([[0, 1]], key: "first").json_at("outcomes") == `["useful"]`
-    _ = aurora.send([[2]])
+    _ = sighting.send([])
+    expect sighting.send([[0, 1]], key: "first").json_at("outcomes") == `["useful"]`
+    _ = sighting.send([[2]])
     if restarts { restart() }
-    expect aurora.send([[0, 1]]).json_at("outcomes") == `["redundant"]`
+    expect sighting.send([[0, 1]]).json_at("outcomes") == `["redundant"]`
   })
 }
 
@@ -246,21 +250,21 @@ test "a batch repeats its upload's earlier work only after a restart" {
 
 test "nor does it after another upload's batch, or one that was no progress or was refused" {
   with_server(() => {
-    _ = aurora.send([[0, 1]], key: "k")
-    _ = sky.send([[0, 1]], "sky.txt")
-    expect not repeats_earlier_work(() => aurora.send([[0, 1]], key: "k"))
-    expect not repeats_earlier_work(() => aurora.send([[9]]))
-    expect sky.send([[0]]).text_at("error") == "different_file"
+    _ = sighting.send([[0, 1]], key: "k")
+    _ = aurora.send([[0, 1]], "sky.txt")
+    expect not repeats_earlier_work(() => sighting.send([[0, 1]], key: "k"))
+    expect not repeats_earlier_work(() => sighting.send([[9]]))
+    expect aurora.send([[0]]).text_at("error") == "different_file"
     set_disk_fault(:full)
-    expect aurora.send([[1, 2]]).status() == 507
+    expect sighting.send([[1, 2]]).status() == 507
     set_disk_fault(:ok)
     wait(1m)
-    expect not repeats_earlier_work(() => aurora.send([[1, 2]]))
-    expect not repeats_earlier_work(() => sky.send([[1, 2]], "sky.txt"))
+    expect not repeats_earlier_work(() => sighting.send([[1, 2]]))
+    expect not repeats_earlier_work(() => aurora.send([[1, 2]], "sky.txt"))
   })
 }
 
-fn post_json(packets: [Text], sample: Sample = aurora) -> Reply {
+fn post_json(packets: [Text], sample: Sample = sighting) -> Reply {
   file = json.encode(sample.declaration())
   client().post("/uploads/ice/packets", "\{\"file\":{file},\"packets\":[{packets.join(",")}]}")
 }
@@ -287,16 +291,16 @@ test "a packet that repeats a field doesn't take its batch with it" {
 test "a receipt says which packet is the first malformed one, and why" {
   (unreadable, outside) = (`{"blocks":[1],"data":"b3J"}`, `{"blocks":[3],"data":"cm8="}`)
   with_server(() => {
-    mixed = post_json([`{"blocks":[0],"data":"YXU="}`, unreadable, outside], sky)
+    mixed = post_json([`{"blocks":[0],"data":"YXU="}`, unreadable, outside], aurora)
     expect mixed.json_at("outcomes") == `["useful","malformed","malformed"]`
     expect mixed.int_at("first_malformed.packet") == 1
     expect mixed.text_at("first_malformed.reason").contains("data")
 
-    alone = post_json([outside], sky)
+    alone = post_json([outside], aurora)
     expect alone.int_at("first_malformed.packet") == 0
     expect alone.text_at("first_malformed.reason").contains("blocks")
 
-    sound = post_json([`{"blocks":[1],"data":"cm8="}`], sky)
+    sound = post_json([`{"blocks":[1],"data":"cm8="}`], aurora)
     expect sound.json_at("outcomes") == `["useful"]` and not sound.contains("first_malformed")
     expect not client().get("/uploads/ice").contains("first_malformed")
   })
@@ -392,7 +396,7 @@ fn packet_json(blocks: Str, data: Str) -> Text { "\{\"blocks\":{blocks},\"data\"
 test "whatever is wrong with some packets, the others rebuild the file" (
   flaws: List<(Place, Flaw)>,
 ) {
-  var packets = tangle.map(blocks => json.encode(aurora.packet(blocks)))
+  var packets = tangle.map(blocks => json.encode(sighting.packet(blocks)))
   var outcomes = tangle.map(_ => Outcome.useful.name)
   for (at, flaw) in flaws {
     packets.insert(at, flawed_packet(flaw))
@@ -404,7 +408,7 @@ test "whatever is wrong with some packets, the others rebuild the file" (
     expect reply.status() == 200
     expect reply.json_at("outcomes") == json.encode(outcomes)
     expect reply.int_at("upload.packets.malformed") == flaws.size
-    expect client().get("/uploads/ice/content").bytes() == aurora.bytes
+    expect client().get("/uploads/ice/content").bytes() == sighting.bytes
   })
 }
 
@@ -413,7 +417,7 @@ test "whatever is wrong with some packets, the receipt explains the first" (
 ) {
   var sent = List<Flaw?>.filled(5, none)
   for (at, flaw) in flaws { sent.insert(at, flaw) }
-  good = json.encode(aurora.packet([0]))
+  good = json.encode(sighting.packet([0]))
   with_server(() => {
     receipt = post_json(sent.map(slot => slot.map(flaw => flawed_packet(flaw)) else good))
     for at, slot in sent {
@@ -450,7 +454,7 @@ test "a reason stays within 200 characters, however long the name of the field a
 
 test "a batch that isn't JSON, or has too many packets, is refused whole" {
   with_server(() => {
-    good = json.encode(aurora.packet([0]))
+    good = json.encode(sighting.packet([0]))
     expect post_json([good, `{"blocks":[`]).status() == 400
     expect post_json(List.filled(4097, good)).status() == 400
     expect client().get("/uploads/ice").status() == 404
@@ -459,7 +463,7 @@ test "a batch that isn't JSON, or has too many packets, is refused whole" {
 }
 
 test "a flaw outside the packets is refused, and its field is named" {
-  file = json.encode(aurora.declaration())
+  file = json.encode(sighting.declaration())
   (members, field) = each(
     (`"packets":[]`, "file"),
     (`"file":{"length":-1},"packets":[]`, "file.length"),
@@ -478,7 +482,7 @@ test "a flaw outside the packets is refused, and its field is named" {
 
 test "a batch outlasts 70 seconds of silence on the link" {
   with_server(() => {
-    body = json.encode(Batch { file: aurora.declaration(), packets: [aurora.packet([0])] })
+    body = json.encode(Batch { file: sighting.declaration(), packets: [sighting.packet([0])] })
     (status, _) = call_with_gap("POST", "/uploads/ice/packets", body, body.size - 1, 70s)
     expect status == "HTTP/1.1 200 OK"
     expect client().get("/uploads/ice/bytes?from=0&to=3").body == "aur"

@@ -2,9 +2,8 @@
 import runtime
 import tasks
 import server/scenarios { DiskFault, close, set_disk_fault, wait, write_bytes_until }
-import ./helpers {
-  begin_post, client, line_f, line_x, line_y, line_z, other_file_line, post_lines, sky, with_server,
-}
+import ./helpers { begin_post, client, post_lines, with_server }
+import ./samples { aurora, line_f, line_x, line_y, line_z, other_file_line, zenith }
 
 with scenarios
 
@@ -233,10 +232,13 @@ test "a body that has been judged no longer keeps removals from being forgotten"
 
 test "a removal forgets just those that aren't needed, and no number is used twice" {
   var state = State {}
-  for _ in 0..3 { record(edit state, "ice", sky.declaration(), keep_from: 1) }
-  record(edit state, "ice", sky.declaration(), keep_from: 3)
+  for _ in 0..3 {
+    record(edit state, "ice", aurora.declaration(), keep_from: 1)
+  }
+
+  record(edit state, "ice", aurora.declaration(), keep_from: 3)
   expect state.removals.all().keys() == [3, 4]
-  record(edit state, "ice", sky.declaration(), keep_from: 5)
+  record(edit state, "ice", aurora.declaration(), keep_from: 5)
   expect state.removals.all().keys() == [5]
 }
 

@@ -2,12 +2,13 @@
 import json
 import tasks
 import server/scenarios { Reply }
-import ./helpers { Sample, call_with_headers, client, restart, sky, with_server }
+import ./helpers { call_with_headers, client, restart, with_server }
 import ./packet { Batch, Packet }
+import ./samples { Sample, aurora }
 
 with scenarios
 
-const whole_sky: List<List<Int>> = [[0, 1, 2], [1, 2], [0, 1]]
+const whole_aurora: List<List<Int>> = [[0, 1, 2], [1, 2], [0, 1]]
 
 fn offer(file: Sample, key: Str) -> Reply {
   client(key).call_with_bytes("PUT", "/outgoing/plan?block_size=2", file.bytes)
@@ -16,10 +17,10 @@ fn offer(file: Sample, key: Str) -> Reply {
 test "a file that's sent again after its removal is stored again" {
   restarts = each(false, true)
   with_server(() => {
-    _ = sky.send(whole_sky, "sky.txt", key: "k1")
+    _ = aurora.send(whole_aurora, "sky.txt", key: "k1")
     expect client().delete("/uploads/sky.txt").status() == 204
     if restarts { restart() }
-    receipt = sky.send(whole_sky, "sky.txt", key: "k1")
+    receipt = aurora.send(whole_aurora, "sky.txt", key: "k1")
     expect receipt.json_at("outcomes") == `["useful","useful","useful"]`
     expect receipt.text_at("upload.status") == "complete"
     expect client().get("/uploads/sky.txt/content").body == "aurora"
@@ -28,43 +29,43 @@ test "a file that's sent again after its removal is stored again" {
 
 test "a repeated batch is redundant in its own upload, and useful in another" {
   with_server(() => {
-    expect sky.send([[0]], "twice", key: "k2").json_at("outcomes") == `["useful"]`
-    expect sky.send([[0]], "twice", key: "k2").json_at("outcomes") == `["redundant"]`
+    expect aurora.send([[0]], "twice", key: "k2").json_at("outcomes") == `["useful"]`
+    expect aurora.send([[0]], "twice", key: "k2").json_at("outcomes") == `["redundant"]`
     shown = client().get("/uploads/twice")
     expect shown.int_at("packets.useful") == 1 and shown.int_at("packets.redundant") == 1
     expect shown.int_at("packets_needed") == 2
-    expect sky.send([[0]], "other", key: "k2").json_at("outcomes") == `["useful"]`
+    expect aurora.send([[0]], "other", key: "k2").json_at("outcomes") == `["useful"]`
   })
 }
 
 test "a spoiled upload can be removed, and sent again under the same keys" {
   with_server(() => {
-    _ = sky.post([Packet { blocks: [0], data: "`u".bytes }], "again", key: "r1")
-    expect sky.send([[1], [2]], "again", key: "r2").text_at("upload.status") == "wrong_checksum"
+    _ = aurora.post([Packet { blocks: [0], data: "`u".bytes }], "again", key: "r1")
+    expect aurora.send([[1], [2]], "again", key: "r2").text_at("upload.status") == "wrong_checksum"
     expect client().delete("/uploads/again").status() == 204
-    corrected = sky.send([[0]], "again", key: "r1")
+    corrected = aurora.send([[0]], "again", key: "r1")
     expect corrected.status() == 200 and corrected.json_at("outcomes") == `["useful"]`
-    expect sky.send([[1], [2]], "again", key: "r2").text_at("upload.status") == "complete"
+    expect aurora.send([[1], [2]], "again", key: "r2").text_at("upload.status") == "complete"
     expect client().get("/uploads/again/content").body == "aurora"
   })
 }
 
 test "a file that's offered again after its withdrawal is on offer again" {
   with_server(() => {
-    expect offer(sky, "p1").status() == 201
+    expect offer(aurora, "p1").status() == 201
     expect client().delete("/outgoing/plan").status() == 204
-    expect offer(sky, "p1").status() == 201
+    expect offer(aurora, "p1").status() == 201
     fetched = client().get("/outgoing/plan/packets?count=1")
     expect fetched.status() == 200 and fetched.int_at("packets.size") == 1
-    expect offer(sky, "p1").status() == 200
+    expect offer(aurora, "p1").status() == 200
   })
 }
 
 test "a repeated removal gets its first answer, and removes nothing more" {
   with_server(() => {
-    _ = sky.send(whole_sky, "sky.txt")
+    _ = aurora.send(whole_aurora, "sky.txt")
     expect client("d1").delete("/uploads/sky.txt").status() == 204
-    _ = sky.send(whole_sky, "sky.txt")
+    _ = aurora.send(whole_aurora, "sky.txt")
     expect client("d1").delete("/uploads/sky.txt").status() == 204
     expect client().get("/uploads/sky.txt/content").body == "aurora"
   })
@@ -98,7 +99,7 @@ data Model {
 fn Model.send(edit self, half: Half, key: Key) {
   outcomes = half.blocks().map(block => if @received.has(block) { "redundant" } else { "useful" })
   @received.append(half.blocks())
-  receipt = sky.send(half.blocks().map(block => [block]), "plan", key.header())
+  receipt = aurora.send(half.blocks().map(block => [block]), "plan", key.header())
   expect receipt.status() == 200 and receipt.json_at("outcomes") == json.encode(outcomes)
   expect receipt.json_at("upload") == client().get("/uploads").json_at("uploads.0")
 }
@@ -170,8 +171,8 @@ test "of repeats that arrive together, just one is progress, and each is counted
   with_server(() => {
     (receipts, offers) = simulate(only: [], () => {
       tasks.all(
-        () => tasks.map_index(3, _ => sky.send([[0]], key: "k").text_at("outcomes.0")),
-        () => tasks.map_index(3, _ => offer(sky, "k").status()),
+        () => tasks.map_index(3, _ => aurora.send([[0]], key: "k").text_at("outcomes.0")),
+        () => tasks.map_index(3, _ => offer(aurora, "k").status()),
       )
     })
 
@@ -183,11 +184,14 @@ test "of repeats that arrive together, just one is progress, and each is counted
 
 test "whatever fails, a repeat that's answered with success is stored" {
   with_server(() => {
-    _ = sky.send(whole_sky, key: "k")
-    _ = offer(sky, "p")
+    _ = aurora.send(whole_aurora, key: "k")
+    _ = offer(aurora, "p")
     for path in ["/uploads/ice", "/outgoing/plan"] { expect client().delete(path).status() == 204 }
     (receipt, offers) = simulate(() => {
-      tasks.all(() => sky.send(whole_sky, key: "k"), () => tasks.map_index(2, _ => offer(sky, "p")))
+      tasks.all(
+        () => aurora.send(whole_aurora, key: "k"),
+        () => tasks.map_index(2, _ => offer(aurora, "p")),
+      )
     })
 
     restart()
@@ -205,7 +209,7 @@ test "a key that's empty, doubled or not text makes no difference either" {
     concat(["idempotency-key: ", [0xff], "\r\n"]),
   )
   with_server(() => {
-    batch = json.encode(Batch { file: sky.declaration() })
+    batch = json.encode(Batch { file: aurora.declaration() })
     expect call_with_headers("POST", "/uploads/ice/packets", headers, batch) == 200
     expect call_with_headers("PUT", "/outgoing/plan", headers, "aurora") == 201
   })

@@ -3,10 +3,8 @@ import gzip
 import random
 import tasks
 import server/scenarios { Reply }
-import ./helpers {
-  client, line_a, line_b, line_c, line_f, line_x, line_y, line_z, other_file_line, post_lines,
-  restart, sky, with_server,
-}
+import ./helpers { client, post_lines, restart, with_server }
+import ./samples { aurora, line_a, line_b, line_c, line_f, line_x, line_y, line_z, other_file_line }
 
 with scenarios
 
@@ -61,7 +59,7 @@ test "a new upload needs a sound file line, and no other file's lines count in i
 
     clash = send("new", [line_y, other_file_line])
     expect clash.status() == 409 and clash.text_at("error") == "different_file"
-    expect post_lines("new", concat(["{line_y}\nnoise\n", sky.sound_line("file 6")])).status()
+    expect post_lines("new", concat(["{line_y}\nnoise\n", aurora.sound_line("file 6")])).status()
       == 400
     shown = client().get("/uploads/new")
     expect shown.int_at("packets_needed") == 2 and shown.int_at("damaged_lines") == 2
@@ -82,7 +80,7 @@ test "only sound packet lines count toward a batch's 4,096" {
 test "a JSON batch's receipt has damaged lines only in its summary" {
   with_server(() => {
     _ = send("ice", [line_f, "noise"])
-    receipt = sky.send([[0]])
+    receipt = aurora.send([[0]])
     expect receipt.int_at("upload.damaged_lines") == 1 and receipt.body.count("damaged_lines") == 1
   })
 }
@@ -122,7 +120,7 @@ test "lines and JSON that arrive together all count" {
     _ = simulate(only: [], () => {
       tasks.all(
         () => tasks.map_index(2, i => send("ice", [line_f, "noise", [line_x, line_y][i]])),
-        () => sky.send([[1], [2]]),
+        () => aurora.send([[1], [2]]),
       )
     })
 
