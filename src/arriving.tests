@@ -5,15 +5,15 @@ import ./helpers {
   begin_post, call_with_gap, client, post_chunked, post_lines, restart, with_server,
 }
 import ./packet { Batch }
-import ./samples { aurora, line_a, line_b, line_c, line_f, line_x, line_y, line_z, other_file_line }
+import ./samples { aurora, aurora_body, cut_short, mixed_aurora_body, zenith }
 
 with scenarios
 
-const aurora_body = "{line_f}\n{line_a}\n{line_b}\n{line_c}\n"
+// It has two sound packets, and then a piece of a line.
+const first_part = cut_short(mixed_aurora_body)
 
-// Sends `aurora_body` as far as the middle of its last line's check.
-fn begin_aurora(name: Str) {
-  begin_post(name, "/uploads/{name}/lines", 139, aurora_body[..134])
+fn begin_aurora(connection: Str, name: Str) {
+  begin_post(connection, "/uploads/{name}/lines", mixed_aurora_body.size, first_part)
 }
 
 fn expect_two_packets(name: Str) {
@@ -24,7 +24,7 @@ fn expect_two_packets(name: Str) {
 
 test "what came before a connection closed is saved" {
   with_server(() => {
-    begin_aurora("cut")
+    begin_aurora("cut", "cut")
     close("cut")
     wait(1s)
     expect_two_packets("cut")
@@ -36,10 +36,10 @@ test "what came before a connection closed is saved" {
 
 test "a body that's still open holds up no other batch of its upload" {
   with_server(() => {
-    begin_aurora("quiet")
+    begin_aurora("quiet", "quiet")
     wait(1s)
     began = Clock.now()
-    expect post_lines("quiet", "{line_f}\n{line_x}\n").json_at("outcomes") == `["useful"]`
+    expect post_lines("quiet", aurora.body([[0]])).json_at("outcomes") == `["useful"]`
     expect Clock.now() - began < 1s
     close("quiet")
     wait(1s)
@@ -54,7 +54,8 @@ fn view(name: Str) -> Text { client().get("/uploads/{name}").body.replace(name, 
 
 test "wherever a body is cut off, it counts as that much would if it were whole" {
   set_time_limit(120s)
-  body = "{line_a}\r\n{line_f}\n\nnoise\n{line_a}\r\n{line_b}\n{other_file_line}\n"
+  (first, second) = (aurora.line([0, 1, 2]), aurora.line([1, 2]))
+  body = "{first}\r\n{aurora.file_line()}\n\nnoise\n{first}\r\n{second}\n{zenith.file_line()}\n"
   with_server(() => {
     for size in 0..body.size {
       begin_post("link{size}", "/uploads/cut{size}/lines", body.size, body[..size])
@@ -68,9 +69,10 @@ test "wherever a body is cut off, it counts as that much would if it were whole"
 
 test "lines outlast a silence of up to 15 minutes, and those before a longer one are saved" {
   with_server(() => {
-    (status, _) = call_with_gap("POST", "/uploads/ice/lines", aurora_body, 134, 15m - 5s)
+    (status, _) =
+      call_with_gap("POST", "/uploads/ice/lines", mixed_aurora_body, first_part.size, 15m - 5s)
     expect status == "HTTP/1.1 200 OK" and client().get("/uploads/ice/content").body == "aurora"
-    begin_aurora("lost")
+    begin_aurora("lost", "lost")
     wait(15m + 5s)
     expect_two_packets("lost")
     expect write_bytes_until("lost", "", 1s, _ => false).body.starts_with("HTTP/1.1 408")
@@ -79,8 +81,8 @@ test "lines outlast a silence of up to 15 minutes, and those before a longer one
 
 test "a body may take hours to arrive" {
   with_server(() => {
-    begin_post("link", "/uploads/ice/lines", aurora_body.size, "")
-    for piece in aurora_body.bytes.chunks(10) {
+    begin_post("link", "/uploads/ice/lines", mixed_aurora_body.size, "")
+    for piece in mixed_aurora_body.bytes.chunks(10) {
       wait(14m)
       _ = write_bytes_until("link", piece, 0s, _ => true)
     }
@@ -91,25 +93,25 @@ test "a body may take hours to arrive" {
 }
 
 test "lines whose sender has gone still wait for their turn" {
-  size = each(134, 139)
+  (sent, sound_packets) = each((first_part, 2), (mixed_aurora_body[..], 3))
   with_server(() => {
     _ = aurora.send([], "ice")
     set_disk_fault(:slow(20s))
     for link in 0..6 {
-      begin_post("link{link}", "/uploads/ice/lines", 139, aurora_body[..size])
+      begin_post("link{link}", "/uploads/ice/lines", mixed_aurora_body.size, sent)
       close("link{link}")
     }
 
     wait(10m)
     set_disk_fault(:ok)
     shown = client().get("/uploads/ice")
-    expect shown.int_at("packets.redundant") == 5 * if size == 139 { 3 } else { 2 }
+    expect shown.int_at("packets.redundant") == 5 * sound_packets
   })
 }
 
 test "what came before a shutdown is saved" {
   with_server(() => {
-    begin_aurora("ice")
+    begin_aurora("ice", "ice")
     wait(1s)
     send_sigterm()
     wait(1m)
@@ -120,16 +122,15 @@ test "what came before a shutdown is saved" {
 
 test "a body in chunks counts too, as far as its framing holds" {
   with_server(() => {
-    expect post_chunked("/uploads/ice/lines", aurora_body).contains(`"status":"complete"`)
-    expect post_chunked("/uploads/cut/lines", aurora_body[..134], "zz\r\n")
-      .starts_with("HTTP/1.1 408")
+    expect post_chunked("/uploads/ice/lines", mixed_aurora_body).contains(`"status":"complete"`)
+    expect post_chunked("/uploads/cut/lines", first_part, "zz\r\n").starts_with("HTTP/1.1 408")
     expect_two_packets("cut")
   })
 }
 
 test "a body of over 8 MiB changes nothing, whether or not it states its size" {
   set_time_limit(120s)
-  largest = aurora_body + "x".repeat((8 << 20) - aurora_body.size)
+  largest = mixed_aurora_body + "x".repeat((8 << 20) - mixed_aurora_body.size)
   with_server(() => {
     expect post_lines("ice", largest + "x").status() == 413
     expect post_chunked("/uploads/ice/lines", largest + "x").starts_with("HTTP/1.1 413")
@@ -152,33 +153,34 @@ test "a JSON batch that's cut off is still lost whole" {
 fn fill_room() {
   for link in 0..16 {
     noise = "x".repeat(if link < 8 { (8 << 20) - 1000 } else { 100_000 })
-    begin_post("link{link}", "/uploads/held{link}/lines", 8 << 20, aurora_body + noise)
+    begin_post("link{link}", "/uploads/held{link}/lines", 8 << 20, mixed_aurora_body + noise)
     wait(100ms)
   }
 }
 
-const large_body = aurora_body + "x".repeat(1 << 20)
+const large_body = mixed_aurora_body + "x".repeat(1 << 20)
 
 test "when memory is full, silent senders give way to a large body, and their lines are saved" {
   set_time_limit(120s)
   with_server(() => {
     fill_room()
-    begin_aurora("small")
+    begin_aurora("small", "small")
     wait(5m)
-    expect post_lines("held0", line_f).int_at("upload.packets.useful") == 0
+    expect post_lines("held0", aurora.file_line()).int_at("upload.packets.useful") == 0
     expect post_lines("ice", large_body).text_at("upload.status") == "complete"
     wait(1m)
     for link in 0..16 {
       expect client().get("/uploads/held{link}/content").body == "aurora"
     }
 
-    expect write_bytes_until("small", aurora_body[134..], 1m, _ => false).body.contains("complete")
+    rest = mixed_aurora_body[first_part.size..]
+    expect write_bytes_until("small", rest, 1m, _ => false).body.contains("complete")
   })
 }
 
 test "a body that gets no room is cut off after 2 minutes, and what was read of it is saved" {
   set_time_limit(120s)
-  (body, status) = each((large_body, 200), ("x".repeat(1 << 20) + "\n{aurora_body}", 404))
+  (body, status) = each((large_body, 200), ("x".repeat(1 << 20) + "\n{mixed_aurora_body}", 404))
   with_server(() => {
     fill_room()
     (reply, _) = tasks.all(
@@ -200,9 +202,8 @@ fn expect_told_of_cut(connection: Str, time: Duration) {
 }
 
 test "a shutdown tells the sender of an open body that it was cut off" {
-  body = "{line_f}\n{line_x}\n{line_y}\n{line_z}\n"
   with_server(() => {
-    begin_post("link", "/uploads/term/lines", 131, body[..126])
+    begin_post("link", "/uploads/term/lines", aurora_body.size, cut_short(aurora_body))
     wait(1s)
     _ = tasks.all(() => expect_told_of_cut("link", 2s), () => send_sigterm())
     start([])
@@ -211,7 +212,7 @@ test "a shutdown tells the sender of an open body that it was cut off" {
   })
 }
 
-// What follows `aurora_body` in an open body, before the shutdown and during it.
+// What follows `mixed_aurora_body` in an open body, before the shutdown and during it.
 table Noise | size: Size {
   no_noise  | 0
   small     | 1000
@@ -238,7 +239,7 @@ fn expect_told_at_shutdown(senders: [Sender]) {
       "open{at}",
       "/uploads/open{at}/lines",
       1 << 20,
-      aurora_body + "x".repeat(sender.noise.size),
+      mixed_aurora_body + "x".repeat(sender.noise.size),
     )
   }
 
@@ -272,10 +273,7 @@ test "so is a body that's waiting for room at a shutdown" {
 test "lines whose saving outlasts a shutdown's wait for answers still count" {
   with_server(() => {
     _ = aurora.send([], "ice")
-    for link in 0..3 {
-      begin_post("link{link}", "/uploads/ice/lines", 139, aurora_body[..134])
-    }
-
+    for link in 0..3 { begin_aurora("link{link}", "ice") }
     wait(1s)
     set_disk_fault(:slow(5s))
     send_sigterm()
@@ -289,10 +287,7 @@ test "cut-off lines count however long they wait for their turn" {
   with_server(() => {
     _ = aurora.send([], "ice")
     set_disk_fault(:slow(20s))
-    for link in 0..60 {
-      begin_post("link{link}", "/uploads/ice/lines", 139, aurora_body[..134])
-    }
-
+    for link in 0..60 { begin_aurora("link{link}", "ice") }
     for link in 0..60 { close("link{link}") }
     for _ in 0..6 { wait(10m) }
     set_disk_fault(:ok)

@@ -5,17 +5,17 @@ import server/scenarios {
   DiskFault, close, send_sigterm, set_disk_fault, start, wait, write_bytes_until,
 }
 import ./helpers { begin_post, client, post_lines, with_server }
-import ./samples { aurora, line_f, line_x, line_y, other_file_line }
+import ./samples { aurora, aurora_body, zenith }
 import ./solver_cache
 
 with scenarios
 
 // It has two sound packets, and then a piece of a line.
-const cut_body = "{line_f}\n{line_x}\n{line_y}\n2 cm"
+const cut_body = aurora.body([[0], [1]]) + aurora.line([2])[..4]
 
 fn begin_bodies(count: Int) {
   for link in 0..count {
-    begin_post("link{link}", "/uploads/ice/lines", 131, cut_body)
+    begin_post("link{link}", "/uploads/ice/lines", aurora_body.size, cut_body)
   }
 
   wait(1s)
@@ -91,7 +91,7 @@ test "they count just once, whichever step is held up or canceled" {
 
 test "they count if another file's upload is removed just as they're judged" {
   with_server(() => {
-    _ = post_lines("ice", other_file_line)
+    _ = post_lines("ice", zenith.file_line())
     begin_bodies(1)
     is_taken_over = simulate(only: [], () => {
       _ = tasks.all(() => cut_bodies(1), () => client().delete("/uploads/ice"))

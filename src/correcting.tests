@@ -3,22 +3,9 @@ import json
 import tasks
 import server/scenarios { Reply, close, set_disk_fault, wait }
 import ./helpers { begin_post, client, post_lines, restart, with_server }
-import ./samples {
-  Sample, aurora, aurora_in_threes, empty_file, line_f, line_x, other_file_line, sighting, zenith,
-}
+import ./samples { Sample, aurora, aurora_in_threes, cut_short, empty_file, sighting, zenith }
 
 with scenarios
-
-const threes_file_line =
-  "file 6 3 9b89025ce7a6d932b28f6e15132a70d402f723874a425e9b4c7cc3b179fa66ce 77bc8791"
-
-const empty_file_line =
-  "file 0 2 e3b0c44298fc1c149afbf4c8996fb92427ae41e4649b934ca495991b7852b855 84e18e7f"
-
-// The two blocks of `aurora_in_threes`, and the first of `zenith`.
-const line_p = "0 YXVy c60a8e71"
-const line_q = "1 b3Jh e2397b1a"
-const zenith_line = "0 emU= 9c69e6f8"
 
 fn send(name: Str, lines: [Str]) -> Reply {
   post_lines(name, lines.map(line => "{line}\n").join(""))
@@ -55,11 +42,7 @@ test "a mistyped block size can be corrected, and only that batch's receipt says
 }
 
 test "a useful packet is never lost to another declaration, even if nothing is readable" {
-  (other, file_line) = each(
-    (aurora_in_threes, threes_file_line),
-    (zenith, other_file_line),
-    (empty_file, empty_file_line),
-  )
+  other = each(aurora_in_threes, zenith, empty_file)
   restarts = each(false, true)
   with_server(() => {
     _ = aurora.send([[0, 1], [1, 2]])
@@ -67,7 +50,7 @@ test "a useful packet is never lost to another declaration, even if nothing is r
     before = shown("ice")
     expect before.json_at("readable") == "[]"
     expect is_different_file(other.send([[0]]))
-    expect is_different_file(send("ice", [file_line]))
+    expect is_different_file(send("ice", [other.file_line()]))
     expect shown("ice").body == before.body
     expect aurora.send([[2]]).text_at("upload.status") == "complete"
   })
@@ -88,8 +71,12 @@ test "a JSON batch that's refused takes nothing over" {
 
 test "lines correct a declaration too, and the count of damaged ones starts again" {
   with_server(() => {
-    expect send("noisy", [line_f, "noise"]).int_at("upload.damaged_lines") == 1
-    corrected = send("noisy", [line_p, threes_file_line, line_q])
+    expect send("noisy", [aurora.file_line(), "noise"]).int_at("upload.damaged_lines") == 1
+    corrected = send("noisy", [
+      aurora_in_threes.line([0]),
+      aurora_in_threes.file_line(),
+      aurora_in_threes.line([1]),
+    ])
     expect corrected.json_at("outcomes") == `["useful","useful"]`
     expect corrected.json_at("replaced") == aurora.file_json()
     upload = shown("noisy")
@@ -99,24 +86,25 @@ test "lines correct a declaration too, and the count of damaged ones starts agai
 
 test "lines are checked against their own declaration, which stands once a range is readable" {
   with_server(() => {
-    _ = send("swap", [line_f])
-    swapped = send("swap", [other_file_line, zenith_line, line_x])
+    _ = send("swap", [aurora.file_line()])
+    swapped = send("swap", [zenith.file_line(), zenith.line([0]), aurora.line([0])])
     expect swapped.json_at("outcomes") == `["useful"]` and swapped.int_at("damaged_lines") == 1
     expect client().get("/uploads/swap/bytes?from=0&to=2").body == "ze"
     before = shown("swap").body
-    expect is_different_file(send("swap", [line_f, line_x]))
+    expect is_different_file(send("swap", [aurora.file_line(), aurora.line([0])]))
     expect shown("swap").body == before
   })
 }
 
 test "lines that are refused, or have no file line, take nothing over" {
   with_server(() => {
-    _ = send("kept", [line_f])
+    _ = send("kept", [aurora.file_line()])
     before = shown("kept").body
-    expect is_different_file(send("kept", [threes_file_line, other_file_line, line_p]))
-    expect post_lines("kept", "{threes_file_line}\n" + "{line_p}\n".repeat(4097)).status() == 400
+    clash = [aurora_in_threes.file_line(), zenith.file_line(), aurora_in_threes.line([0])]
+    expect is_different_file(send("kept", clash))
+    expect post_lines("kept", aurora_in_threes.body(List.filled(4097, [0]))).status() == 400
     expect shown("kept").body == before
-    alone = send("kept", [line_p])
+    alone = send("kept", [aurora_in_threes.line([0])])
     expect alone.json_at("outcomes") == `["malformed"]` and not alone.contains("replaced")
     expect shown("kept").json_at("file") == aurora.file_json()
   })
@@ -124,12 +112,12 @@ test "lines that are refused, or have no file line, take nothing over" {
 
 test "an empty file can take a name over, but its verdict keeps it from being replaced" {
   with_server(() => {
-    expect send("empty", [empty_file_line]).text_at("upload.status") == "complete"
-    expect is_different_file(send("empty", [line_f, line_x]))
+    expect send("empty", [empty_file.file_line()]).text_at("upload.status") == "complete"
+    expect is_different_file(send("empty", [aurora.file_line(), aurora.line([0])]))
     expect is_different_file(aurora.send([[0]], "empty"))
 
-    _ = send("shrunk", [line_f])
-    expect send("shrunk", [empty_file_line]).json_at("replaced") == aurora.file_json()
+    _ = send("shrunk", [aurora.file_line()])
+    expect send("shrunk", [empty_file.file_line()]).json_at("replaced") == aurora.file_json()
     expect shown("shrunk").text_at("status") == "complete"
     content = client().get("/uploads/shrunk/content")
     expect content.status() == 200 and content.body == ""
@@ -137,10 +125,10 @@ test "an empty file can take a name over, but its verdict keeps it from being re
 }
 
 test "a body that's cut off takes a name over as a whole one would" {
-  body = "{threes_file_line}\n{line_p}\n{line_q}\n"
+  body = aurora_in_threes.body([[0], [1]])
   with_server(() => {
-    _ = send("cut", [line_f])
-    begin_post("link", "/uploads/cut/lines", 115, body[..110])
+    _ = send("cut", [aurora.file_line()])
+    begin_post("link", "/uploads/cut/lines", body.size, cut_short(body))
     close("link")
     wait(1s)
     upload = shown("cut")
@@ -198,9 +186,9 @@ test "a takeover leaves what the batch would under an unused name, and goes on a
 }
 
 test "whatever fails during a takeover, one upload or the other is left whole" {
-  correction = [threes_file_line, "noise", "noise", line_p]
+  correction = [aurora_in_threes.file_line(), "noise", "noise", aurora_in_threes.line([0])]
   with_server(() => {
-    _ = send("ice", [line_f, "noise", line_p])
+    _ = send("ice", [aurora.file_line(), "noise", aurora_in_threes.line([0])])
     _ = send("unused", correction)
     earlier = view("ice")
     receipt = simulate(() => send("ice", correction))
@@ -230,7 +218,11 @@ test "of declarations that race with useful packets, the first stands and the re
     _ = aurora.send([])
     replies = simulate(only: [], () => {
       tasks.map_index(3, i => {
-        if i == 2 { send("ice", [other_file_line, zenith_line]) } else { files[i].send([[0, 1]]) }
+        if i == 2 {
+          send("ice", [zenith.file_line(), zenith.line([0])])
+        } else {
+          files[i].send([[0, 1]])
+        }
       })
     })
 
@@ -244,7 +236,7 @@ test "of declarations that race with useful packets, the first stands and the re
 
 test "a takeover that races a removal is saved whole, or asked for again" {
   with_server(() => {
-    _ = send("ice", [line_f, "noise"])
+    _ = send("ice", [aurora.file_line(), "noise"])
     (removal, batch) = simulate(
       only: [],
       () => tasks.all(() => client().delete("/uploads/ice"), () => zenith.send([[0]])),

@@ -3,7 +3,7 @@ import gzip
 import json
 import server/scenarios
 import ./helpers { call_with_headers, client, with_server }
-import ./samples { Sample, line_f, line_x }
+import ./samples { Sample, aurora }
 
 with scenarios
 
@@ -82,9 +82,9 @@ test "however it's sent, an offer is of the sender's whole file, or is refused" 
 test "however they're encoded, sound lines count, or are refused and change nothing" (
   lines: CodingLines,
 ) {
-  (headers, body) = encode("{line_f}\n{line_x}\n", lines)
+  (headers, body) = encode(aurora.body([[0]]), lines)
   with_server(() => {
-    _ = call_with_headers("POST", "/uploads/ice/lines", "", line_f)
+    _ = call_with_headers("POST", "/uploads/ice/lines", "", aurora.file_line())
     status = call_with_headers("POST", "/uploads/ice/lines", headers, body)
     shown = client().get("/uploads/ice")
     expect shown.int_at("damaged_lines") == 0

@@ -1,11 +1,10 @@
 import json
 import ./packet { RawBatch }
-import ./samples { aurora, line_a, line_b, line_c, line_f, line_x, line_y, line_z, other_file_line }
+import ./samples { aurora, mixed_aurora_body, zenith }
 
 test "a batch is written as its file line, and then a line for each packet" {
   packets = [aurora.packet([0, 1, 2]), aurora.packet([1, 2]), aurora.packet([0, 1])]
-  expect write(Batch { file: aurora.declaration(), packets })
-    == "{line_f}\n{line_a}\n{line_b}\n{line_c}\n"
+  expect write(Batch { file: aurora.declaration(), packets }) == mixed_aurora_body
 }
 
 fn read_body(body: [u8], stored: Declaration? = none) -> LineBatch { read(split(body), stored) }
@@ -28,7 +27,7 @@ test "only LF or CR LF ends a line, and empty lines are skipped" {
 }
 
 test "a line with any one bit flipped, or any piece of a line, is damaged" {
-  for line in [line_f, line_a, line_x] {
+  for line in [aurora.file_line(), aurora.line([0, 1, 2]), aurora.line([0])] {
     for at in 0..line.size {
       var hurt = [copy line.bytes[..at], copy line.bytes[at + 1..]].filter(it => it.size > 0)
       for bit in 0..8 {
@@ -44,14 +43,16 @@ test "a line with any one bit flipped, or any piece of a line, is damaged" {
 }
 
 test "a check is just eight lower-case digits at the end of its line" {
-  line = each("0 YXU= 9C96583B", "0 YXU= 09c96583b", "{line_x} ", " {line_x}", "0 YXU=\t9c96583b")
+  sound = aurora.line([0])
+  line = each("0 YXU= 9C96583B", "0 YXU= 09c96583b", "{sound} ", " {sound}", "0 YXU=\t9c96583b")
   expect read_body(line, aurora_file).damaged_lines == 1
 }
 
 type Place = Int where 0 <= it <= 4
 
 test "whatever a damaged line holds, it changes only their count" (noise: List<(Place, List<u8>)>) {
-  sound = [line_x, line_f, line_y, line_z].map(line => copy line.bytes)
+  lines = [aurora.line([0]), aurora.file_line(), aurora.line([1]), aurora.line([2])]
+  sound = lines.map(line => copy line.bytes)
   var mixed = copy sound
   for (at, bytes) in noise { mixed.insert(at, concat([bytes.replace("\n", "\r"), "!"])) }
   expect read_body(mixed.join("\n"))
@@ -82,25 +83,25 @@ test "a sound file line has to be an allowed declaration" {
 }
 
 test "of the reasons to refuse a body, the first that applies decides" {
-  crowd = "{line_x}\n".repeat(4097)
-  clash = "{line_f}\n{other_file_line}\n"
+  crowd = "{aurora.line([0])}\n".repeat(4097)
+  clash = "{aurora.file_line()}\n{zenith.file_line()}\n"
   expect read_body(concat([crowd, clash, aurora.sound_line("file 6")])) fails :bad_declaration
   expect read_body(crowd + clash) fails :different_file
-  expect read_body(crowd + other_file_line, aurora_file) fails :different_file
+  expect read_body(crowd + zenith.file_line(), aurora_file) fails :different_file
   expect read_body(crowd) fails :no_declaration
-  expect read_body(crowd + line_f) fails :too_many_packets
+  expect read_body(crowd + aurora.file_line()) fails :too_many_packets
   expect read_body(crowd, aurora_file) fails :too_many_packets
-  expect read_body("{line_f}\n{line_x}\n".repeat(4096)).packets.size == 4096
+  expect read_body(aurora.body([[0]]).repeat(4096)).packets.size == 4096
 }
 
 test "a body that may replace the declaration is refused for the other reasons, in their order" {
-  crowd = "0 emU= 9c69e6f8\n".repeat(4097)
-  clash = "{other_file_line}\n{line_f}\n"
+  crowd = "{zenith.line([0])}\n".repeat(4097)
+  clash = "{zenith.file_line()}\n{aurora.file_line()}\n"
   bad = concat([crowd, clash, aurora.sound_line("file 6")])
   expect read(split(bad), aurora_file, may_replace: true) fails :bad_declaration
   expect read(split(crowd + clash), aurora_file, may_replace: true) fails :different_file
   expect read(
-    split(crowd + other_file_line),
+    split(crowd + zenith.file_line()),
     aurora_file,
     may_replace: true,
   ) fails :too_many_packets
@@ -123,7 +124,7 @@ test "a sound line that isn't a packet is malformed, and the reason names what's
     }
   }
 
-  expect read_body(line_x, aurora_file).why_malformed(0) is none
+  expect read_body(aurora.line([0]), aurora_file).why_malformed(0) is none
 }
 
 test "a line's data is read just as it is in JSON" {

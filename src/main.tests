@@ -1,6 +1,5 @@
 // The whole server against a model that does no algebra. It lists every file of 4 blocks with 2
 // bits in each, and strikes out those that a packet rules out.
-import codec
 import json
 import server/scenarios { Reply, kill, start }
 import ./helpers { call_with_gap, client, post_lines, restart, with_server }
@@ -115,19 +114,13 @@ fn send(edit slot: Model?, site: Site, sent: [(Choice, Damage)], file: Sample = 
   expect_judged(edit slot, file, packets, file.post(packets, site.name))
 }
 
-fn packet_line(packet: Packet, file: Sample) -> List<u8> {
-  file.sound_line("{packet.blocks.map(n => "{n}").join(",")} {codec.base64(packet.data)}")
-}
-
-fn file_line(file: Sample) -> List<u8> { file.sound_line("file 7 2 {file.declaration().sha256}") }
-
 // The `spoiled` packets come first, with wrong checks. Only a new upload is declared.
 fn send_lines(edit slot: Model?, site: Site, sent: Sent, spoiled: Sent) {
   packets = make_packets(sent)
   file = slot?.file else declared
-  var lines = make_packets(spoiled).map(packet => concat(["1", packet_line(packet, file)]))
-  lines.append(packets.map(packet => packet_line(packet, file)))
-  if slot is none { lines.push(file_line(file)) }
+  var lines = make_packets(spoiled).map(packet => "1{file.line_of(packet)}")
+  lines.append(packets.map(packet => file.line_of(packet)))
+  if slot is none { lines.push(file.file_line()) }
 
   receipt = post_lines(site.name, lines.join("\n"))
   expect receipt.int_at("damaged_lines") == spoiled.size
@@ -135,7 +128,7 @@ fn send_lines(edit slot: Model?, site: Site, sent: Sent, spoiled: Sent) {
 }
 
 fn declare_by_line(edit slot: Model?, site: Site, file: Sample) {
-  receipt = post_lines(site.name, concat([file_line(file), "\nnoise"]))
+  receipt = post_lines(site.name, "{file.file_line()}\nnoise")
   expect_judged(edit slot, file, [], receipt, 1)
 }
 

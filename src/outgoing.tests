@@ -2,7 +2,7 @@ import gzip
 import tasks
 import server/scenarios { Reply }
 import ./helpers { client, restart, with_server }
-import ./samples { Sample, line_f, sighting }
+import ./samples { Sample, aurora, empty_file, sighting }
 
 with scenarios
 
@@ -93,15 +93,14 @@ test "fetched lines begin with the file line, which comes again after every 20th
     reply = client().get("/outgoing/plan/lines{query}")
     expect reply.header("content-type").starts_with("text/plain")
     expect reply.body.count("\n") == line_count and reply.body.ends_with("\n")
-    for at, line in reply.body.lines() { expect (line == line_f) == (at % 21 == 0) }
+    for at, line in reply.body.lines() { expect (line == aurora.file_line()) == (at % 21 == 0) }
   })
 }
 
 test "an empty file's lines are just its file line" {
   with_server(() => {
     _ = put("", "?block_size=2")
-    expect client().get("/outgoing/plan/lines").body
-      == "file 0 2 e3b0c44298fc1c149afbf4c8996fb92427ae41e4649b934ca495991b7852b855 84e18e7f\n"
+    expect client().get("/outgoing/plan/lines").body == empty_file.body([])
   })
 }
 

@@ -3,13 +3,16 @@ import runtime
 import tasks
 import server/scenarios { DiskFault, close, set_disk_fault, wait, write_bytes_until }
 import ./helpers { begin_post, client, post_lines, with_server }
-import ./samples { aurora, line_f, line_x, line_y, line_z, other_file_line, zenith }
+import ./samples { aurora, aurora_body, aurora_in_threes, zenith }
 
 with scenarios
 
-const aurora_body = "{line_f}\n{line_x}\n{line_y}\n{line_z}\n"
-const zenith_start = "{other_file_line}\n0 emU= 9c69e6f8\n"
-const zenith_body = "{zenith_start}1 bmk= 8b271699\n2 dGg= b1b7b7d1\n"
+// The stated size of each body that's left open, which is more than any test sends.
+const body_size = 2000
+
+fn begin_body(connection: Str, name: Str, first_part: Str) {
+  begin_post(connection, "/uploads/{name}/lines", body_size, first_part)
+}
 
 fn send_more(connection: Str, text: Str) { _ = write_bytes_until(connection, text, 0s, _ => true) }
 
@@ -17,13 +20,13 @@ fn remove(name: Str) -> Int { client().delete("/uploads/{name}").status() }
 
 test "a stalled body doesn't bring a removed upload back" {
   with_server(() => {
-    begin_post("stalled", "/uploads/daily/lines", 131, "{line_f}\n{line_x}\n")
+    begin_body("stalled", "daily", aurora.body([[0]]))
     expect post_lines("daily", aurora_body).text_at("upload.status") == "complete"
     expect remove("daily") == 204
     close("stalled")
     wait(1s)
     expect client().get("/uploads/daily").status() == 404
-    receipt = post_lines("daily", zenith_body)
+    receipt = post_lines("daily", zenith.body([[0], [1], [2]]))
     expect receipt.text_at("upload.status") == "complete" and not receipt.contains("replaced")
     expect client().get("/uploads/daily/content").body == "zenith"
   })
@@ -32,30 +35,28 @@ test "a stalled body doesn't bring a removed upload back" {
 test "it still counts if it declares another file, or went on after the removal" {
   with_server(() => {
     for name in ["next", "again"] { _ = post_lines(name, aurora_body) }
-    begin_post("next", "/uploads/next/lines", 131, zenith_start)
-    begin_post("again", "/uploads/again/lines", 131, "{line_f}\n{line_x}\n")
+    begin_body("next", "next", zenith.body([[0]]))
+    begin_body("again", "again", aurora.body([[0]]))
     wait(1s)
     for name in ["next", "again"] { expect remove(name) == 204 }
-    send_more("again", "{line_y}\n")
+    send_more("again", "{aurora.line([1])}\n")
     for name in ["next", "again"] { close(name) }
     wait(1s)
-    for (name, file_line, useful) in [("next", other_file_line, 1), ("again", line_f, 2)] {
+    for (name, file, useful) in [("next", zenith, 1), ("again", aurora, 2)] {
       shown = client().get("/uploads/{name}")
-      expect file_line.contains(shown.text_at("file.sha256"))
+      expect shown.text_at("file.sha256") == file.declaration().sha256
       expect shown.int_at("packets.useful") == useful
     }
   })
 }
 
 // The first two are the same file in other blocks.
-table Sent | declaration: Str | packets: Str {
-  aurora   | "{line_f}\n"     | "{line_x}\n"
-  recut    | "file 6 3 9b89025ce7a6d932b28f6e15132a70d402f723874a425e9b4c7cc3b179fa66ce 77bc8791\n" | ""
-  zenith   | zenith_start     | ""
-  nameless | ""               | "{line_y}\nnoise\n"
+table Sent | text: Text {
+  aurora   | aurora.body([[0]])
+  recut    | aurora_in_threes.body([])
+  zenith   | zenith.body([[0]])
+  nameless | "{aurora.line([1])}\nnoise\n"
 }
-
-fn Sent.text(self) -> Text { "{@declaration}{@packets}" }
 
 type Link = one | two
 
@@ -73,13 +74,11 @@ type Actions = List<Action> where it.size <= 12
 // `removed` has the declarations that were removed since its last byte.
 data OpenBody { sent: List<Sent> = [], removed: List<Text> = [] }
 
-const body_size = 2000
-
-fn OpenBody.text(self) -> Text { @sent.map(sent => sent.text()).join("") }
+fn OpenBody.text(self) -> Text { @sent.map(sent => sent.text).join("") }
 
 fn OpenBody.counts(self) -> Bool {
   @removed.is_empty() or @sent.any(sent => {
-    sent is not :nameless and @removed.all(file => not sent.declaration.starts_with(file))
+    sent is not :nameless and @removed.all(file => not sent.text.starts_with(file))
   })
 }
 
@@ -87,8 +86,8 @@ fn OpenBody.counts(self) -> Bool {
 data Model { open: Map<Link, OpenBody> = Map() }
 
 fn Model.send(edit self, link: Link, sent: Sent) {
-  if not @open.has(link) { begin_post(link.name, "/uploads/ice/lines", body_size, "") }
-  send_more(link.name, sent.text())
+  if not @open.has(link) { begin_body(link.name, "ice", "") }
+  send_more(link.name, sent.text)
   @open[link] = OpenBody { sent: (@open.get(link)?.sent else []) + [sent] }
 }
 
@@ -103,7 +102,7 @@ fn Model.end(edit self, link: Link, is_cut: Bool) {
 }
 
 fn post_to_both(sent: Sent) {
-  for name in ["ice", "twin"] { _ = post_lines(name, sent.text()) }
+  for name in ["ice", "twin"] { _ = post_lines(name, sent.text) }
 }
 
 fn Model.remove_both(edit self) {
@@ -134,7 +133,7 @@ fn play(first: Sent, actions: [Action]) {
           model.remove_both()
         }
         :remove_elsewhere => {
-          _ = post_lines("snow", line_f)
+          _ = post_lines("snow", aurora.file_line())
           expect remove("snow") == 204
         }
       }
@@ -162,10 +161,8 @@ test "so it does after any two removals, whatever has the name now" {
 
 test "an upload stays removed, however its removal and the cut fall together" {
   with_server(() => {
-    _ = post_lines("ice", line_f)
-    for link in Link.all {
-      begin_post(link.name, "/uploads/ice/lines", 131, Sent.aurora.text())
-    }
+    _ = post_lines("ice", aurora.file_line())
+    for link in Link.all { begin_body(link.name, "ice", aurora.body([[0]])) }
 
     wait(1s)
     simulate(only: [], () => {
@@ -180,10 +177,10 @@ test "an upload stays removed, however its removal and the cut fall together" {
 test "a removal that failed, or only repeated its key, costs an open body nothing" {
   is_repeat = each(false, true)
   with_server(() => {
-    _ = post_lines("ice", line_f)
+    _ = post_lines("ice", aurora.file_line())
     expect client("key").delete("/uploads/ice").status() == 204
-    _ = post_lines("ice", line_f)
-    begin_post("link", "/uploads/ice/lines", 131, Sent.aurora.text())
+    _ = post_lines("ice", aurora.file_line())
+    begin_body("link", "ice", aurora.body([[0]]))
     wait(1s)
     if is_repeat {
       expect client("key").delete("/uploads/ice").status() == 204
@@ -203,15 +200,15 @@ test "a removal that failed, or only repeated its key, costs an open body nothin
 test "a removal is remembered for an open body, even if the disk fails afterward" {
   fault = each(DiskFault.full, :error)
   with_server(() => {
-    _ = post_lines("ice", line_f)
-    begin_post("link", "/uploads/ice/lines", 131, Sent.aurora.text())
+    _ = post_lines("ice", aurora.file_line())
+    begin_body("link", "ice", aurora.body([[0]]))
     wait(1s)
     expect remove("ice") == 204
     set_disk_fault(fault)
-    expect post_lines("snow", line_f).status() >= 500
+    expect post_lines("snow", aurora.file_line()).status() >= 500
     set_disk_fault(:ok)
     wait(1m)
-    expect post_lines("snow", line_f).status() == 200
+    expect post_lines("snow", aurora.file_line()).status() == 200
     close("link")
     wait(1s)
     expect client().get("/uploads/ice").status() == 404
@@ -220,7 +217,7 @@ test "a removal is remembered for an open body, even if the disk fails afterward
 
 test "a body that has been judged no longer keeps removals from being forgotten" {
   with_server(() => {
-    begin_post("link", "/uploads/ice/lines", 131, line_f)
+    begin_body("link", "ice", aurora.file_line())
     wait(1s)
     _ = remove("snow")
     close("link")
@@ -244,9 +241,9 @@ test "a removal forgets just those that aren't needed, and no number is used twi
 
 test "an upload can be removed while memory is short" {
   with_server(() => {
-    _ = post_lines("ice", line_f)
+    _ = post_lines("ice", aurora.file_line())
     runtime.simulate_memory_shortage(true)
-    expect post_lines("snow", line_f).status() == 507
+    expect post_lines("snow", aurora.file_line()).status() == 507
     expect remove("ice") == 204
   })
 }

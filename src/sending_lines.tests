@@ -4,7 +4,8 @@ import random
 import tasks
 import server/scenarios { Reply }
 import ./helpers { client, post_lines, restart, with_server }
-import ./samples { aurora, line_a, line_b, line_c, line_f, line_x, line_y, line_z, other_file_line }
+import ./packet { Packet }
+import ./samples { aurora, aurora_body, mixed_aurora_body, zenith }
 
 with scenarios
 
@@ -13,10 +14,14 @@ fn send(name: Str, lines: [Str]) -> Reply {
 }
 
 test "lines rebuild a file, with either ending, wherever the file line is" {
-  body = each(
-    "{line_f}\n{line_a}\n{line_b}\n{line_c}\n",
-    "{line_a}\r\n\r\n{line_b}\r\n{line_c}\r\n{line_f}",
-  )
+  file_last = [
+    aurora.line([0, 1, 2]),
+    "",
+    aurora.line([1, 2]),
+    aurora.line([0, 1]),
+    aurora.file_line(),
+  ]
+  body = each(mixed_aurora_body, file_last.join("\r\n"))
   with_server(() => {
     receipt = post_lines("sky.txt", body)
     expect receipt.json_at("outcomes") == `["useful","useful","useful"]`
@@ -27,13 +32,14 @@ test "lines rebuild a file, with either ending, wherever the file line is" {
 
 test "damaged lines are only counted, and their total outlasts a restart" {
   with_server(() => {
-    body = concat([line_f, "\n0 YHU= 9c96583b\n", [0xff, 0xfe, 0], "\n{line_y}\n{line_z}\n"])
+    changed = aurora.body([[0]]).replace("YXU=", "YHU=")
+    body = concat([changed, [0xff, 0xfe, 0], "\n{aurora.line([1])}\n{aurora.line([2])}\n"])
     first = post_lines("hurt", body)
     expect first.json_at("outcomes") == `["useful","useful"]` and first.int_at("damaged_lines") == 2
     expect first.int_at("upload.packets_needed") == 1
     expect client().get("/uploads/hurt").json_at("readable") == `[{"from":2,"to":6}]`
     restart()
-    second = send("hurt", [line_x])
+    second = send("hurt", [aurora.line([0])])
     expect second.json_at("outcomes") == `["useful"]`
     expect second.int_at("damaged_lines") == 0 and second.int_at("upload.damaged_lines") == 2
     expect client().get("/uploads/hurt/content").body == "aurora"
@@ -42,25 +48,31 @@ test "damaged lines are only counted, and their total outlasts a restart" {
 }
 
 test "a new upload needs a sound file line, and no other file's lines count in it" {
-  hurt_file_line = line_f.replace("file 6", "file 7")
+  hurt_file_line = aurora.file_line().replace("file 6", "file 7")
   with_server(() => {
-    for refused in [send("new", []), send("new", [line_x]), send("new", [hurt_file_line, line_x])] {
+    for refused in [
+      send("new", []),
+      send("new", [aurora.line([0])]),
+      send("new", [hurt_file_line, aurora.line([0])]),
+    ] {
       expect refused.status() == 400 and refused.text_at("error") == "no_declaration"
       expect client().get("/uploads/new").status() == 404
     }
 
-    declared = send("new", [hurt_file_line, line_x, line_f])
+    declared = send("new", [hurt_file_line, aurora.line([0]), aurora.file_line()])
     expect declared.json_at("outcomes") == `["useful"]` and declared.int_at("damaged_lines") == 1
 
-    mixed = send("new", ["0 emU= 9c69e6f8", "0 YHU= 80b0fb4b", "3 cm8= 776700c1"])
+    wrong = aurora.line_of(Packet { blocks: [0], data: "`u".bytes })
+    outside = aurora.line_of(Packet { blocks: [3], data: "ro".bytes })
+    mixed = send("new", [zenith.line([0]), wrong, outside])
     expect mixed.json_at("outcomes") == `["contradictory","malformed"]`
     expect mixed.int_at("damaged_lines") == 1 and mixed.int_at("first_malformed.packet") == 1
     expect mixed.text_at("first_malformed.reason").contains("blocks")
 
-    clash = send("new", [line_y, other_file_line])
+    clash = send("new", [aurora.line([1]), zenith.file_line()])
     expect clash.status() == 409 and clash.text_at("error") == "different_file"
-    expect post_lines("new", concat(["{line_y}\nnoise\n", aurora.sound_line("file 6")])).status()
-      == 400
+    badly_declared = concat(["{aurora.line([1])}\nnoise\n", aurora.sound_line("file 6")])
+    expect post_lines("new", badly_declared).status() == 400
     shown = client().get("/uploads/new")
     expect shown.int_at("packets_needed") == 2 and shown.int_at("damaged_lines") == 2
   })
@@ -68,25 +80,25 @@ test "a new upload needs a sound file line, and no other file's lines count in i
 
 test "only sound packet lines count toward a batch's 4,096" {
   with_server(() => {
-    receipt = post_lines("many", "{line_f}\n" + "{line_x}\n".repeat(4096) + "noise\n".repeat(5000))
+    receipt = post_lines("many", aurora.body(List.filled(4096, [0])) + "noise\n".repeat(5000))
     expect receipt.int_at("upload.packets.useful") == 1
     expect receipt.int_at("upload.packets.redundant") == 4095
     expect receipt.int_at("damaged_lines") == 5000
-    expect post_lines("more", "{line_f}\n" + "{line_x}\n".repeat(4097)).status() == 400
+    expect post_lines("more", aurora.body(List.filled(4097, [0]))).status() == 400
     expect client().get("/uploads/more").status() == 404
   })
 }
 
 test "a JSON batch's receipt has damaged lines only in its summary" {
   with_server(() => {
-    _ = send("ice", [line_f, "noise"])
+    _ = send("ice", [aurora.file_line(), "noise"])
     receipt = aurora.send([[0]])
     expect receipt.int_at("upload.damaged_lines") == 1 and receipt.body.count("damaged_lines") == 1
   })
 }
 
 test "lines that are sent again under their key are judged afresh" {
-  body = "{line_f}\n{line_x}"
+  body = "{aurora.file_line()}\n{aurora.line([0])}"
   with_server(() => {
     expect post_lines("ice", body, key: "k").json_at("outcomes") == `["useful"]`
     expect post_lines("ice", body, key: "k").json_at("outcomes") == `["redundant"]`
@@ -119,7 +131,7 @@ test "lines and JSON that arrive together all count" {
   with_server(() => {
     _ = simulate(only: [], () => {
       tasks.all(
-        () => tasks.map_index(2, i => send("ice", [line_f, "noise", [line_x, line_y][i]])),
+        () => tasks.map_index(2, i => send("ice", [aurora.file_line(), "noise", aurora.line([i])])),
         () => aurora.send([[1], [2]]),
       )
     })
@@ -132,10 +144,10 @@ test "lines and JSON that arrive together all count" {
 
 test "lines with no file line don't bring back an upload whose removal they race" {
   with_server(() => {
-    _ = send("ice", [line_f, line_x])
+    _ = send("ice", [aurora.file_line(), aurora.line([0])])
     (removal, _) = simulate(
       only: [],
-      () => tasks.all(() => client().delete("/uploads/ice"), () => send("ice", [line_y])),
+      () => tasks.all(() => client().delete("/uploads/ice"), () => send("ice", [aurora.line([1])])),
     )
     expect removal.status() == 204 and client().get("/uploads/ice").status() == 404
   })
@@ -143,7 +155,7 @@ test "lines with no file line don't bring back an upload whose removal they race
 
 test "whatever fails, lines are saved with their count or not at all, and a receipt is true" {
   with_server(() => {
-    receipt = simulate(() => send("ice", [line_f, line_x, "noise"]))
+    receipt = simulate(() => send("ice", [aurora.file_line(), aurora.line([0]), "noise"]))
     restart()
     shown = client().get("/uploads/ice")
     if receipt.end is :status(200) or shown.status() != 404 {
@@ -155,8 +167,8 @@ test "whatever fails, lines are saved with their count or not at all, and a rece
 
 test "gzipped lines are refused, and aren't counted as damage" {
   with_server(() => {
-    _ = send("zipped", [line_f])
-    body = gzip.compress("{line_f}\n{line_x}\n{line_y}\n{line_z}\n")
+    _ = send("zipped", [aurora.file_line()])
+    body = gzip.compress(aurora_body)
     reply = client()
       .with_header("content-encoding", "gzip")
       .call_with_bytes("POST", "/uploads/zipped/lines", body)
