@@ -2,7 +2,7 @@
 import json
 import server/scenarios { close, send_sigterm, set_disk_fault, start, wait, write_bytes_until }
 import ./helpers {
-  begin_post, call_with_gap, client, post_chunked, post_lines, restart, with_server,
+  begin_post, call_with_gap, client, post_chunked, post_lines, restart, view, with_server,
 }
 import ./packet { Batch }
 import ./samples { aurora, aurora_body, cut_short, mixed_aurora_body, zenith }
@@ -48,9 +48,6 @@ test "a body that's still open holds up no other batch of its upload" {
     expect shown.int_at("damaged_lines") == 1 and shown.int_at("packets_needed") == 1
   })
 }
-
-// Returns all that can be seen of an upload but its name.
-fn view(name: Str) -> Text { client().get("/uploads/{name}").body.replace(name, "") }
 
 test "wherever a body is cut off, it counts as that much would if it were whole" {
   set_time_limit(120s)

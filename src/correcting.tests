@@ -2,14 +2,10 @@
 import json
 import tasks
 import server/scenarios { Reply, close, set_disk_fault, wait }
-import ./helpers { begin_post, client, post_lines, restart, with_server }
+import ./helpers { begin_post, client, post_lines, restart, send_lines, view, with_server }
 import ./samples { Sample, aurora, aurora_in_threes, cut_short, empty_file, sighting, zenith }
 
 with scenarios
-
-fn send(name: Str, lines: [Str]) -> Reply {
-  post_lines(name, lines.map(line => "{line}\n").join(""))
-}
 
 fn is_different_file(reply: Reply) -> Bool {
   reply.status() == 409 and reply.text_at("error") == "different_file"
@@ -50,7 +46,7 @@ test "a useful packet is never lost to another declaration, even if nothing is r
     before = shown("ice")
     expect before.json_at("readable") == "[]"
     expect is_different_file(other.send([[0]]))
-    expect is_different_file(send("ice", [other.file_line()]))
+    expect is_different_file(send_lines("ice", [other.file_line()]))
     expect shown("ice").body == before.body
     expect aurora.send([[2]]).text_at("upload.status") == "complete"
   })
@@ -71,8 +67,8 @@ test "a JSON batch that's refused takes nothing over" {
 
 test "lines correct a declaration too, and the count of damaged ones starts again" {
   with_server(() => {
-    expect send("noisy", [aurora.file_line(), "noise"]).int_at("upload.damaged_lines") == 1
-    corrected = send("noisy", [
+    expect send_lines("noisy", [aurora.file_line(), "noise"]).int_at("upload.damaged_lines") == 1
+    corrected = send_lines("noisy", [
       aurora_in_threes.line([0]),
       aurora_in_threes.file_line(),
       aurora_in_threes.line([1]),
@@ -86,25 +82,25 @@ test "lines correct a declaration too, and the count of damaged ones starts agai
 
 test "lines are checked against their own declaration, which stands once a range is readable" {
   with_server(() => {
-    _ = send("swap", [aurora.file_line()])
-    swapped = send("swap", [zenith.file_line(), zenith.line([0]), aurora.line([0])])
+    _ = send_lines("swap", [aurora.file_line()])
+    swapped = send_lines("swap", [zenith.file_line(), zenith.line([0]), aurora.line([0])])
     expect swapped.json_at("outcomes") == `["useful"]` and swapped.int_at("damaged_lines") == 1
     expect client().get("/uploads/swap/bytes?from=0&to=2").body == "ze"
     before = shown("swap").body
-    expect is_different_file(send("swap", [aurora.file_line(), aurora.line([0])]))
+    expect is_different_file(send_lines("swap", [aurora.file_line(), aurora.line([0])]))
     expect shown("swap").body == before
   })
 }
 
 test "lines that are refused, or have no file line, take nothing over" {
   with_server(() => {
-    _ = send("kept", [aurora.file_line()])
+    _ = send_lines("kept", [aurora.file_line()])
     before = shown("kept").body
     clash = [aurora_in_threes.file_line(), zenith.file_line(), aurora_in_threes.line([0])]
-    expect is_different_file(send("kept", clash))
+    expect is_different_file(send_lines("kept", clash))
     expect post_lines("kept", aurora_in_threes.body(List.filled(4097, [0]))).status() == 400
     expect shown("kept").body == before
-    alone = send("kept", [aurora_in_threes.line([0])])
+    alone = send_lines("kept", [aurora_in_threes.line([0])])
     expect alone.json_at("outcomes") == `["malformed"]` and not alone.contains("replaced")
     expect shown("kept").json_at("file") == aurora.file_json()
   })
@@ -112,12 +108,12 @@ test "lines that are refused, or have no file line, take nothing over" {
 
 test "an empty file can take a name over, but its verdict keeps it from being replaced" {
   with_server(() => {
-    expect send("empty", [empty_file.file_line()]).text_at("upload.status") == "complete"
-    expect is_different_file(send("empty", [aurora.file_line(), aurora.line([0])]))
+    expect send_lines("empty", [empty_file.file_line()]).text_at("upload.status") == "complete"
+    expect is_different_file(send_lines("empty", [aurora.file_line(), aurora.line([0])]))
     expect is_different_file(aurora.send([[0]], "empty"))
 
-    _ = send("shrunk", [aurora.file_line()])
-    expect send("shrunk", [empty_file.file_line()]).json_at("replaced") == aurora.file_json()
+    _ = send_lines("shrunk", [aurora.file_line()])
+    expect send_lines("shrunk", [empty_file.file_line()]).json_at("replaced") == aurora.file_json()
     expect shown("shrunk").text_at("status") == "complete"
     content = client().get("/uploads/shrunk/content")
     expect content.status() == 200 and content.body == ""
@@ -127,7 +123,7 @@ test "an empty file can take a name over, but its verdict keeps it from being re
 test "a body that's cut off takes a name over as a whole one would" {
   body = aurora_in_threes.body([[0], [1]])
   with_server(() => {
-    _ = send("cut", [aurora.file_line()])
+    _ = send_lines("cut", [aurora.file_line()])
     begin_post("link", "/uploads/cut/lines", body.size, cut_short(body))
     close("link")
     wait(1s)
@@ -140,18 +136,6 @@ test "a body that's cut off takes a name over as a whole one would" {
     listed = client().get("/uploads")
     expect listed.int_at("uploads.size") == 1 and listed.text_at("uploads.0.name") == "cut"
   })
-}
-
-// Returns all that can be seen of an upload but its name, and when its contradictions came.
-fn view(name: Str) -> List<Text> {
-  paths = ["", "/content", "/bytes?from=0&to=1"]
-  var seen = paths.map(path => client().get("/uploads/{name}{path}").body.replace(name, ""))
-  listed = client().get("/uploads/{name}/contradictions")
-  for at in 0..listed.int_at("contradictions.size") {
-    seen.push(listed.json_at("contradictions.{at}.blocks"))
-  }
-
-  seen
 }
 
 type Bytes = List<u8> where it.size <= 8
@@ -173,12 +157,12 @@ test "a takeover leaves what the batch would under an unused name, and goes on a
 
   with_server(() => {
     _ = sighting.send([[9]], "taken")
-    _ = send("taken", ["noise"])
+    _ = send_lines("taken", ["noise"])
     receipt = file.post(packets, "taken")
     expect receipt.json_at("replaced") == sighting.file_json()
     expect receipt.json_at("outcomes") == file.post(packets, "unused").json_at("outcomes")
     if restarts { restart() }
-    expect view("taken") == view("unused")
+    expect shown("taken").status() == 200 and view("taken") == view("unused")
 
     for name in ["taken", "unused"] { _ = file.send([[0], [1], [2], [3]], name) }
     expect view("taken") == view("unused")
@@ -188,11 +172,12 @@ test "a takeover leaves what the batch would under an unused name, and goes on a
 test "whatever fails during a takeover, one upload or the other is left whole" {
   correction = [aurora_in_threes.file_line(), "noise", "noise", aurora_in_threes.line([0])]
   with_server(() => {
-    _ = send("ice", [aurora.file_line(), "noise", aurora_in_threes.line([0])])
-    _ = send("unused", correction)
+    _ = send_lines("ice", [aurora.file_line(), "noise", aurora_in_threes.line([0])])
+    _ = send_lines("unused", correction)
     earlier = view("ice")
-    receipt = simulate(() => send("ice", correction))
+    receipt = simulate(() => send_lines("ice", correction))
     restart()
+    expect shown("ice").status() == 200
     left = view("ice")
     expect left == view("unused") or (left == earlier and receipt.end is not :status(200))
     expect aurora_in_threes.send([[0], [1]]).text_at("upload.status") == "complete"
@@ -201,7 +186,7 @@ test "whatever fails during a takeover, one upload or the other is left whole" {
 
 test "a takeover that couldn't be saved leaves the earlier upload, which can go on" {
   with_server(() => {
-    _ = aurora.send([[9]])
+    expect aurora.send([[9]]).status() == 200
     earlier = view("ice")
     set_disk_fault(:full)
     expect aurora_in_threes.send([[0]]).status() == 507
@@ -219,7 +204,7 @@ test "of declarations that race with useful packets, the first stands and the re
     replies = simulate(only: [], () => {
       tasks.map_index(3, i => {
         if i == 2 {
-          send("ice", [zenith.file_line(), zenith.line([0])])
+          send_lines("ice", [zenith.file_line(), zenith.line([0])])
         } else {
           files[i].send([[0, 1]])
         }
@@ -236,7 +221,7 @@ test "of declarations that race with useful packets, the first stands and the re
 
 test "a takeover that races a removal is saved whole, or asked for again" {
   with_server(() => {
-    _ = send("ice", [aurora.file_line(), "noise"])
+    _ = send_lines("ice", [aurora.file_line(), "noise"])
     (removal, batch) = simulate(
       only: [],
       () => tasks.all(() => client().delete("/uploads/ice"), () => zenith.send([[0]])),

@@ -72,6 +72,28 @@ pub fn post_lines(name: Str, body: [u8], key: Str = "") -> Reply {
   plain.call_with_bytes("POST", "/uploads/{name}/lines", body)
 }
 
+// Sends each of these lines with an ending.
+pub fn send_lines(name: Str, lines: [Str]) -> Reply {
+  post_lines(name, lines.map(line => "{line}\n").join(""))
+}
+
+// Returns all that can be seen of an upload but its name, and when its contradictions came.
+pub fn view(name: Str) -> List<Text> {
+  shown = client().get("/uploads/{name}")
+  var seen: List<Text> = [shown.body.replace("\"{name}\"", "")]
+  if shown.status() == 404 { return seen }
+  for path in ["content", "bytes?from=0&to=1"] {
+    seen.push(client().get("/uploads/{name}/{path}").body)
+  }
+
+  listed = client().get("/uploads/{name}/contradictions")
+  for at in 0..listed.int_at("contradictions.size") {
+    seen.push(listed.json_at("contradictions.{at}.blocks"))
+  }
+
+  seen
+}
+
 pub fn restart() {
   power_loss()
   start([])

@@ -2,7 +2,7 @@
 import runtime
 import tasks
 import server/scenarios { DiskFault, close, set_disk_fault, wait, write_bytes_until }
-import ./helpers { begin_post, client, post_lines, with_server }
+import ./helpers { begin_post, client, post_lines, view, with_server }
 import ./samples { aurora, aurora_body, aurora_in_threes, zenith }
 
 with scenarios
@@ -111,10 +111,6 @@ fn Model.remove_both(edit self) {
   if shown.status() == 404 { return }
   file = "file 6 {shown.int_at("file.block_size")} {shown.text_at("file.sha256")}"
   for _, edit body in @open { body.removed.push(file) }
-}
-
-fn view(name: Str) -> Text {
-  client().get("/uploads/{name}").body.replace("\"{name}\"", "")
 }
 
 // Begins with an open body, and ends by cutting off any that are left.

@@ -80,6 +80,11 @@ pub fn Sample.send(self, mixes: [List<Int>], name: Str = "ice", key: Str = "") -
   @post(mixes.map(blocks => @packet(blocks)), name, key)
 }
 
+// For the tests that need no server: a file whose blocks are single bytes, and a packet of one.
+pub const three_bytes = Declaration { length: 3, block_size: 1, sha256: "0".repeat(64) }
+
+pub fn byte_packet(blocks: [Int], byte: u8) -> Packet { Packet { blocks, data: [byte] } }
+
 test "the samples' lines are those that were worked out with other tools" {
   aurora_sum = "9b89025ce7a6d932b28f6e15132a70d402f723874a425e9b4c7cc3b179fa66ce"
   expect aurora_body.lines()

@@ -2,16 +2,12 @@
 import gzip
 import random
 import tasks
-import server/scenarios { Reply }
-import ./helpers { client, post_lines, restart, with_server }
+import server/scenarios
+import ./helpers { client, post_lines, restart, send_lines, with_server }
 import ./packet { Packet }
 import ./samples { aurora, aurora_body, mixed_aurora_body, zenith }
 
 with scenarios
-
-fn send(name: Str, lines: [Str]) -> Reply {
-  post_lines(name, lines.map(line => "{line}\n").join(""))
-}
 
 test "lines rebuild a file, with either ending, wherever the file line is" {
   file_last = [
@@ -39,7 +35,7 @@ test "damaged lines are only counted, and their total outlasts a restart" {
     expect first.int_at("upload.packets_needed") == 1
     expect client().get("/uploads/hurt").json_at("readable") == `[{"from":2,"to":6}]`
     restart()
-    second = send("hurt", [aurora.line([0])])
+    second = send_lines("hurt", [aurora.line([0])])
     expect second.json_at("outcomes") == `["useful"]`
     expect second.int_at("damaged_lines") == 0 and second.int_at("upload.damaged_lines") == 2
     expect client().get("/uploads/hurt/content").body == "aurora"
@@ -51,25 +47,25 @@ test "a new upload needs a sound file line, and no other file's lines count in i
   hurt_file_line = aurora.file_line().replace("file 6", "file 7")
   with_server(() => {
     for refused in [
-      send("new", []),
-      send("new", [aurora.line([0])]),
-      send("new", [hurt_file_line, aurora.line([0])]),
+      send_lines("new", []),
+      send_lines("new", [aurora.line([0])]),
+      send_lines("new", [hurt_file_line, aurora.line([0])]),
     ] {
       expect refused.status() == 400 and refused.text_at("error") == "no_declaration"
       expect client().get("/uploads/new").status() == 404
     }
 
-    declared = send("new", [hurt_file_line, aurora.line([0]), aurora.file_line()])
+    declared = send_lines("new", [hurt_file_line, aurora.line([0]), aurora.file_line()])
     expect declared.json_at("outcomes") == `["useful"]` and declared.int_at("damaged_lines") == 1
 
     wrong = aurora.line_of(Packet { blocks: [0], data: "`u".bytes })
     outside = aurora.line_of(Packet { blocks: [3], data: "ro".bytes })
-    mixed = send("new", [zenith.line([0]), wrong, outside])
+    mixed = send_lines("new", [zenith.line([0]), wrong, outside])
     expect mixed.json_at("outcomes") == `["contradictory","malformed"]`
     expect mixed.int_at("damaged_lines") == 1 and mixed.int_at("first_malformed.packet") == 1
     expect mixed.text_at("first_malformed.reason").contains("blocks")
 
-    clash = send("new", [aurora.line([1]), zenith.file_line()])
+    clash = send_lines("new", [aurora.line([1]), zenith.file_line()])
     expect clash.status() == 409 and clash.text_at("error") == "different_file"
     badly_declared = concat(["{aurora.line([1])}\nnoise\n", aurora.sound_line("file 6")])
     expect post_lines("new", badly_declared).status() == 400
@@ -91,7 +87,7 @@ test "only sound packet lines count toward a batch's 4,096" {
 
 test "a JSON batch's receipt has damaged lines only in its summary" {
   with_server(() => {
-    _ = send("ice", [aurora.file_line(), "noise"])
+    _ = send_lines("ice", [aurora.file_line(), "noise"])
     receipt = aurora.send([[0]])
     expect receipt.int_at("upload.damaged_lines") == 1 and receipt.body.count("damaged_lines") == 1
   })
@@ -131,7 +127,11 @@ test "lines and JSON that arrive together all count" {
   with_server(() => {
     _ = simulate(only: [], () => {
       tasks.all(
-        () => tasks.map_index(2, i => send("ice", [aurora.file_line(), "noise", aurora.line([i])])),
+        () => tasks.map_index(2, i => send_lines("ice", [
+          aurora.file_line(),
+          "noise",
+          aurora.line([i]),
+        ])),
         () => aurora.send([[1], [2]]),
       )
     })
@@ -144,10 +144,13 @@ test "lines and JSON that arrive together all count" {
 
 test "lines with no file line don't bring back an upload whose removal they race" {
   with_server(() => {
-    _ = send("ice", [aurora.file_line(), aurora.line([0])])
+    _ = send_lines("ice", [aurora.file_line(), aurora.line([0])])
     (removal, _) = simulate(
       only: [],
-      () => tasks.all(() => client().delete("/uploads/ice"), () => send("ice", [aurora.line([1])])),
+      () => tasks.all(
+        () => client().delete("/uploads/ice"),
+        () => send_lines("ice", [aurora.line([1])]),
+      ),
     )
     expect removal.status() == 204 and client().get("/uploads/ice").status() == 404
   })
@@ -155,7 +158,7 @@ test "lines with no file line don't bring back an upload whose removal they race
 
 test "whatever fails, lines are saved with their count or not at all, and a receipt is true" {
   with_server(() => {
-    receipt = simulate(() => send("ice", [aurora.file_line(), aurora.line([0]), "noise"]))
+    receipt = simulate(() => send_lines("ice", [aurora.file_line(), aurora.line([0]), "noise"]))
     restart()
     shown = client().get("/uploads/ice")
     if receipt.end is :status(200) or shown.status() != 404 {
@@ -167,7 +170,7 @@ test "whatever fails, lines are saved with their count or not at all, and a rece
 
 test "gzipped lines are refused, and aren't counted as damage" {
   with_server(() => {
-    _ = send("zipped", [aurora.file_line()])
+    _ = send_lines("zipped", [aurora.file_line()])
     body = gzip.compress(aurora_body)
     reply = client()
       .with_header("content-encoding", "gzip")

@@ -1,39 +1,39 @@
-fn packet(blocks: [Int], byte: u8) -> Packet { Packet { blocks, data: [byte] } }
+import ./samples { byte_packet }
 
 test "a solved block is substituted into the packets that were waiting for it" {
   var solver = Solver.new(3, 1)
-  expect solver.add(packet([1, 2], 2 ^ 4)) == :useful
-  expect solver.add(packet([0, 1], 1 ^ 2)) == :useful
+  expect solver.add(byte_packet([1, 2], 2 ^ 4)) == :useful
+  expect solver.add(byte_packet([0, 1], 1 ^ 2)) == :useful
   expect not solver.is_solved(0) and not solver.is_solved(1) and not solver.is_solved(2)
-  expect solver.add(packet([0], 1)) == :useful
+  expect solver.add(byte_packet([0], 1)) == :useful
   expect solver.solution(1) == [2] and solver.solution(2) == [4]
 }
 
 test "a block is solved although no packet holds it alone" {
   var solver = Solver.new(3, 1)
-  expect solver.add(packet([0, 1, 2], 1 ^ 2 ^ 4)) == :useful
-  expect solver.add(packet([0, 1], 1 ^ 2)) == :useful
+  expect solver.add(byte_packet([0, 1, 2], 1 ^ 2 ^ 4)) == :useful
+  expect solver.add(byte_packet([0, 1], 1 ^ 2)) == :useful
   expect solver.solution(2) == [4] and not solver.is_solved(0)
-  expect solver.add(packet([2, 1], 2 ^ 4)) == :useful
+  expect solver.add(byte_packet([2, 1], 2 ^ 4)) == :useful
   expect solver.solution(0) == [1] and solver.solution(1) == [2]
 }
 
 test "a mix of earlier packets is redundant if it agrees, and contradictory if not" {
   var solver = Solver.new(3, 1)
-  _ = solver.add(packet([0, 1], 3))
-  _ = solver.add(packet([1, 2], 6))
-  expect solver.add(packet([0, 2], 4)) == :contradictory
-  expect solver.add(packet([0, 2], 5)) == :redundant
+  _ = solver.add(byte_packet([0, 1], 3))
+  _ = solver.add(byte_packet([1, 2], 6))
+  expect solver.add(byte_packet([0, 2], 4)) == :contradictory
+  expect solver.add(byte_packet([0, 2], 5)) == :redundant
   expect solver.rank == 2
 }
 
 test "a packet that doesn't fit the file is malformed" {
   var solver = Solver.new(3, 1)
   bad = each(
-    packet([], 0),
-    packet([3], 0),
-    packet([-1], 0),
-    packet([1, 0, 1], 0),
+    byte_packet([], 0),
+    byte_packet([3], 0),
+    byte_packet([-1], 0),
+    byte_packet([1, 0, 1], 0),
     Packet { blocks: [0], data: [] },
     Packet { blocks: [0], data: [0, 0] },
   )
@@ -67,7 +67,7 @@ test "the solver agrees with a list of all possible files" (packets: List<(Choic
       if ((choice >> at) & 1) == 1 { blocks.push(block) }
     }
 
-    outcome = solver.add(packet(blocks, byte))
+    outcome = solver.add(byte_packet(blocks, byte))
     left = possible.filter(file => model_mix(file, choice) == byte)
     if left.is_empty() {
       expect outcome == :contradictory

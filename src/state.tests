@@ -1,9 +1,11 @@
 // Each test breaks a rule on purpose, so that it's noticed if the rule is weakened or removed.
-const file = Declaration { length: 3, block_size: 1, sha256: "0".repeat(64) }
+import ./samples { three_bytes }
 
 fn id_of(byte: u8) -> Uuid { uuid.v4([byte; 16]) }
 
-fn upload(useful: Size, status: Status) -> Upload { Upload { id: id_of(1), file, useful, status } }
+fn upload(useful: Size, status: Status) -> Upload {
+  Upload { id: id_of(1), file: three_bytes, useful, status }
+}
 
 fn is_allowed(before: State, after: State) -> Bool {
   var tx = saved_state.fake_tx("", Moment.epoch())
@@ -24,17 +26,17 @@ test "an upload keeps its declaration, progress and verdict" {
   expect may_become(begun, upload(2, :receiving))
   expect not may_become(begun, upload(0, :receiving))
   expect not may_become(begun, Upload { ..begun, id: id_of(2) })
-  expect not may_become(begun, Upload { ..begun, file: Declaration { ..file, length: 4 } })
+  expect not may_become(begun, Upload { ..begun, file: Declaration { ..three_bytes, length: 4 } })
   expect not may_become(upload(3, :wrong_checksum), upload(3, :complete))
 }
 
 test "only an upload with no useful packet and no verdict gives way, and only to a new one" {
-  other = Upload { id: id_of(2), file: Declaration { ..file, length: 4 }, useful: 1 }
+  other = Upload { id: id_of(2), file: Declaration { ..three_bytes, length: 4 }, useful: 1 }
   expect may_become(upload(0, :receiving), other)
   expect not may_become(upload(1, :receiving), other)
   expect not may_become(upload(0, :receiving), Upload { ..other, id: id_of(1) })
-  expect not may_become(upload(0, :receiving), Upload { ..other, file })
-  empty = Upload { id: id_of(1), file: Declaration { ..file, length: 0 }, status: :complete }
+  expect not may_become(upload(0, :receiving), Upload { ..other, file: three_bytes })
+  empty = Upload { id: id_of(1), file: Declaration { ..three_bytes, length: 0 }, status: :complete }
   expect not may_become(empty, other)
 }
 

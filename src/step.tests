@@ -1,15 +1,11 @@
 import uuid
-import ./declaration { Declaration }
+import ./samples { byte_packet, three_bytes }
 
-const file = Declaration { length: 3, block_size: 1, sha256: "0".repeat(64) }
-
-fn new_upload() -> Upload { Upload { id: uuid.v4([1; 16]), file } }
-
-fn packet(blocks: [Int], byte: u8) -> Packet { Packet { blocks, data: [byte] } }
+fn new_upload() -> Upload { Upload { id: uuid.v4([1; 16]), file: three_bytes } }
 
 test "another upload's solver is noticed, even if it has as many packets" {
-  mine = advance(new_upload(), Solver.new(3, 1), [packet([0], 1)])
-  other = advance(new_upload(), Solver.new(3, 1), [packet([1], 1)])
+  mine = advance(new_upload(), Solver.new(3, 1), [byte_packet([0], 1)])
+  other = advance(new_upload(), Solver.new(3, 1), [byte_packet([1], 1)])
   expect is_solver_of(mine.upload, mine.solver.value)
   expect not is_solver_of(mine.upload, other.solver.value)
   expect not is_solver_of(new_upload(), mine.solver.value)
@@ -18,7 +14,7 @@ test "another upload's solver is noticed, even if it has as many packets" {
 
 test "the list of contradictions stops at a thousand, even partway through a later batch" {
   upload = Upload { ..new_upload(), contradictory: 998 }
-  step = advance(upload, Solver.new(3, 1), List.filled_by(4, at => packet([0], u8(at))))
+  step = advance(upload, Solver.new(3, 1), List.filled_by(4, at => byte_packet([0], u8(at))))
   expect step.upload.contradictory == 1001
-  expect step.contradictions == [(998, packet([0], 1)), (999, packet([0], 2))]
+  expect step.contradictions == [(998, byte_packet([0], 1)), (999, byte_packet([0], 2))]
 }

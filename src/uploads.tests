@@ -1,17 +1,11 @@
 import uuid
-import ./packet { Packet }
+import ./samples { byte_packet, three_bytes }
 import ./step { advance }
 
-const file = Declaration { length: 3, block_size: 1, sha256: "0".repeat(64) }
-
 fn add(edit state: State, name: Str, id_byte: u8) -> Upload {
-  packets = [
-    Packet { blocks: [0], data: [1] },
-    Packet { blocks: [0], data: [2] },
-    Packet { blocks: [1, 2], data: [3] },
-  ]
-
-  step = advance(Upload { id: uuid.v4([id_byte; 16]), file }, Solver.new(3, 1), packets)
+  packets = [byte_packet([0], 1), byte_packet([0], 2), byte_packet([1, 2], 3)]
+  step =
+    advance(Upload { id: uuid.v4([id_byte; 16]), file: three_bytes }, Solver.new(3, 1), packets)
   save(edit state, name, step, Moment.epoch())
   step.upload
 }
@@ -31,12 +25,12 @@ test "an upload that makes way leaves the tables as if its name had never been u
   var unused = State {}
   _ = add(edit unused, "snow", 2)
   var state = copy unused
-  mistyped = Upload { id: uuid.v4([1; 16]), file: Declaration { ..file, block_size: 3 } }
-  malformed = advance(mistyped, Solver.new(1, 3), [Packet { blocks: [0], data: [1] }], 5)
+  mistyped = Upload { id: uuid.v4([1; 16]), file: Declaration { ..three_bytes, block_size: 3 } }
+  malformed = advance(mistyped, Solver.new(1, 3), [byte_packet([0], 1)], 5)
   save(edit state, "ice", malformed, Moment.epoch())
   make_way(edit state, "ice", malformed.upload)
   expect state.uploads.has("ice")
-  make_way(edit state, "ice", Upload { id: uuid.v4([3; 16]), file })
+  make_way(edit state, "ice", Upload { id: uuid.v4([3; 16]), file: three_bytes })
   expect state.uploads.all().to_list() == unused.uploads.all().to_list()
   expect state.blocks.all().keys() == unused.blocks.all().keys()
   expect state.waiting.all().keys() == unused.waiting.all().keys()
@@ -45,13 +39,13 @@ test "an upload that makes way leaves the tables as if its name had never been u
 
 // Each packet holds one block, and they're numbered from `first`.
 fn step_with(upload: Upload, solver: Solver, first: Int, bytes: [u8]) -> Step {
-  packets = List.filled_by(bytes.size, at => Packet { blocks: [first + at], data: [bytes[at]] })
+  packets = List.filled_by(bytes.size, at => byte_packet([first + at], bytes[at]))
   advance(upload, solver, packets)
 }
 
 test "a step can't be saved over later progress, or start an upload under an id that's in use" {
   var state = State {}
-  first = step_with(Upload { id: uuid.v4([1; 16]), file }, Solver.new(3, 1), 0, [])
+  first = step_with(Upload { id: uuid.v4([1; 16]), file: three_bytes }, Solver.new(3, 1), 0, [])
   second = step_with(first.upload, first.solver.value, 0, [1])
   expect is_start_of(state, "ice", first)
   save(edit state, "ice", first, Moment.epoch())
@@ -63,7 +57,7 @@ test "a step can't be saved over later progress, or start an upload under an id 
 
 test "a verdict can't be saved if it was reached on other bytes than the stored ones" {
   var state = State {}
-  upload = Upload { id: uuid.v4([1; 16]), file }
+  upload = Upload { id: uuid.v4([1; 16]), file: three_bytes }
   stored = step_with(upload, Solver.new(3, 1), 0, [1, 2])
   stale = step_with(upload, Solver.new(3, 1), 0, [1, 9])
   save(edit state, "ice", stored, Moment.epoch())
