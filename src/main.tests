@@ -265,6 +265,9 @@ test "a request's body outlasts any silence of up to 15 minutes, wherever it fal
   gap = each(30s, 5m, 15m - 5s)
   with_server(() => {
     expect call_with_gap(method, path, body, sent_first, gap).0 == "HTTP/1.1 {expected}"
+    if method == "POST" {
+      expect client().get("/uploads/ice/bytes?from=0&to=2").bytes() == declared.bytes[..2]
+    }
   })
 }
 

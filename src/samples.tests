@@ -21,6 +21,9 @@ pub const empty_file = Sample { ..aurora, bytes: [] }
 // Its blocks are "aur", "ora", " at", " 03" and "h", with two zeros.
 pub const sighting = Sample { bytes: "aurora at 03h".bytes, block_size: 3 }
 
+// These mixes rebuild `sighting`. None has a single block, so substitution alone couldn't begin.
+pub const tangle: List<List<Int>> = [[0, 1], [1, 2], [2, 3], [3, 4], [0, 2, 4]]
+
 // Each of these bodies of lines rebuilds `aurora`. No packet of the second holds a block alone.
 pub const aurora_body = aurora.body([[0], [1], [2]])
 pub const mixed_aurora_body = aurora.body([[0, 1, 2], [1, 2], [0, 1]])
