@@ -22,7 +22,7 @@ fn expect_two_packets(name: Str) {
   expect shown.json_at("readable") == `[{"from":0,"to":2}]`
 }
 
-test "what came before a connection closed is saved" {
+test "the lines that came before a connection closed are saved" {
   with_server(() => {
     begin_aurora("cut", "cut")
     close("cut")
@@ -106,7 +106,7 @@ test "lines whose sender has gone still wait for their turn" {
   })
 }
 
-test "what came before a shutdown is saved" {
+test "the lines that came before a shutdown are saved" {
   with_server(() => {
     begin_aurora("ice", "ice")
     wait(1s)
@@ -117,7 +117,7 @@ test "what came before a shutdown is saved" {
   })
 }
 
-test "a body in chunks counts too, as far as its framing holds" {
+test "a body of lines in chunks counts as far as its framing holds" {
   with_server(() => {
     expect post_chunked("/uploads/ice/lines", mixed_aurora_body).contains(`"status":"complete"`)
     expect post_chunked("/uploads/cut/lines", first_part, "zz\r\n").starts_with("HTTP/1.1 408")
@@ -136,7 +136,7 @@ test "a body of over 8 MiB changes nothing, whether or not it states its size" {
   })
 }
 
-test "a JSON batch that's cut off is still lost whole" {
+test "a JSON batch that's cut off is lost whole" {
   with_server(() => {
     body = json.encode(Batch { file: aurora.declaration(), packets: [aurora.packet([0])] })
     begin_post("link", "/uploads/ice/packets", body.size + 1, body)
@@ -259,7 +259,7 @@ test "whatever open bodies are doing at a shutdown, they're saved and their send
   with_server(() => expect_told_at_shutdown(senders))
 }
 
-test "so is a body that's waiting for room at a shutdown" {
+test "a body that's waiting for room at a shutdown is saved, and its sender is told" {
   set_time_limit(120s)
   with_server(() => {
     fill_room()

@@ -76,7 +76,7 @@ test "whatever hinders the server, cut-off lines count as they would on a quiet 
   })
 }
 
-test "they count just once, whichever step is held up or canceled" {
+test "cut-off lines count just once, whichever step is held up or canceled" {
   with_server(() => {
     begin_bodies(2)
     simulate(only: [:slow, :cancel], () => {
@@ -89,7 +89,7 @@ test "they count just once, whichever step is held up or canceled" {
   })
 }
 
-test "they count if another file's upload is removed just as they're judged" {
+test "cut-off lines count if another file's upload is removed just as they're judged" {
   with_server(() => {
     _ = post_lines("ice", zenith.file_line())
     begin_bodies(1)
@@ -105,7 +105,7 @@ test "they count if another file's upload is removed just as they're judged" {
   })
 }
 
-test "a shutdown waits for them while memory is short" {
+test "a shutdown waits for cut-off lines while memory is short" {
   with_server(() => {
     begin_bodies(2)
     _ = tasks.all(() => Hindrance.short_of_memory(:brief).endure(() => {}), () => send_sigterm())
@@ -114,7 +114,7 @@ test "a shutdown waits for them while memory is short" {
   })
 }
 
-test "a disk that's full, or goes on failing, loses them, and their sender is told" {
+test "a disk that's full, or goes on failing, loses cut-off lines, and their sender is told" {
   (fault, time, status) = each((DiskFault.full, 1s, 507), (DiskFault.error, 20m, 500))
   with_server(() => {
     _ = aurora.send([])
@@ -126,7 +126,7 @@ test "a disk that's full, or goes on failing, loses them, and their sender is to
   })
 }
 
-test "after a sync that fails they count once, whether or not it had saved them" {
+test "after a sync that fails, cut-off lines count once, whether or not it had saved them" {
   with_server(() => {
     _ = aurora.send([])
     begin_bodies(2)

@@ -65,7 +65,7 @@ test "a JSON batch that's refused takes nothing over" {
   })
 }
 
-test "lines correct a declaration too, and the count of damaged ones starts again" {
+test "lines can correct a declaration, and the count of damaged ones starts again" {
   with_server(() => {
     expect send_lines("noisy", [aurora.file_line(), "noise"]).int_at("upload.damaged_lines") == 1
     corrected = send_lines("noisy", [

@@ -13,7 +13,7 @@ const aurora_file = aurora.declaration()
 
 type Packets = List<(List<u16>, List<u8>)> where it.size <= 45
 
-test "what's written is read back, with either line ending" (drawn: Packets, is_dos: Bool) {
+test "written lines are read back, with either ending" (drawn: Packets, is_dos: Bool) {
   packets = drawn.map(((more, data)) => Packet { blocks: [0] + more.map(n => Int(n)), data })
   text = write(Batch { file: aurora_file, packets })
   batch = read_body(if is_dos { text.replace("\n", "\r\n") } else { text })
@@ -50,7 +50,7 @@ test "a check is just eight lower-case digits at the end of its line" {
 
 type Place = Int where 0 <= it <= 4
 
-test "whatever a damaged line holds, it changes only their count" (noise: List<(Place, List<u8>)>) {
+test "whatever damaged lines hold, they change only their count" (noise: List<(Place, List<u8>)>) {
   lines = [aurora.line([0]), aurora.file_line(), aurora.line([1]), aurora.line([2])]
   sound = lines.map(line => copy line.bytes)
   var mixed = copy sound
@@ -94,7 +94,7 @@ test "of the reasons to refuse a body, the first that applies decides" {
   expect read_body(aurora.body([[0]]).repeat(4096)).packets.size == 4096
 }
 
-test "a body that may replace the declaration is refused for the other reasons, in their order" {
+test "a body that may replace the declaration is refused for its first flaw, as any body is" {
   crowd = "{zenith.line([0])}\n".repeat(4097)
   clash = "{zenith.file_line()}\n{aurora.file_line()}\n"
   bad = concat([crowd, clash, aurora.sound_line("file 6")])

@@ -243,7 +243,7 @@ test "the server agrees with a list of all possible files" (actions: Actions) {
   play(actions)
 }
 
-test "each verdict agrees with that list, when a restart comes between any two packets" {
+test "each verdict agrees with a list of all possible files, with a restart after every packet" {
   set_time_limit(120s)
   damage = each(Damage.all)
   packets: List<(Choice, Damage)> = [
@@ -271,7 +271,7 @@ test "a request's body outlasts any silence of up to 15 minutes, wherever it fal
   })
 }
 
-test "a large response outlasts such a silence too" {
+test "a large response outlasts a silence of up to 15 minutes" {
   with_server(() => {
     _ = client().call_with_bytes("PUT", "/outgoing/ice?block_size=65536", "aurora")
     (_, body) = call_with_gap("GET", "/outgoing/ice/packets?count=64", "", 0, 15m - 5s)
@@ -279,7 +279,7 @@ test "a large response outlasts such a silence too" {
   })
 }
 
-test "a sender that stays silent for longer is cut off" {
+test "a sender that stays silent for over 15 minutes is cut off" {
   with_server(() => {
     _ = call_with_gap("PUT", "/outgoing/ice", "aurora", 3, 16m)
     expect client().get("/outgoing").int_at("outgoing.size") == 0

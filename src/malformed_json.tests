@@ -171,7 +171,7 @@ test "whatever is wrong with some packets, the receipt explains the first" (
   })
 }
 
-test "each kind of flaw is explained" {
+test "a receipt explains each kind of flaw in a JSON packet" {
   var flaws: List<Flaw> = [:no_data, :no_blocks, :other_field, :data_too_long]
   flaws.extend([:blocks_empty, :block_past_end, :block_twice, :data_with_junk("")])
   flaws.extend([:data_twice, :blocks_twice, :block_nested(2000)])

@@ -104,7 +104,7 @@ test "an empty file's lines are just its file line" {
   })
 }
 
-test "lines are refused just as packets are" {
+test "a request for outgoing lines is refused just as one for packets is" {
   with_server(() => {
     _ = put("aurora")
     for (name, count, status) in [("plan", 0, 400), ("plan", 4097, 400), ("other", 1, 404)] {

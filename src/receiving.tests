@@ -133,7 +133,7 @@ test "whatever fails, a packet that was answered for is kept" {
   })
 }
 
-test "so it is when a batch's change outlives its request" {
+test "a packet that was answered for is kept when a batch's change outlives its request" {
   with_server(() => {
     _ = sighting.send(tangle[..2])
     expect_kept(

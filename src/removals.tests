@@ -32,7 +32,7 @@ test "a stalled body doesn't bring a removed upload back" {
   })
 }
 
-test "it still counts if it declares another file, or went on after the removal" {
+test "a stalled body counts after a removal if it declares another file, or went on afterward" {
   with_server(() => {
     for name in ["next", "again"] { _ = post_lines(name, aurora_body) }
     begin_body("next", "next", zenith.body([[0]]))
@@ -148,7 +148,7 @@ test "a cut-off body counts as a whole one would, unless it would undo a later r
   play(first, actions)
 }
 
-test "so it does after any two removals, whatever has the name now" {
+test "a cut-off body undoes neither of two removals, and otherwise counts, whatever has the name" {
   set_time_limit(120s)
   (earlier, later) = (each(Sent.aurora, :zenith), each(Sent.all))
   now = each(Sent.nameless, :aurora, :recut)

@@ -202,7 +202,7 @@ test "whatever fails, a repeat that's answered with success is stored" {
   })
 }
 
-test "a key that's empty, doubled or not text makes no difference either" {
+test "an idempotency key that's empty, doubled or not text makes no difference" {
   headers = each(
     concat(["idempotency-key:\r\n"]),
     concat(["idempotency-key: a\r\nidempotency-key: b\r\n"]),

@@ -7,7 +7,7 @@ test "a solver is found only if it has just the packets that were saved" {
   expect cache.find(uuid.v4([2; 16]), 0) is none
 }
 
-test "a solver that has to make room is found until it has left" {
+test "a solver that's evicted is found until it has left" {
   var cache = SolverCache.new()
   (first, second) = (uuid.v4([1; 16]), uuid.v4([2; 16]))
   for id in [first, first, second] {

@@ -43,7 +43,7 @@ test "a batch repeats its upload's earlier work only after a restart" {
   })
 }
 
-test "nor does it after another upload's batch, or one that was no progress or was refused" {
+test "a batch repeats no work after another upload's, or one that was no progress or was refused" {
   with_server(() => {
     _ = sighting.send([[0, 1]], key: "k")
     _ = aurora.send([[0, 1]], "sky.txt")
