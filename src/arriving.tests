@@ -2,7 +2,8 @@
 import json
 import server/scenarios { close, send_sigterm, set_disk_fault, start, wait, write_bytes_until }
 import ./helpers {
-  begin_post, call_with_gap, client, post_chunked, post_lines, restart, view, with_server,
+  begin_post, call_with_gap, client, expect_told_of_cut, post_chunked, post_lines, restart, view,
+  with_server,
 }
 import ./packet { Batch }
 import ./samples { aurora, aurora_body, cut_short, mixed_aurora_body, zenith }
@@ -136,6 +137,20 @@ test "a body of over 8 MiB changes nothing, whether or not it states its size" {
   })
 }
 
+test "a cut-off body keeps 4,096 packets, but none of 4,097, and gets the same answer" {
+  with_server(() => {
+    for (name, count) in [("most", 4096), ("over", 4097)] {
+      begin_post(name, "/uploads/{name}/lines", 100_000, aurora.body(List.filled(count, [0])))
+      wait(15m)
+      expect_told_of_cut(name, 5s)
+    }
+
+    shown = client().get("/uploads/most")
+    expect shown.int_at("packets.useful") == 1 and shown.int_at("packets.redundant") == 4095
+    expect client().get("/uploads/over").status() == 404
+  })
+}
+
 test "a JSON batch that's cut off is lost whole" {
   with_server(() => {
     body = json.encode(Batch { file: aurora.declaration(), packets: [aurora.packet([0])] })
@@ -191,11 +206,6 @@ test "a body that gets no room is cut off after 2 minutes, and what was read of 
     expect client().get("/uploads/ice/content").status() == status
     expect client().get("/uploads").int_at("uploads.size") == if status == 200 { 1 } else { 0 }
   })
-}
-
-fn expect_told_of_cut(connection: Str, time: Duration) {
-  response = write_bytes_until(connection, "", time, it => it.body.contains("cut_off")).body
-  expect response.starts_with("HTTP/1.1 408") and response.contains("cut_off")
 }
 
 test "a shutdown tells the sender of an open body that it was cut off" {

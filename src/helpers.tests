@@ -5,9 +5,10 @@ import server/scenarios {
 import ./main
 
 const token = "a-token-for-the-tests"
+pub const lab_token = "another-token-for-the-tests"
 
 pub fn with_server(scenario: fn()) {
-  scenarios.run(main.main, settings: ["TOKENS=base:{token}"], scenario)
+  scenarios.run(main.main, settings: ["TOKENS=base:{token},lab:{lab_token}"], scenario)
 }
 
 // It sends `key` as its idempotency key, unless that's empty.
@@ -56,6 +57,12 @@ pub fn call_with_gap(
 pub fn begin_post(connection: Str, path: Str, body_size: Size, first_part: [u8]) {
   request = concat([request_head("POST", path, body_size), first_part])
   _ = write_bytes_until(connection, request, 0s, _ => true)
+}
+
+// Waits this long at most for the answer to a body that was begun on this connection.
+pub fn expect_told_of_cut(connection: Str, time: Duration) {
+  response = write_bytes_until(connection, "", time, it => it.body.contains("cut_off")).body
+  expect response.starts_with("HTTP/1.1 408") and response.contains("cut_off")
 }
 
 // Sends a body in one chunk, which `ending` follows, and returns the response.

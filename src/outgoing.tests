@@ -52,6 +52,33 @@ test "an outgoing file is replaced only by removing it first" {
   })
 }
 
+test "an outgoing file isn't replaced by the same bytes in other blocks" {
+  with_server(() => {
+    expect put(aurora.bytes, "?block_size=2").status() == 201
+    recut = put(aurora.bytes, "?block_size=3")
+    expect recut.status() == 409 and recut.text_at("error") == "different_file"
+    expect client().get("/outgoing/plan/lines?count=1").body.starts_with(aurora.body([]))
+  })
+}
+
+test "outgoing files are listed by name, in pages of 1 to 200" {
+  with_server(() => {
+    for name in ["b", "c", "a"] {
+      _ = client().call_with_bytes("PUT", "/outgoing/{name}?block_size=2", aurora.bytes)
+    }
+
+    first = client().get("/outgoing?limit=2")
+    expect first.int_at("outgoing.size") == 2
+    expect first.text_at("outgoing.0.name") == "a" and first.text_at("outgoing.1.name") == "b"
+    second = client().get("/outgoing?limit=2&cursor={first.text_at("next")}")
+    expect second.int_at("outgoing.size") == 1 and second.text_at("outgoing.0.name") == "c"
+    expect second.json_at("next") == "null"
+    for (limit, status) in [(200, 200), (0, 400), (201, 400)] {
+      expect client().get("/outgoing?limit={limit}").status() == status
+    }
+  })
+}
+
 test "whatever fails, a file is either on offer whole, or not at all" {
   with_server(() => {
     reply = simulate(() => put(sighting.bytes))

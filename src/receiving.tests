@@ -1,7 +1,7 @@
 import tasks
 import server/scenarios { Reply, kill, set_disk_fault, start, wait }
-import ./helpers { client, restart, with_server }
-import ./samples { sighting, tangle }
+import ./helpers { client, post_lines, restart, with_server }
+import ./samples { aurora, sighting, tangle }
 
 with scenarios
 
@@ -33,6 +33,14 @@ test "a declaration outside the limits is refused" {
     expect declare((64 << 20) + 1, 65_536).status() == 400
     expect declare(10, 4, "abc").status() == 400
     expect declare(64 << 20, 4096).status() == 200
+  })
+}
+
+test "a name has up to 200 letters, digits, dots, hyphens and underscores" {
+  body = aurora.body([[0]])
+  with_server(() => {
+    for name in ["n".repeat(200), "A-z_0.9"] { expect post_lines(name, body).status() == 200 }
+    for name in ["n".repeat(201), "a%20b", "a+b"] { expect post_lines(name, body).status() == 404 }
   })
 }
 

@@ -2,7 +2,7 @@
 import runtime
 import tasks
 import server/scenarios { DiskFault, close, set_disk_fault, wait, write_bytes_until }
-import ./helpers { begin_post, client, post_lines, view, with_server }
+import ./helpers { begin_post, client, expect_told_of_cut, post_lines, view, with_server }
 import ./samples { aurora, aurora_body, aurora_in_threes, zenith }
 
 with scenarios
@@ -47,6 +47,35 @@ test "a stalled body counts after a removal if it declares another file, or went
       expect shown.text_at("file.sha256") == file.declaration().sha256
       expect shown.int_at("packets.useful") == useful
     }
+  })
+}
+
+test "a stalled body counts after a removal if it declares the same bytes in other blocks" {
+  with_server(() => {
+    _ = post_lines("recut", aurora.body([[0]]))
+    begin_body("link", "recut", aurora_in_threes.body([[0]]))
+    wait(1s)
+    expect remove("recut") == 204
+    close("link")
+    wait(1s)
+    shown = client().get("/uploads/recut")
+    expect shown.int_at("file.block_size") == 3
+    expect shown.int_at("packets.useful") == 1 and shown.int_at("damaged_lines") == 0
+    expect shown.json_at("readable") == `[{"from":0,"to":3}]`
+  })
+}
+
+test "a stalled body with no file line counts for nothing in an upload that follows a removal" {
+  with_server(() => {
+    _ = post_lines("bare", aurora.body([]))
+    begin_body("link", "bare", "{aurora.line([0])}\n{aurora.line([1])[..5]}")
+    wait(1s)
+    expect remove("bare") == 204
+    _ = post_lines("bare", aurora.body([]))
+    wait(15m)
+    expect_told_of_cut("link", 5s)
+    shown = client().get("/uploads/bare")
+    expect shown.int_at("packets.useful") == 0 and shown.int_at("damaged_lines") == 0
   })
 }
 

@@ -18,7 +18,7 @@ with Service() as service:
                 if ending == "half-closed":
                     link.shutdown(socket.SHUT_WR)
                     reply = link.recv(100)
-                    assert sent == body or not reply.startswith(b"HTTP/1.1 200"), reply
+                    assert sent == body or reply.startswith(b"HTTP/1.1 408"), reply
 
             upload = service.wait_for_upload(name, lambda _: True)
             assert upload["packets"]["useful"] == sent.count(b"\n") - 1, upload
