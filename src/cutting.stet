@@ -2,7 +2,7 @@
 import codec
 import sha256
 import ./declaration { BlockSize, Declaration }
-import ./packet { File }
+import ./file_spec { File }
 import ./progress { is_verdict_on }
 
 pub type CutFile { pub readonly file: Declaration, pub readonly blocks: List<List<u8>> }

@@ -35,8 +35,8 @@ pub fn write(batch: Batch) -> Text {
   text
 }
 
-// `packets` has the sound packet lines, in order.
-pub data LineBatch { file: Declaration, packets: List<List<u8>>, damaged_lines: Size }
+// `packet_lines` has the sound ones, in order. They aren't read until `read_packets`.
+pub data LineBatch { file: Declaration, packet_lines: List<List<u8>>, damaged_lines: Size }
 
 pub LineBatch is Incoming {
   fn declaration(self) -> Declaration { @file }
@@ -44,11 +44,11 @@ pub LineBatch is Incoming {
   fn damaged_line_count(self) -> Size? { @damaged_lines }
 
   fn read_packets(self) -> List<Packet> {
-    @packets.map(line => read_packet_line(line) catch _ { unreadable })
+    @packet_lines.map(line => read_packet_line(line) catch _ { unreadable })
   }
 
   fn why_malformed(self, at: Size) -> Text? {
-    packet = read_packet_line(@packets[at]) catch flaw { return flaw.reason }
+    packet = read_packet_line(@packet_lines[at]) catch flaw { return flaw.reason }
     packet.why_misfit(@file)
   }
 }
@@ -77,12 +77,12 @@ pub fn read(lines: [[u8]], stored: Declaration?, may_replace: Bool = false) -> L
   } else if first_declaration(lines, stored, may_replace) is some(file) {
     if any line in lines { is_sound_file_line(line) and read_file_line(line) != file } {
       fails Refusal.different_file
-    } else if sound_packets(lines, file).size > 4096 {
+    } else if sound_packet_lines(lines, file).size > 4096 {
       fails Refusal.too_many_packets
     } else {
       succeeds
         and result.file == file
-        and result.packets == sound_packets(lines, file)
+        and result.packet_lines == sound_packet_lines(lines, file)
         and result.damaged_lines == lines.count(line => is_damaged(line, file))
     }
   } else {
@@ -96,13 +96,13 @@ pub fn read(lines: [[u8]], stored: Declaration?, may_replace: Bool = false) -> L
   if declared.any(other => other != file) { fail Refusal.different_file }
   if stored is some(earlier) and earlier != file and not may_replace { fail Refusal.different_file }
 
-  packets = lines.filter(line => is_sound_packet_line(line, file.sha256))
-  if packets.size > max_batch_packets { fail Refusal.too_many_packets }
+  packet_lines = lines.filter(line => is_sound_packet_line(line, file.sha256))
+  if packet_lines.size > max_batch_packets { fail Refusal.too_many_packets }
   proof three_kinds(lines, file)
   LineBatch {
     file,
-    packets: packets.map(line => copy line),
-    damaged_lines: lines.size - file_lines.size - packets.size,
+    packet_lines: packet_lines.map(line => copy line),
+    damaged_lines: lines.size - file_lines.size - packet_lines.size,
   }
 }
 
@@ -117,7 +117,7 @@ spec fn first_declaration(lines: [[u8]], stored: Declaration?, may_replace: Bool
   read_file_line(file_line)
 }
 
-spec fn sound_packets(lines: [[u8]], file: Declaration) -> [[u8]] {
+spec fn sound_packet_lines(lines: [[u8]], file: Declaration) -> [[u8]] {
   lines.filter(line => is_sound_packet_line(line, file.sha256))
 }
 
@@ -127,7 +127,9 @@ spec fn is_damaged(line: [u8], file: Declaration) -> Bool {
 
 proof fn three_kinds(lines: [[u8]], file: Declaration) {
   claim lines.count(line => is_damaged(line, file))
-    == lines.size - lines.count(line => is_sound_file_line(line)) - sound_packets(lines, file).size
+    == lines.size
+      - lines.count(line => is_sound_file_line(line))
+      - sound_packet_lines(lines, file).size
 
   if lines.size > 0 { three_kinds(lines[..lines.size - 1], file) }
 }
@@ -180,10 +182,10 @@ pub proof fn damage_costs_no_other_line(
   require accepted(clean, stored, may_replace) == batch, is_damaged(hurt[at], batch.file)
   claim accepted(hurt, stored, may_replace) is some(same)
     and same.file == batch.file
-    and same.packets == batch.packets
+    and same.packet_lines == batch.packet_lines
     and same.damaged_lines == batch.damaged_lines + 1
 
-  prove sound_packets(hurt, batch.file) == sound_packets(clean, batch.file)
+  prove sound_packet_lines(hurt, batch.file) == sound_packet_lines(clean, batch.file)
 }
 
 fn accepted(lines: [[u8]], stored: Declaration?, may_replace: Bool) -> LineBatch? {

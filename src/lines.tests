@@ -1,5 +1,5 @@
 import json
-import ./packet { RawBatch }
+import ./json_batch { JsonBatch }
 import ./samples { aurora, mixed_aurora_body, zenith }
 
 test "a batch is written as its file line, and then a line for each packet" {
@@ -37,7 +37,7 @@ test "a line with any one bit flipped, or any piece of a line, is damaged" {
       }
 
       expect read(hurt.map(it => it[..]), aurora_file)
-        == LineBatch { file: aurora_file, packets: [], damaged_lines: hurt.size }
+        == LineBatch { file: aurora_file, packet_lines: [], damaged_lines: hurt.size }
     }
   }
 }
@@ -91,7 +91,7 @@ test "of the reasons to refuse a body, the first that applies decides" {
   expect read_body(crowd) fails :no_declaration
   expect read_body(crowd + aurora.file_line()) fails :too_many_packets
   expect read_body(crowd, aurora_file) fails :too_many_packets
-  expect read_body(aurora.body([[0]]).repeat(4096)).packets.size == 4096
+  expect read_body(aurora.body([[0]]).repeat(4096)).packet_lines.size == 4096
 }
 
 test "a body that may replace the declaration is refused for its first flaw, as any body is" {
@@ -106,7 +106,7 @@ test "a body that may replace the declaration is refused for its first flaw, as 
     may_replace: true,
   ) fails :too_many_packets
   expect read(split(crowd), aurora_file, may_replace: true)
-    == LineBatch { file: aurora_file, packets: [], damaged_lines: 4097 }
+    == LineBatch { file: aurora_file, packet_lines: [], damaged_lines: 4097 }
 }
 
 test "a sound line that isn't a packet is malformed, and the reason names what's at fault" {
@@ -134,7 +134,7 @@ test "a line's data is read just as it is in JSON" {
       for c in symbols {
         data = "Y{a}{b}{c}"
         packet = "\{\"blocks\":[0],\"data\":{json.quote(data)}}"
-        in_json = RawBatch { file: aurora_file, packets: [json.decode<json.RawJson>(packet)] }
+        in_json = JsonBatch { file: aurora_file, packets: [json.decode<json.RawJson>(packet)] }
         in_lines = read_body(aurora.sound_line("0 {data}"), aurora_file)
         expect in_lines.read_packets() == in_json.read_packets()
       }

@@ -2,7 +2,8 @@
 // and a receiver that eliminates needs only a few more of them than the file has blocks.
 import bitset { BitSet }
 import random { Rng }
-import ./packet { File, Packet, is_ascending, xor_into }
+import ./file_spec { File }
+import ./packet { Packet, is_ascending, xor_into }
 
 // With this many blocks in a packet, the chance that 16,384 packets miss any of 16,384 blocks is
 // under one in a million.

@@ -8,10 +8,11 @@ import server/saved_state
 import server/verbs { Verbs }
 import ./cutting { CutFile, has_all }
 import ./declaration { BlockSize, Declaration, Name, max_blocks, max_length }
+import ./file_spec { File }
 import ./headers
 import ./lines
 import ./mixer
-import ./packet { Batch, File, Packet, max_batch_packets }
+import ./packet { Batch, Packet, max_batch_packets }
 import ./paging { Paging }
 import ./state { database, Outgoing, State, others_stay_valid }
 import ./workroom

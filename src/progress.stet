@@ -3,7 +3,7 @@ import codec
 import json { Json }
 import sha256
 import ./declaration { Declaration }
-import ./packet { File }
+import ./file_spec { File }
 import ./solver { Solver, solves_what_is_determined }
 
 pub type Status = receiving | complete | wrong_length | wrong_checksum

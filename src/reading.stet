@@ -9,7 +9,7 @@ import sha256
 import server/http { Request, Response, SignedIn }
 import server/verbs { Verbs }
 import ./declaration { Length, Name, max_length }
-import ./packet { File }
+import ./file_spec { File }
 import ./paging { Paging }
 import ./progress { Span, are_apart, is_declared, is_verdict_on, run_is_in_one_span }
 import ./state { database, Contradiction, State, Upload }

@@ -11,8 +11,9 @@ import server/verbs { Verbs }
 import ./arriving { Body }
 import ./declaration { Declaration, Name, max_blocks }
 import ./headers
+import ./json_batch { JsonBatch }
 import ./lines { LineBatch }
-import ./packet { Incoming, RawBatch, max_batch_bytes, max_batch_packets }
+import ./packet { Incoming, max_batch_bytes, max_batch_packets }
 import ./removals { Watch }
 import ./restoring
 import ./retrying
@@ -76,10 +77,10 @@ fn receive(
   request: Request,
   name: Name,
   body: http.Body,
-  unread: http.Later<RawBatch>,
+  unread: http.Later<JsonBatch>,
 ) -> Receipt {
   in_turn(name, body.bytes.size, () => {
-    batch = unread.read() catch refusal { RawBatch.salvage(body.bytes) else fail refusal }
+    batch = unread.read() catch refusal { JsonBatch.salvage(body.bytes) else fail refusal }
     apply(caller, request, name, database.state(), batch)
   })
 }

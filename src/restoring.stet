@@ -1,6 +1,6 @@
 // How an upload's solver is restored from the tables.
 import bitset { BitSet }
-import ./packet { File }
+import ./file_spec { File }
 import ./solver { Solver, knows_solved_blocks, same_files_same_progress }
 import ./state { State, StoredPacket, Upload, forms_agree, gives_one_block }
 

@@ -9,7 +9,8 @@ part proofs/solver
 import bitset { BitSet }
 import bytes as binary { Bytes }
 import ./declaration { BlockSize, Declaration }
-import ./packet { File, Packet, xor_into }
+import ./file_spec { File }
+import ./packet { Packet, xor_into }
 
 pub type Outcome = useful | redundant | contradictory | malformed
 

@@ -10,7 +10,8 @@ import uuid { Uuid }
 import server/saved_state { Tx }
 import server/store
 import ./declaration { Declaration }
-import ./packet { File, Packet, is_ascending, mix_of_one, mixes_alike }
+import ./file_spec { File, mix_of_one, mixes_alike }
+import ./packet { Packet, is_ascending }
 import ./progress { Span, Status, are_apart, is_verdict_on }
 import ./solver { Solver }
 

@@ -2,7 +2,8 @@
 // writers wait for a change.
 part proofs/step
 
-import ./packet { File, Packet, mixes_alike }
+import ./file_spec { File, mixes_alike }
+import ./packet { Packet }
 import ./progress { is_verdict_on, solved_spans }
 import ./solver { Outcome, Solver, knows_solved_blocks, solves_what_is_determined }
 import ./state { StoredPacket, Upload, forms_agree }

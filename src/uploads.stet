@@ -4,7 +4,7 @@ part proofs/uploads
 import json { Json }
 import uuid { Uuid }
 import ./declaration { Declaration }
-import ./packet { File }
+import ./file_spec { File }
 import ./progress
 import ./solver { Solver, knows_solved_blocks, solves_what_is_determined }
 import ./state { Contradiction, State, Upload, others_stay_valid }

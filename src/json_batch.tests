@@ -1,5 +1,4 @@
 // JSON batches with flaws, in their packets or outside them.
-import json
 import server/scenarios { Reply }
 import ./helpers { client, with_server }
 import ./samples { Sample, aurora, sighting, tangle }
@@ -32,9 +31,9 @@ test "a packet that repeats a field doesn't take its batch with it" {
 }
 
 test "a receipt says which packet is the first malformed one, and why" {
-  (unreadable, outside) = (`{"blocks":[1],"data":"b3J"}`, `{"blocks":[3],"data":"cm8="}`)
+  (cut_data, outside) = (`{"blocks":[1],"data":"b3J"}`, `{"blocks":[3],"data":"cm8="}`)
   with_server(() => {
-    mixed = post_json([`{"blocks":[0],"data":"YXU="}`, unreadable, outside], aurora)
+    mixed = post_json([`{"blocks":[0],"data":"YXU="}`, cut_data, outside], aurora)
     expect mixed.json_at("outcomes") == `["useful","malformed","malformed"]`
     expect mixed.int_at("first_malformed.packet") == 1
     expect mixed.text_at("first_malformed.reason").contains("data")
