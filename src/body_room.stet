@@ -1,4 +1,5 @@
-// Shares out memory among the bodies that are read as they arrive, which the router doesn't count.
+// Shares out `budget.lines_share` among the bodies of lines, which the router doesn't count since
+// they're read as they arrive. In this program, "room" always means a part of that share.
 must only panic explicitly
 
 import tasks

@@ -11,6 +11,7 @@ import server/saved_state_disk
 import server/slots
 import ./arriving { max_silence }
 import ./body_room { BodyRoom, Room }
+import ./budget
 import ./declaration
 import ./outgoing
 import ./reading
@@ -42,14 +43,14 @@ fn main() {
   tokens = config.tokens_from_env("TOKENS")
   http_config = http.Config {
     max_body: 65_536,
-    max_body_memory: workroom.room_for_bodies(),
+    max_body_memory: budget.body_share(),
     queue_timeout: workroom.max_body_wait,
   }
 
   // Check the settings first, since opening the data may upgrade it, and that can't be undone.
   http_config.validate(host)
   with Solvers = SolverCache.new(),
-      Room = BodyRoom.new(workroom.room_for_lines()),
+      Room = BodyRoom.new(budget.lines_share()),
       Watches = WatchList.new(),
       slots.Slots = slots.SlotTable.new(),
       saved_state.Store = saved_state_disk.open(database, store_options) {

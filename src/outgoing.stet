@@ -6,6 +6,7 @@ import uuid { Uuid }
 import server/http { Request, Response, SignedIn }
 import server/saved_state
 import server/verbs { Verbs }
+import ./budget
 import ./cutting { CutFile, has_all }
 import ./declaration { BlockSize, Declaration, Name, max_blocks, max_length }
 import ./file_spec { File }
@@ -22,7 +23,7 @@ const max_batch_data = 4 << 20
 
 const publish_options = http.Options {
   max_body: max_length,
-  memory: 1 << 30,
+  memory: budget.max_request_bytes,
   cpu: 10s,
   time_limit: 30m,
 }
@@ -57,10 +58,8 @@ fn publish(
     fail error.bad_request("use a larger block_size", code: "too_many_blocks")
   }
 
-  // The bytes are copied into blocks, then into rows, and then into the store's journal and tables.
-  // The fifth share is a margin, since offers make the server's peak when every room is full.
   workroom.run(
-    5 * body.bytes.size,
+    budget.for_offer(body.bytes.size),
     workroom.max_wait,
     () => cut_and_save(caller, request, name, body.bytes, block_size),
   )

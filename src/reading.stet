@@ -8,6 +8,7 @@ import json { Json }
 import sha256
 import server/http { Request, Response, SignedIn }
 import server/verbs { Verbs }
+import ./budget
 import ./declaration { Length, Name, max_length }
 import ./file_spec { File }
 import ./paging { Paging }
@@ -76,24 +77,22 @@ data Wanted is http.Query { from: Length, to: Length }
 // No checksum vouches for these bytes until the upload is complete, so a header gives its status.
 fn read_range(_: SignedIn<Text>, request: Request, name: Name, wanted: Wanted) -> Response {
   range = Span { from: wanted.from, to: wanted.to }
-  when_room(name, max(range.to - range.from, 0), () => database.read(request, state => {
+  with_memory(name, max(range.to - range.from, 0), () => database.read(request, state => {
     upload = error.found(state.uploads.get(name))
     http.download(name, range_of(state, upload, range)).header("upload-status", upload.status.name)
   }))
 }
 
-// The router only counts a response once it's made. Until then its bytes are in a list that grows,
-// and are then copied out of the read.
-fn when_room(
+fn with_memory(
   name: Name,
   most_bytes: Size,
   respond: fn() -> Response fails error.Error,
 ) -> Response {
   size = min(most_bytes, database.state().uploads.get(name)?.file.length else 0)
-  if size <= workroom.small_size {
+  if size <= budget.small_size {
     respond()
   } else {
-    workroom.run(3 * size, max_download_wait, respond)
+    workroom.run(budget.for_download(size), max_download_wait, respond)
   }
 }
 
@@ -139,7 +138,7 @@ fn is_readable(upload: Upload, range: Span) -> Bool {
 }
 
 fn download(_: SignedIn<Text>, request: Request, name: Name) -> Response {
-  when_room(
+  with_memory(
     name,
     max_length,
     () => database.read(request, state => http.download(name, content(state, name))),

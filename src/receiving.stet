@@ -9,15 +9,16 @@ import server/slots
 import server/store
 import server/verbs { Verbs }
 import ./arriving { Body }
-import ./declaration { Declaration, Name, max_blocks }
+import ./budget
+import ./declaration { Declaration, Name }
 import ./headers
 import ./json_batch { JsonBatch }
 import ./lines { LineBatch }
-import ./packet { Incoming, max_batch_bytes, max_batch_packets }
+import ./packet { Incoming, max_batch_bytes }
 import ./removals { Watch }
 import ./restoring
 import ./retrying
-import ./solver { Outcome, Solver, rough_bytes }
+import ./solver { Outcome, Solver }
 import ./solver_cache { Solvers }
 import ./solver_files
 import ./state { database, State, Upload }
@@ -29,7 +30,7 @@ import ./workroom { max_wait }
 // has gone, and may wait long for its turn.
 const batch_options = http.Options {
   max_body: max_batch_bytes,
-  memory: 1 << 30,
+  memory: budget.max_request_bytes,
   cpu: 10s,
   time_limit: 1h,
   slow: :finish,
@@ -68,8 +69,6 @@ data Receipt is Json {
 data Malformed is Json { packet: Size, reason: Text }
 
 const max_reason_size = 200
-
-const shortest_packet = "0 AA== 00000000".size
 
 // The batch isn't parsed until its turn, so one that's waiting holds no more than its body.
 fn receive(
@@ -190,17 +189,8 @@ fn take_turn<R>(name: Name, patience: Duration, work: fn() -> R fails error.Erro
     else fail error.unavailable("the upload is busy", code: "busy")
 }
 
-// Estimates the memory that a batch needs. An earlier packet may be held four times over: in the
-// solver, its copy, the new rows and the store's journal. A new one has to be parsed as well, and
-// however few bytes it came in, it may take a bit for each of the file's blocks.
 fn bytes_to_apply(name: Name, body_size: Size) -> Size {
-  // A batch that can take the name over may bring the largest file, as one for a new name may.
-  stored = copy database.state().uploads.get(name)
-  upload = if stored?.is_replaceable() == true { none } else { stored }
-  earlier = upload.map(it => rough_bytes(it.file, it.useful)) else (64 * max_blocks)
-  blocks = upload.map(it => it.file.block_count()) else max_blocks
-  new_packets = min(body_size / shortest_packet, max_batch_packets)
-  4 * (earlier + new_packets * blocks / 8) + 8 * body_size
+  budget.for_batch(database.state().uploads.get(name), body_size)
 }
 
 fn apply(
@@ -292,7 +282,7 @@ fn apply(
     uploads.save(edit state, name, step, tx.now)
   })
 
-  Solvers.keep(step.upload.id, step.solver, rough_bytes(upload.file, step.upload.useful))
+  Solvers.keep(step.upload.id, step.solver, budget.for_solver(upload.file, step.upload.useful))
   solver_files.write_leaving()
   if step.upload.status != upload.status { solver_files.discard(upload.id) }
   Receipt {

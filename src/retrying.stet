@@ -1,7 +1,7 @@
 // For work whose sender can't be told to send it again.
 import error
 import tasks
-import ./solver_cache
+import ./budget
 import ./solver_files
 import ./workroom
 
@@ -14,8 +14,8 @@ pub fn until_done<R: Copy + Owned>(work: concurrent fn() -> R fails error.Error)
     return tasks.isolated(work) catch ending {
       match ending {
         tasks.StopReport(stop) if stop.reason is :panic => fail error.new(500, "the work panicked")
-        tasks.StopReport(stop) => if stop.reason is :memory { make_room() }
-        error.Error(failure) if failure.cause is :no_memory => make_room()
+        tasks.StopReport(stop) => if stop.reason is :memory { empty_cache() }
+        error.Error(failure) if failure.cause is :no_memory => empty_cache()
         error.Error(failure) if failure.status == 503 and refusals_left > 0 => refusals_left -= 1
         error.Error(failure) => fail failure
       }
@@ -27,6 +27,6 @@ pub fn until_done<R: Copy + Owned>(work: concurrent fn() -> R fails error.Error)
 }
 
 // Bodies that wait for this work may hold the memory that it lacks, so the cache has to give way.
-fn make_room() {
-  tasks.isolated(() => solver_files.free_up(solver_cache.max_bytes)) catch tasks.StopReport(_) {}
+fn empty_cache() {
+  tasks.isolated(() => solver_files.free_up(budget.cache_share)) catch tasks.StopReport(_) {}
 }

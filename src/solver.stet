@@ -171,11 +171,6 @@ pub fn Solver.has_layout_of(self, file: Declaration) -> Bool {
   @rows.size == file.block_count() and @block_size == file.block_size
 }
 
-// Estimates how much memory this file's solver takes, once it has this many useful packets.
-pub fn rough_bytes(file: Declaration, rank: Size) -> Size {
-  64 * file.block_count() + rank * (file.block_size + file.block_count() / 8)
-}
-
 pub fn Solver.is_solved(self, block: Size) -> Bool {
   @rows[block] is some(row) and row.blocks.first_from(block + 1) is none
 }

@@ -3,14 +3,14 @@ must only panic explicitly
 
 import lru { Lru }
 import uuid { Uuid }
+import ./budget { cache_share }
 import ./solver { Solver }
 
 const max_solvers = 1000
-pub const max_bytes = 512 << 20
 
 pub type SolverCache {
-  solvers: Lru<Uuid, Frozen<Solver>> = Lru.new(max_entries: max_solvers, max_weight: max_bytes),
-  // Those that had to make room, until they're in files.
+  solvers: Lru<Uuid, Frozen<Solver>> = Lru.new(max_entries: max_solvers, max_weight: cache_share),
+  // Those that were evicted, until they're in files.
   leaving: Map<Uuid, Frozen<Solver>> = Map(),
 }
 

@@ -12,7 +12,7 @@ test "a solver that's evicted is found until it has left" {
   (first, second) = (uuid.v4([1; 16]), uuid.v4([2; 16]))
   for id in [first, first, second] {
     expect cache.next_leaving() is none
-    cache.keep(id, Frozen.of(Solver.new(2, 1)), max_bytes)
+    cache.keep(id, Frozen.of(Solver.new(2, 1)), cache_share)
   }
 
   expect cache.next_leaving()?.0 == first

@@ -9,11 +9,11 @@ import settings
 import tasks
 import uuid { Uuid }
 import server/slots
+import ./budget
 import ./restoring
 import ./solver { Equation, Solver }
 import ./solver_cache { Solvers }
 import ./state { database, StoredPacket, Upload }
-import ./workroom
 
 fn folder() -> Path {
   data = settings.path("DATA") else "data"
@@ -43,7 +43,7 @@ pub fn free_up(size: Size) {
 
 // A crowd of open bodies takes memory that nothing else allows for, so it comes out of the cache.
 pub fn give_way_to_crowds() {
-  while tasks.sleep(1s) is :woke { free_up(workroom.taken_by_crowd()) }
+  while tasks.sleep(1s) is :woke { free_up(budget.crowd_excess()) }
 }
 
 // Call this once an upload has been removed, or has its verdict.
