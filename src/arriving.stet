@@ -6,7 +6,7 @@ import server/http
 import ./body_room { Room }
 import ./budget { small_size }
 import ./removals { Watch }
-import ./workroom { max_body_wait }
+import ./waiting { max_body_wait }
 
 // A connection can survive a fade of the link, and TCP itself gives up after about this long.
 pub const max_silence = 15m

@@ -20,7 +20,7 @@ import ./removals { WatchList, Watches }
 import ./solver_cache { SolverCache, Solvers }
 import ./solver_files
 import ./state { database }
-import ./workroom
+import ./waiting
 
 // One packet can solve every block, and they're all saved in one change.
 const store_options = saved_state.Options { max_change_bytes: 2 * declaration.max_length }
@@ -44,7 +44,7 @@ fn main() {
   http_config = http.Config {
     max_body: 65_536,
     max_body_memory: budget.body_share(),
-    queue_timeout: workroom.max_body_wait,
+    queue_timeout: waiting.max_body_wait,
   }
 
   // Check the settings first, since opening the data may upgrade it, and that can't be undone.

@@ -16,7 +16,7 @@ import ./mixer
 import ./packet { Batch, Packet, max_batch_packets }
 import ./paging { Paging }
 import ./state { database, Outgoing, State, others_stay_valid }
-import ./workroom
+import ./waiting
 
 // With this much in its packets, a batch is still small enough to be uploaded as it is.
 const max_batch_data = 4 << 20
@@ -58,9 +58,9 @@ fn publish(
     fail error.bad_request("use a larger block_size", code: "too_many_blocks")
   }
 
-  workroom.run(
+  waiting.with_memory(
     budget.for_offer(body.bytes.size),
-    workroom.max_wait,
+    waiting.max_wait,
     () => cut_and_save(caller, request, name, body.bytes, block_size),
   )
 }

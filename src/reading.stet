@@ -15,10 +15,7 @@ import ./paging { Paging }
 import ./progress { Span, are_apart, is_declared, is_verdict_on, run_is_in_one_span }
 import ./state { database, Contradiction, State, Upload }
 import ./uploads { Summary }
-import ./workroom
-
-// This leaves a download time to be made within the router's 30 seconds.
-const max_download_wait = 20s
+import ./waiting
 
 pub fn add_routes(edit router: http.Router<Text>) {
   router.read("GET /uploads", list)
@@ -77,13 +74,14 @@ data Wanted is http.Query { from: Length, to: Length }
 // No checksum vouches for these bytes until the upload is complete, so a header gives its status.
 fn read_range(_: SignedIn<Text>, request: Request, name: Name, wanted: Wanted) -> Response {
   range = Span { from: wanted.from, to: wanted.to }
-  with_memory(name, max(range.to - range.from, 0), () => database.read(request, state => {
+  make_download(name, max(range.to - range.from, 0), () => database.read(request, state => {
     upload = error.found(state.uploads.get(name))
     http.download(name, range_of(state, upload, range)).header("upload-status", upload.status.name)
   }))
 }
 
-fn with_memory(
+// A large download first waits for memory to be made in.
+fn make_download(
   name: Name,
   most_bytes: Size,
   respond: fn() -> Response fails error.Error,
@@ -92,7 +90,7 @@ fn with_memory(
   if size <= budget.small_size {
     respond()
   } else {
-    workroom.run(budget.for_download(size), max_download_wait, respond)
+    waiting.with_memory(budget.for_download(size), waiting.max_download_wait, respond)
   }
 }
 
@@ -138,7 +136,7 @@ fn is_readable(upload: Upload, range: Span) -> Bool {
 }
 
 fn download(_: SignedIn<Text>, request: Request, name: Name) -> Response {
-  with_memory(
+  make_download(
     name,
     max_length,
     () => database.read(request, state => http.download(name, content(state, name))),

@@ -5,7 +5,6 @@ import tasks
 import uuid
 import server/http { Request, Response, SignedIn }
 import server/saved_state
-import server/slots
 import server/store
 import server/verbs { Verbs }
 import ./arriving { Body }
@@ -17,14 +16,14 @@ import ./lines { LineBatch }
 import ./packet { Incoming, max_batch_bytes }
 import ./removals { Watch }
 import ./restoring
-import ./retrying
 import ./solver { Outcome, Solver }
 import ./solver_cache { Solvers }
 import ./solver_files
 import ./state { database, State, Upload }
 import ./step { advance }
+import ./turns
 import ./uploads { Summary }
-import ./workroom { max_wait }
+import ./waiting { compute }
 
 // A batch that has crossed the link is costly to send again, so it's worked on even if its sender
 // has gone, and may wait long for its turn.
@@ -78,7 +77,7 @@ fn receive(
   body: http.Body,
   unread: http.Later<JsonBatch>,
 ) -> Receipt {
-  in_turn(name, body.bytes.size, () => {
+  turns.run_whole(name, body.bytes.size, () => {
     batch = unread.read() catch refusal { JsonBatch.salvage(body.bytes) else fail refusal }
     apply(caller, request, name, database.state(), batch)
   })
@@ -91,44 +90,24 @@ fn receive_lines(caller: SignedIn<Text>, edit out: http.Stream, request: Request
     // A stream is canceled soon after its sender has gone.
     tasks.uncanceled(forever, () => {
       if is_whole {
-        return in_turn(
+        return turns.run_whole(
           name,
           body.size(),
           () => apply_lines(caller, request, name, database.state(), body),
         )
       }
 
-      // Each try gives its memory back, since the bodies behind it may hold what it lacked.
-      change_once(caller, name, () => {
-        workroom.run(
-          bytes_to_apply(name, body.size()),
-          forever,
-          () => apply_cut_off(caller, request, name, body, watch),
-        )
-      })
-
+      turns.run_cut_off(
+        caller,
+        name,
+        body.size(),
+        () => apply_cut_off(caller, request, name, body, watch),
+      )
       fail error.new(408, "the body was cut off", code: "cut_off")
     })
   })
 
   out.send(http.json_of(200, receipt))
-}
-
-// Waits for the upload's turn and tries `work` until it's done, however long that takes. Only a
-// removal doesn't take turns, so if the upload has changed otherwise, an earlier try was saved.
-fn change_once(caller: SignedIn<Text>, name: Name, work: concurrent fn() fails error.Error) {
-  take_turn(name, forever, () => {
-    before = retrying.until_done(() => settled_upload(caller, name))
-    retrying.until_done(() => {
-      now = settled_upload(caller, name)
-      if now is none or now == before { work() }
-    })
-  })
-}
-
-// A change may outlive the work that began it, so this reads in a change of its own, after those.
-fn settled_upload(caller: SignedIn<Text>, name: Name) -> Upload? {
-  database.change(caller, (state, _) => copy state.uploads.get(name))
 }
 
 fn apply_cut_off(caller: SignedIn<Text>, request: Request, name: Name, body: Body, watch: Watch) {
@@ -177,20 +156,6 @@ fn read_lines(body: Body, stored: Upload?) -> LineBatch {
 
 fn different_file() -> error.Error {
   error.conflict("that name has another declaration", code: "different_file")
-}
-
-// Runs `work` once the upload's earlier batches are done, and there's memory for this one.
-fn in_turn(name: Name, body_size: Size, work: fn() -> Receipt fails error.Error) -> Receipt {
-  take_turn(name, max_wait, () => workroom.run(bytes_to_apply(name, body_size), max_wait, work))
-}
-
-fn take_turn<R>(name: Name, patience: Duration, work: fn() -> R fails error.Error) -> R {
-  slots.run_when_free(name, () => 1, patience, work)
-    else fail error.unavailable("the upload is busy", code: "busy")
-}
-
-fn bytes_to_apply(name: Name, body_size: Size) -> Size {
-  budget.for_batch(database.state().uploads.get(name), body_size)
 }
 
 fn apply(
@@ -333,19 +298,6 @@ fn restore(request: Request, saved: Frozen<State>, upload: Upload) -> Frozen<Sol
   compute(request, () => {
     Frozen.of(restoring.restore(upload, stored) else panic("the rows hold the upload's progress"))
   })
-}
-
-// A busy server sheds such work before it begins, but a batch's sender may not be there to send it
-// again. So it's offered again each second, for as long as it may wait for memory.
-fn compute<R: Copy + Owned>(request: Request, work: pure fn() -> R fails error.Error) -> R {
-  for _ in 0..max_wait.seconds() {
-    return request.compute(work) catch failure {
-      if failure.status == 503 and tasks.sleep(1s) is :woke { continue }
-      fail failure
-    }
-  }
-
-  request.compute(work)
 }
 
 fn remove(caller: SignedIn<Text>, request: Request, name: Name) -> Response {

@@ -8,12 +8,12 @@ import io
 import settings
 import tasks
 import uuid { Uuid }
-import server/slots
 import ./budget
 import ./restoring
 import ./solver { Equation, Solver }
 import ./solver_cache { Solvers }
 import ./state { database, StoredPacket, Upload }
+import ./waiting
 
 fn folder() -> Path {
   data = settings.path("DATA") else "data"
@@ -28,7 +28,7 @@ pub fn clear() { io.remove_tree(folder(), durable: false) }
 // A solver is still found in the cache until this has written it.
 pub fn write_leaving() {
   if Solvers.next_leaving() is none { return }
-  one_at_a_time(() => {
+  waiting.with_solver_files(() => {
     while Solvers.next_leaving() is some((id, solver)) {
       if is_needed(id) { on_disk(() => write(id, solver.value)) }
       Solvers.has_left(id, solver.rank)
@@ -48,7 +48,7 @@ pub fn give_way_to_crowds() {
 
 // Call this once an upload has been removed, or has its verdict.
 pub fn discard(id: Uuid) {
-  one_at_a_time(() => {
+  waiting.with_solver_files(() => {
     if not is_needed(id) { on_disk(() => io.remove(path_of(id), durable: false)) }
   })
 }
@@ -57,11 +57,6 @@ pub fn discard(id: Uuid) {
 fn is_needed(id: Uuid) -> Bool {
   uploads = database.state().uploads.all_with_key(it => it.id, id).values()
   uploads.any(upload => upload.status is :receiving and upload.useful > 0)
-}
-
-// No upload's name has a space, so this key is apart from theirs.
-fn one_at_a_time(work: fn()) {
-  _ = slots.run_when_free("solver files", () => 1, forever, work)
 }
 
 fn on_disk(work: concurrent fn() fails io.Error | settings.Invalid) {
