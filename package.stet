@@ -9,5 +9,5 @@ limits src/main.stet
   nobody may use saved_state.Tx.skip_proof
   only src/arriving may use src/body_room.Room
   only src/removals may use src/removals.Watches
-  only src/receiving, src/solver_files may use src/solver_cache.Solvers
-  only src/receiving may use src/solver_cache.Solvers.keep
+  only src/solver_keeper may use src/solver_cache.Solvers, src/solver_files.stet
+  only src/receiving may use src/solver_keeper.keep

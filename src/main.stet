@@ -18,7 +18,7 @@ import ./reading
 import ./receiving
 import ./removals { WatchList, Watches }
 import ./solver_cache { SolverCache, Solvers }
-import ./solver_files
+import ./solver_keeper
 import ./state { database }
 import ./waiting
 
@@ -32,7 +32,7 @@ fn add_routes(edit router: http.Router<Text>) {
     outgoing.add_routes(edit group)
   })
 
-  router.background(() => solver_files.give_way_to_crowds())
+  router.background(() => solver_keeper.give_way_to_crowds())
   router.health("/healthz", () => true)
 }
 
@@ -54,7 +54,7 @@ fn main() {
       Watches = WatchList.new(),
       slots.Slots = slots.SlotTable.new(),
       saved_state.Store = saved_state_disk.open(database, store_options) {
-    solver_files.clear()
+    solver_keeper.release_all()
     cores.each(config.core_count(port), _ => {
       http.serve(
         host,

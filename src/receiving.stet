@@ -5,7 +5,6 @@ import tasks
 import uuid
 import server/http { Request, Response, SignedIn }
 import server/saved_state
-import server/store
 import server/verbs { Verbs }
 import ./arriving { Body }
 import ./budget
@@ -16,9 +15,9 @@ import ./lines { LineBatch }
 import ./packet { Incoming, max_batch_bytes }
 import ./removals { Watch }
 import ./restoring
-import ./solver { Outcome, Solver }
+import ./solver { Outcome }
 import ./solver_cache { Solvers }
-import ./solver_files
+import ./solver_keeper
 import ./state { database, State, Upload }
 import ./step { advance }
 import ./turns
@@ -228,7 +227,7 @@ fn apply(
   continued = if replaced is none { copy before } else { none }
   upload = continued else Upload { id: uuid.v7(Clock.now(), Random.bytes(16)), file }
 
-  solver = Solvers.find(upload.id, upload.useful) else restore(request, saved, upload)
+  solver = solver_keeper.fetch(request, saved, upload)
   step = compute(
     request,
     () => advance(upload, solver.value, batch.read_packets(), damaged_lines else 0),
@@ -247,9 +246,7 @@ fn apply(
     uploads.save(edit state, name, step, tx.now)
   })
 
-  Solvers.keep(step.upload.id, step.solver, budget.for_solver(upload.file, step.upload.useful))
-  solver_files.write_leaving()
-  if step.upload.status != upload.status { solver_files.discard(upload.id) }
+  solver_keeper.keep(step)
   Receipt {
     outcomes: step.outcomes,
     upload: uploads.summary(name, step.upload),
@@ -288,18 +285,6 @@ fn explain_first_malformed(
   Malformed { packet: at, reason: reason.first_bytes(max_reason_size) }
 }
 
-fn restore(request: Request, saved: Frozen<State>, upload: Upload) -> Frozen<Solver> {
-  if solver_files.read(upload) is some(contents)
-      and compute(request, () => solver_files.decode(contents, upload)) is some(solver) {
-    return solver
-  }
-
-  stored = store.read_state(saved, state => restoring.stored_packets(state, upload))
-  compute(request, () => {
-    Frozen.of(restoring.restore(upload, stored) else panic("the rows hold the upload's progress"))
-  })
-}
-
 fn remove(caller: SignedIn<Text>, request: Request, name: Name) -> Response {
   keep_from = removals.first_needed()
   id = database.state().uploads.get(name)?.id
@@ -310,6 +295,6 @@ fn remove(caller: SignedIn<Text>, request: Request, name: Name) -> Response {
     http.empty(204)
   })
 
-  if id is some(removed) { solver_files.discard(removed) }
+  if id is some(removed) { solver_keeper.release(removed) }
   response
 }

@@ -1,10 +1,8 @@
-// What becomes of an upload's solver between its batches.
 import random
 import runtime
 import server/scenarios { Reply, read_file_bytes, remove_file, set_disk_fault, wait, write_file }
 import ./helpers { client, restart, with_server }
 import ./samples { Sample, aurora, sighting }
-import ./solver_cache
 
 with scenarios
 
@@ -22,9 +20,9 @@ fn relay(count: Int) -> Reply { post_to_survey(survey_batch(count)) }
 // Returns whether the batch had to restore its upload's solver, which `apply` claims to do only
 // when the cache has none.
 fn repeats_earlier_work(send: fn() -> Reply) -> Bool {
-  asked_before = solver_cache.Solvers.find.calls.size
+  asked_before = Solvers.find.calls.size
   expect send().status() == 200
-  answers = solver_cache.Solvers.find.calls[asked_before..]
+  answers = Solvers.find.calls[asked_before..]
   not answers.any(call => call.result is some(some(_)))
 }
 
@@ -102,7 +100,7 @@ test "whatever other uploads arrive, a batch doesn't repeat its own upload's wor
 // Leaves "ice" with two packets, and its solver in the file whose path this returns.
 fn push_out() -> Text {
   _ = sighting.send([[0, 1], [1, 2]])
-  id = solver_cache.Solvers.keep.calls[0].args.id
+  id = Solvers.keep.calls[0].args.id
   Crowd.many.arrive()
   path = "data/solvers/{id}"
   expect read_file_bytes(path) is not none

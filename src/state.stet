@@ -1,7 +1,8 @@
 // The stored data, and the rules that every change to it has to follow.
 //
-// A solver's rows aren't stored, since one packet can change them all. An upload's solved blocks
-// and waiting packets say the same, and each of those is written just once.
+// A solver's rows aren't in these tables, since one packet can change them all. An upload's solved
+// blocks and waiting packets say the same, and each of those is written just once. To save work,
+// src/solver_keeper.stet keeps the rows in memory or in a file, but no packet is lost with those.
 part proofs/state
 
 import bitset { BitSet }

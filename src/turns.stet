@@ -15,7 +15,7 @@ import tasks
 import server/http { SignedIn }
 import ./budget
 import ./declaration { Name }
-import ./solver_files
+import ./solver_keeper
 import ./state { database, Upload }
 import ./waiting { max_wait, with_memory, with_turn }
 
@@ -61,8 +61,8 @@ fn try_once<R: Copy + Owned>(work: concurrent fn() -> R fails error.Error) -> R?
   some(tasks.isolated(work)) catch ending {
     match ending {
       tasks.StopReport(stop) if stop.reason is :panic => fail error.new(500, "the work panicked")
-      tasks.StopReport(stop) => if stop.reason is :memory { empty_cache() }
-      error.Error(failure) if failure.cause is :no_memory => empty_cache()
+      tasks.StopReport(stop) => if stop.reason is :memory { free_memory() }
+      error.Error(failure) if failure.cause is :no_memory => free_memory()
       error.Error(failure) => fail failure
     }
 
@@ -71,6 +71,6 @@ fn try_once<R: Copy + Owned>(work: concurrent fn() -> R fails error.Error) -> R?
 }
 
 // Bodies that wait for this work may hold the memory that it lacks, so the cache has to give way.
-fn empty_cache() {
-  tasks.isolated(() => solver_files.free_up(budget.cache_share)) catch tasks.StopReport(_) {}
+fn free_memory() {
+  tasks.isolated(() => solver_keeper.empty_cache()) catch tasks.StopReport(_) {}
 }
