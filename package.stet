@@ -10,4 +10,4 @@ limits src/main.stet
   only src/arriving may use src/body_room.Room
   only src/removals may use src/removals.Watches
   only src/solver_keeper may use src/solver_cache.Solvers, src/solver_files.stet
-  only src/receiving may use src/solver_keeper.keep
+  only src/applying may use src/solver_keeper.keep

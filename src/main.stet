@@ -28,6 +28,7 @@ const store_options = saved_state.Options { max_change_bytes: 2 * declaration.ma
 fn add_routes(edit router: http.Router<Text>) {
   router.with(http.Options { read_timeout: max_silence, write_timeout: max_silence }, group => {
     receiving.add_routes(edit group)
+    removals.add_routes(edit group)
     reading.add_routes(edit group)
     outgoing.add_routes(edit group)
   })

@@ -1,3 +1,4 @@
+import json
 import tasks
 import server/scenarios { Reply, kill, set_disk_fault, start, wait }
 import ./helpers { client, post_lines, restart, with_server }

@@ -1,7 +1,31 @@
-// Remembers which uploads were removed, for as long as a body that arrived earlier may be judged.
+// Removes uploads, and remembers each removal for as long as a body that arrived earlier may be
+// judged.
+import error
 import tasks
-import ./declaration { Declaration }
+import server/http { Request, Response, SignedIn }
+import server/verbs { Verbs }
+import ./declaration { Declaration, Name }
+import ./solver_keeper
 import ./state { database, Removal, State }
+import ./uploads
+
+pub fn add_routes(edit router: http.Router<Text>) {
+  router.with(http.Options { cpu: 10s }, group => group.write("DELETE /uploads/:name", remove))
+}
+
+fn remove(caller: SignedIn<Text>, request: Request, name: Name) -> Response {
+  keep_from = first_needed()
+  id = database.state().uploads.get(name)?.id
+  response = database.write(request, caller, (state, _) => {
+    upload = error.found(state.uploads.get(name))
+    record(edit state, name, upload.file, keep_from)
+    uploads.remove(edit state, name, upload)
+    http.empty(204)
+  })
+
+  if id is some(removed) { solver_keeper.release(removed) }
+  response
+}
 
 // Each watch, with the latest removal's number when it began.
 pub type WatchList { began: Map<tasks.Notify, Int> = Map() }
@@ -44,14 +68,14 @@ fn latest(state: State) -> Int {
 }
 
 // Returns the number of the first removal that any watch may need.
-pub fn first_needed() -> Int {
+fn first_needed() -> Int {
   // This is read first, since a watch may begin at any time.
   number = latest(database.state().value)
   min(number, Watches.oldest() else number) + 1
 }
 
 // Call this in the change that removes the upload. It forgets the removals before `keep_from`.
-pub fn record(edit state: State, name: Str, file: Declaration, keep_from: Int) {
+fn record(edit state: State, name: Str, file: Declaration, keep_from: Int) {
   state.removals.insert(latest(state) + 1, Removal { name, file, at: Clock.monotonic() })
   _ = state.removals.remove_range(:before(keep_from))
 }

@@ -16,13 +16,13 @@ fn begin_body(connection: Str, name: Str, first_part: Str) {
 
 fn send_more(connection: Str, text: Str) { _ = write_bytes_until(connection, text, 0s, _ => true) }
 
-fn remove(name: Str) -> Int { client().delete("/uploads/{name}").status() }
+fn remove_upload(name: Str) -> Int { client().delete("/uploads/{name}").status() }
 
 test "a stalled body doesn't bring a removed upload back" {
   with_server(() => {
     begin_body("stalled", "daily", aurora.body([[0]]))
     expect post_lines("daily", aurora_body).text_at("upload.status") == "complete"
-    expect remove("daily") == 204
+    expect remove_upload("daily") == 204
     close("stalled")
     wait(1s)
     expect client().get("/uploads/daily").status() == 404
@@ -38,7 +38,7 @@ test "a stalled body counts after a removal if it declares another file, or went
     begin_body("next", "next", zenith.body([[0]]))
     begin_body("again", "again", aurora.body([[0]]))
     wait(1s)
-    for name in ["next", "again"] { expect remove(name) == 204 }
+    for name in ["next", "again"] { expect remove_upload(name) == 204 }
     send_more("again", "{aurora.line([1])}\n")
     for name in ["next", "again"] { close(name) }
     wait(1s)
@@ -55,7 +55,7 @@ test "a stalled body counts after a removal if it declares the same bytes in oth
     _ = post_lines("recut", aurora.body([[0]]))
     begin_body("link", "recut", aurora_in_threes.body([[0]]))
     wait(1s)
-    expect remove("recut") == 204
+    expect remove_upload("recut") == 204
     close("link")
     wait(1s)
     shown = client().get("/uploads/recut")
@@ -70,7 +70,7 @@ test "a stalled body with no file line counts for nothing in an upload that foll
     _ = post_lines("bare", aurora.body([]))
     begin_body("link", "bare", "{aurora.line([0])}\n{aurora.line([1])[..5]}")
     wait(1s)
-    expect remove("bare") == 204
+    expect remove_upload("bare") == 204
     _ = post_lines("bare", aurora.body([]))
     wait(15m)
     expect_told_of_cut("link", 5s)
@@ -136,7 +136,7 @@ fn post_to_both(sent: Sent) {
 
 fn Model.remove_both(edit self) {
   shown = client().get("/uploads/twin")
-  expect remove("ice") == remove("twin")
+  expect remove_upload("ice") == remove_upload("twin")
   if shown.status() == 404 { return }
   file = "file 6 {shown.int_at("file.block_size")} {shown.text_at("file.sha256")}"
   for _, edit body in @open { body.removed.push(file) }
@@ -159,7 +159,7 @@ fn play(first: Sent, actions: [Action]) {
         }
         :remove_elsewhere => {
           _ = post_lines("snow", aurora.file_line())
-          expect remove("snow") == 204
+          expect remove_upload("snow") == 204
         }
       }
 
@@ -191,7 +191,7 @@ test "an upload stays removed, however its removal and the cut fall together" {
 
     wait(1s)
     simulate(only: [], () => {
-      _ = tasks.all(() => for link in Link.all { close(link.name) }, () => remove("ice"))
+      _ = tasks.all(() => for link in Link.all { close(link.name) }, () => remove_upload("ice"))
       wait(5s)
     })
 
@@ -211,7 +211,7 @@ test "a removal that failed, or only repeated its key, costs an open body nothin
       expect client("key").delete("/uploads/ice").status() == 204
     } else {
       set_disk_fault(:error)
-      expect remove("ice") >= 500
+      expect remove_upload("ice") >= 500
       set_disk_fault(:ok)
       wait(1m)
     }
@@ -228,7 +228,7 @@ test "a removal is remembered for an open body, even if the disk fails afterward
     _ = post_lines("ice", aurora.file_line())
     begin_body("link", "ice", aurora.body([[0]]))
     wait(1s)
-    expect remove("ice") == 204
+    expect remove_upload("ice") == 204
     set_disk_fault(fault)
     expect post_lines("snow", aurora.file_line()).status() >= 500
     set_disk_fault(:ok)
@@ -244,10 +244,10 @@ test "a body that has been judged no longer keeps removals from being forgotten"
   with_server(() => {
     begin_body("link", "ice", aurora.file_line())
     wait(1s)
-    _ = remove("snow")
+    _ = remove_upload("snow")
     close("link")
     wait(1s)
-    _ = remove("snow")
+    _ = remove_upload("snow")
     expect Watches.oldest.calls.map(call => call.result is some(none)) == [false, true]
   })
 }
@@ -269,6 +269,6 @@ test "an upload can be removed while memory is short" {
     _ = post_lines("ice", aurora.file_line())
     runtime.simulate_memory_shortage(true)
     expect post_lines("snow", aurora.file_line()).status() == 507
-    expect remove("ice") == 204
+    expect remove_upload("ice") == 204
   })
 }
