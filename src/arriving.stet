@@ -42,19 +42,23 @@ fn Body.freeze_rest(edit self) {
   @rest.clear()
 }
 
-// Calls `work` with the bytes that arrived, whether they're the whole body, and a watch on the
-// removals since the last of them. Fails without calling it if the body is too large.
-pub fn with_body<R: Owned>(
-  edit out: http.Stream,
-  work: fn(Body, Bool, Watch) -> R fails error.Error,
-) -> R {
+// A body that has stopped arriving. It keeps its room until this is dropped.
+pub unique type Arrival {
+  pub readonly is_whole: Bool,
+  pub readonly watch: Watch,  // on the removals since its last byte
+  pub readonly body: Body,
+  share: Share,  // only here for its cleanup
+}
+
+// Reads until the body ends or is cut off. Fails if it's too large.
+pub fn read(edit out: http.Stream) -> Arrival {
   share = Share { id: tasks.Notify.new() }
   var body = Body {}, watch = Watch.new()
   is_whole = tasks.cancel_when(
     () => read_all(edit out, share, edit body, edit watch),
     () => wait_for_shutdown(),
   )
-  work(body, is_whole, watch)
+  Arrival { is_whole, watch, body, share }
 }
 
 // Returns false if the body was cut off.

@@ -1,20 +1,18 @@
-// The routes that take batches.
+// The routes that take batches. Each reads its body, waits as src/turns.stet says, and applies it.
 import error
 import tasks
 import server/http { Request, SignedIn }
 import server/verbs { Verbs }
 import ./applying { Receipt, apply, apply_lines }
-import ./arriving { Body }
+import ./arriving { Arrival }
 import ./budget
-import ./declaration { Declaration, Name }
+import ./cut_off
+import ./declaration { Name }
 import ./headers
 import ./json_batch { JsonBatch }
-import ./lines
 import ./packet { max_batch_bytes }
-import ./removals { Watch }
 import ./state { database }
 import ./turns
-import ./waiting { compute }
 
 // A batch that has crossed the link is costly to send again, so it's worked on even if its sender
 // has gone, and may wait long for its turn.
@@ -59,45 +57,35 @@ fn receive(
   })
 }
 
-// The body is read before its turn, so one that's slow to arrive holds up no other.
 fn receive_lines(caller: SignedIn<Text>, edit out: http.Stream, request: Request, name: Name) {
   headers.refuse_encoded(request)
-  receipt = arriving.with_body(edit out, (body, is_whole, watch) => {
-    // A stream is canceled soon after its sender has gone.
-    tasks.uncanceled(forever, () => {
-      if is_whole {
-        return turns.run_whole(
-          name,
-          body.size(),
-          () => apply_lines(caller, request, name, database.state(), body),
-        )
-      }
 
-      turns.run_cut_off(
-        caller,
-        name,
-        body.size(),
-        () => apply_cut_off(caller, request, name, body, watch),
-      )
-      fail error.new(408, "the body was cut off", code: "cut_off")
-    })
-  })
+  // The body is read before its turn, so one that's slow to arrive holds up no other.
+  arrival = arriving.read(edit out)
 
+  // A stream is canceled soon after its sender has gone.
+  receipt = tasks.uncanceled(forever, () => apply_arrival(caller, request, name, arrival))
+
+  // The sender may be slow to read the receipt, so the body's room is given back first.
+  _ = take arrival
   out.send(http.json_of(200, receipt))
 }
 
-fn apply_cut_off(caller: SignedIn<Text>, request: Request, name: Name, body: Body, watch: Watch) {
-  saved = database.state()
-  removed = watch.removed(saved.value, name)
-  if not removed.is_empty() and compute(request, () => could_bring_back(body, removed)) { return }
-
-  // The rest might have had the file line, so its sender is told of the break, not of a refusal.
-  _ = apply_lines(caller, request, name, saved, body) catch failure {
-    if failure.status >= 500 { fail failure }
+fn apply_arrival(
+  caller: SignedIn<Text>,
+  request: Request,
+  name: Name,
+  arrival: Arrival,
+) -> Receipt {
+  if not arrival.is_whole {
+    cut_off.save(caller, request, name, arrival)
+    fail error.new(408, "the body was cut off", code: "cut_off")
   }
-}
 
-// A body with no sound file line was meant for an upload that its name had at the time.
-fn could_bring_back(body: Body, removed: [Declaration]) -> Bool {
-  removed.has(lines.declared_by(lines.split(body.bytes())) else return true)
+  body = arrival.body
+  turns.run_whole(
+    name,
+    body.size(),
+    () => apply_lines(caller, request, name, database.state(), body),
+  )
 }
