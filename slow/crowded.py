@@ -1,6 +1,6 @@
 #!/usr/bin/env python3
 """test/crowded.py with more uploads, and a backlog that keeps pushing their solvers out of the
-cache. It takes over a minute, and is run as slow/hardest.py is."""
+cache. It takes over a minute."""
 import pathlib, sys
 
 sys.dont_write_bytecode = True

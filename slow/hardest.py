@@ -1,17 +1,15 @@
 #!/usr/bin/env python3
-"""The longest file in the most blocks, which takes minutes. Run it in an empty folder, with the
-built program's path in PROGRAM, a free port in PORT, and that port's http address in URL."""
+"""The longest file in the most blocks, which takes minutes."""
 import base64, json, pathlib, random, sys, time
 
 sys.dont_write_bytecode = True
 sys.path.insert(0, str(pathlib.Path(__file__).resolve().parent.parent / "test/support"))
-from service import File, Service, lines_body, lossy_round_trip
+from service import Service, lines_body, lossy_round_trip
+from zeros import Zeros
 
 BLOCKS, BLOCK_SIZE = 16_384, 4096
 rng = random.Random(2)
-
-# Zeros take as long to solve as any other bytes, and this script needn't mix them.
-zeros = File(bytes(BLOCKS * BLOCK_SIZE), BLOCK_SIZE)
+zeros = Zeros(BLOCKS * BLOCK_SIZE, BLOCK_SIZE)
 
 
 def dense_packets(count, byte=0):
@@ -26,7 +24,7 @@ def send_dense(service, count, byte=0):
     return service.send("dense", zeros.declaration, dense_packets(count, byte))["upload"]
 
 
-with Service() as service:
+with Service(memory=None) as service:
     lossy_round_trip(service, BLOCKS * BLOCK_SIZE, BLOCK_SIZE)
 
     needed = BLOCKS
@@ -35,7 +33,7 @@ with Service() as service:
 
     # This leaves the most work to be done again, and first for lines whose sender has gone.
     service.restart()
-    body = lines_body(zeros.declaration, [dict(zeros.packet([0]), blocks=[BLOCKS])] * 2)
+    body = lines_body(zeros.declaration, [zeros.packet([BLOCKS])] * 2)
     service.begin_lines("dense", body[:-100], len(body)).close()
     upload = service.wait_for_upload("dense", lambda upload: upload["damaged_lines"] == 1)
     assert upload["packets"]["malformed"] == 1, upload
@@ -52,5 +50,5 @@ with Service() as service:
         page = json.loads(service.call("GET", f"/uploads/dense/contradictions?cursor={cursor}"))
         listed, cursor = listed + len(page["contradictions"]), page["next"]
     assert listed == 1000
-    print(*[line for line in open(f"/proc/{service.process.pid}/status") if "VmHWM" in line])
+    print(f"Since then, the server has held up to {service.peak_memory()} MiB.")
     service.call("DELETE", "/uploads/dense")

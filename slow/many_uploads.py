@@ -1,14 +1,12 @@
 #!/usr/bin/env python3
-"""More unfinished uploads than fit in the cache of solvers, in 2 GB. It takes over five minutes,
-and is run as slow/hardest.py is."""
-import os, pathlib, sys, time
+"""More unfinished uploads than fit in the cache of solvers, in 2 GB. It takes over five minutes."""
+import pathlib, sys, time
 
 sys.dont_write_bytecode = True
 sys.path.insert(0, str(pathlib.Path(__file__).resolve().parent.parent / "test/support"))
 from service import Service
 from zeros import Zeros
 
-os.environ["STET_MEMORY"] = "2G"
 small, large = Zeros(4 << 20, 256), Zeros(64 << 20, 4096)
 
 

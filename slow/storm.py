@@ -1,14 +1,13 @@
 #!/usr/bin/env python3
 """Thousands of bodies are cut off in 2 GB, with the cache full, and offers and downloads going on.
-The server does run short of memory. It takes a few minutes, and is run as slow/hardest.py is."""
-import os, pathlib, random, resource, sys, threading, time
+The server does run short of memory. It takes a few minutes."""
+import pathlib, random, resource, sys, threading, time
 
 sys.dont_write_bytecode = True
 sys.path.insert(0, str(pathlib.Path(__file__).resolve().parent.parent / "test/support"))
 from service import File, Service, lines_body, status_of
 from zeros import Zeros
 
-os.environ["STET_MEMORY"] = "2G"
 resource.setrlimit(resource.RLIMIT_NOFILE, (8192, resource.getrlimit(resource.RLIMIT_NOFILE)[1]))
 content = random.Random(12).randbytes(64 << 20)
 large, tiny = Zeros(64 << 20, 4096), File(bytes(40 * 1024), 1024)
@@ -19,13 +18,9 @@ is_over = threading.Event()
 def prepare(service):
     """No block of a large upload is solved until its last packet, so that one saves them all."""
     whole = File(content, 4096)
-    for at in range(0, 16_384, 1024):
-        service.send("whole", whole.declaration, [whole.packet([n]) for n in range(at, at + 1024)])
-
+    service.send_in_batches(["whole"], whole, whole.each_block())
     for name in large_names:
-        for at in range(0, 16_383, 1024):
-            pairs = [[n, 16_383] for n in range(at, min(at + 1024, 16_383))]
-            service.send(name, large.declaration, [{"blocks": p, "data": large.data} for p in pairs])
+        service.send_in_batches([name], large, [[n, 16_383] for n in range(16_383)])
 
 
 def offer(service, name):
@@ -56,7 +51,7 @@ def begin(service, names, declaration, packets):
 
 with Service() as service:
     prepare(service)
-    last = {"blocks": [0], "data": large.data}
+    last = large.packet([0])
     links = begin(service, large_names, large.declaration, [last, last])
     packets = [tiny.packet([n % 40]) for n in range(4000)]
     links += begin(service, tiny_names * 10, tiny.declaration, packets[:45])

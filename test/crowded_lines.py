@@ -1,21 +1,14 @@
 #!/usr/bin/env python3
 """Crowds of bodies of lines, in the memory that README.md asks for."""
-import os, pathlib, random, sys, time
-from concurrent.futures import ThreadPoolExecutor
+import pathlib, random, sys, time
 
 sys.dont_write_bytecode = True
 sys.path.insert(0, str(pathlib.Path(__file__).resolve().parent / "support"))
-from service import File, Service, lines_body, status_of
+from service import File, Service, at_once, lines_body, status_of
 
-os.environ["STET_MEMORY"] = "2G"
 file = File(random.Random(6).randbytes(8 * 4096), 4096)
 body = lines_body(file.declaration, [file.packet([n % 8]) for n in range(1530)])
 assert 8_300_000 < len(body) <= 8 << 20
-
-
-def at_once(count, work):
-    with ThreadPoolExecutor(count) as pool:
-        return list(pool.map(work, range(count)))
 
 
 def judged(upload):
@@ -24,13 +17,13 @@ def judged(upload):
 
 def whole_bodies(service):
     """Together they're larger than the memory."""
-    receipts = at_once(300, lambda n: service.send_lines(f"whole-{n % 12}", body))
+    receipts = at_once(lambda n: service.send_lines(f"whole-{n % 12}", body), range(300))
     assert all(len(receipt["outcomes"]) == 1530 for receipt in receipts)
 
 
 def silent_senders(service):
     """There are too many for the room, so some have to give way to the others."""
-    links = at_once(24, lambda _: service.begin_lines("silent", body[:-100], len(body)))
+    links = at_once(lambda _: service.begin_lines("silent", body[:-100], len(body)), range(24))
     assert len(service.send_lines("silent", body)["outcomes"]) == 1530
     for link in links:
         link.close()

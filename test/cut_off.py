@@ -10,7 +10,7 @@ from service import File, Service, lines_body
 file = File(random.Random(5).randbytes(1500 * 4096), 4096)
 body = lines_body(file.declaration, [file.packet([n]) for n in range(1500)])
 
-with Service() as service:
+with Service(memory=None) as service:
     for size in [6000, 100_000, len(body) * 9 // 10, len(body)]:
         for ending in ["closed", "half-closed"]:
             name, sent = f"{ending}-{size}", body[:size]

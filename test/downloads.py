@@ -9,16 +9,7 @@ sys.path.insert(0, str(pathlib.Path(__file__).resolve().parent / "support"))
 from service import File, Service, status_of
 from zeros import Zeros
 
-os.environ["STET_MEMORY"] = "2G"
 zeros = Zeros(64 << 20, 65_536)
-
-
-def upload_files(service, names):
-    file = File(random.Random(10).randbytes(64 << 20), 4096)
-    for at in range(0, len(file.blocks), 1024):
-        packets = [file.packet([n]) for n in range(at, at + 1024)]
-        for name in names:
-            service.send(name, file.declaration, packets)
 
 
 def cut_off_during(service, name, paths):
@@ -38,7 +29,8 @@ def cut_off_during(service, name, paths):
 
 
 with Service() as service:
-    upload_files(service, [f"file-{n}" for n in range(5)])
+    file = File(random.Random(10).randbytes(64 << 20), 4096)
+    service.send_in_batches([f"file-{n}" for n in range(5)], file, file.each_block())
     for attempt in range(int(sys.argv[1]) if sys.argv[1:] else 4):
         paths = [f"/uploads/file-{n % 5}/content" for n in range(48)]
         cut_off_during(service, f"part-{attempt}", paths)

@@ -11,10 +11,8 @@ def last_block_after_restart(service):
     """The change that saves the verdict reads every earlier block, and this gives it the most."""
     content = random.Random(3).randbytes(64 << 20)
     file = File(content, 4096)
-    *earlier, last = range(len(file.blocks))
-    for at in range(0, len(earlier), 1024):
-        service.send("plain", file.declaration, [file.packet([n]) for n in earlier[at:at + 1024]])
-
+    *earlier, [last] = file.each_block()
+    service.send_in_batches(["plain"], file, earlier)
     service.restart()
     upload = service.send("plain", file.declaration, [file.packet([0, last])])["upload"]
     assert upload["status"] == "complete", upload
@@ -94,7 +92,7 @@ def largest_corrections(service):
         service.call("DELETE", "/uploads/typo")
 
 
-with Service() as service:
+with Service(memory=None) as service:
     lossy_round_trip(service, 64 << 20, 65_536)
     lossy_round_trip(service, 299_995, 100)
     last_block_after_restart(service)

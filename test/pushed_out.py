@@ -1,13 +1,12 @@
 #!/usr/bin/env python3
 """An upload that was hard to solve, after others have filled the cache of solvers."""
-import os, pathlib, sys, time
+import pathlib, sys, time
 
 sys.dont_write_bytecode = True
 sys.path.insert(0, str(pathlib.Path(__file__).resolve().parent / "support"))
 from service import Service
 from zeros import Zeros
 
-os.environ["STET_MEMORY"] = "2G"
 file = Zeros(4 << 20, 256)
 
 with Service() as service:

@@ -1,8 +1,7 @@
 """Many of the largest JSON batches and offers at once, in the memory that README.md asks for."""
-import os, random
-from concurrent.futures import ThreadPoolExecutor
+import random
 
-from service import File, Service, batch_body
+from service import File, Service, at_once, batch_body
 
 content = random.Random(4).randbytes(64 << 20)
 file = File(content, 4096)
@@ -12,21 +11,15 @@ def post(name, body):
     return "POST", f"/uploads/{name}/packets", body
 
 
-def at_once(service, requests):
-    """Fails unless every request succeeds."""
-    with ThreadPoolExecutor(len(requests)) as pool:
-        list(pool.map(lambda request: service.call(*request), requests))
+def call_all(service, requests):
+    at_once(lambda request: service.call(*request), requests)
 
 
 def last_packets_after_restart(service, names):
-    *earlier, last = range(len(file.blocks))
-    for at in range(0, len(earlier), 1024):
-        body = batch_body(file.declaration, [file.packet([n]) for n in earlier[at:at + 1024]])
-        at_once(service, [post(name, body) for name in names])
-
+    *earlier, last = file.each_block()
+    service.send_in_batches(names, file, earlier)
     service.restart()
-    body = batch_body(file.declaration, [file.packet([last])])
-    at_once(service, [post(name, body) for name in names])
+    service.send_in_batches(names, file, [last])
     for name in names:
         assert service.call("GET", f"/uploads/{name}/content") == content
 
@@ -36,14 +29,13 @@ def backlogs(service, names, backlogged):
     body = batch_body(file.declaration, [file.packet([n, n + 1]) for n in range(1500)])
     batches = [post(name, body) for name in names]
     offers = [("PUT", f"/outgoing/{name}", content) for name in names[:6]]
-    at_once(service, batches[:1] * 60)
-    at_once(service, batches[:backlogged] * (60 // backlogged))
-    at_once(service, offers + batches)
+    call_all(service, batches[:1] * 60)
+    call_all(service, batches[:backlogged] * (60 // backlogged))
+    call_all(service, offers + batches)
 
 
 def send_crowds(uploads, backlogged):
     """One backlog is spread over `backlogged` uploads. It's slow if the cache can't hold them all."""
-    os.environ["STET_MEMORY"] = "2G"
     names = [f"survey-{number}" for number in range(uploads)]
     with Service() as service:
         last_packets_after_restart(service, names)

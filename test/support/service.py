@@ -1,11 +1,18 @@
 """Runs the built program for a script, and plays the base."""
 import base64, hashlib, json, os, random, socket, subprocess, time, urllib.error
 import urllib.request, zlib
+from concurrent.futures import ThreadPoolExecutor
 
 TOKEN = "a-token-for-the-scripts"
 
 
 class Service:
+    def __init__(self, memory="2G"):
+        """By default it has the memory that README.md asks for. With None, it has the machine's."""
+        self.settings = dict(os.environ, TOKENS=f"base:{TOKEN}", DATA="data")
+        if memory:
+            self.settings["STET_MEMORY"] = memory
+
     def __enter__(self):
         self.start()
         return self
@@ -14,8 +21,7 @@ class Service:
         self.kill()
 
     def start(self):
-        settings = dict(os.environ, TOKENS=f"base:{TOKEN}", DATA="data")
-        self.process = subprocess.Popen([os.environ["PROGRAM"]], env=settings)
+        self.process = subprocess.Popen([os.environ["PROGRAM"]], env=self.settings)
         for _ in range(600):
             try:
                 return self.call("GET", "/healthz")
@@ -47,6 +53,12 @@ class Service:
     def send(self, name, file, packets):
         return json.loads(self.call("POST", f"/uploads/{name}/packets", batch_body(file, packets)))
 
+    def send_in_batches(self, names, file, mixes):
+        """Sends a packet for each mix of blocks, 1,024 at a time, to all of the names at once."""
+        for at in range(0, len(mixes), 1024):
+            body = batch_body(file.declaration, [file.packet(mix) for mix in mixes[at:at + 1024]])
+            at_once(lambda name: self.call("POST", f"/uploads/{name}/packets", body), names)
+
     def send_lines(self, name, body):
         return json.loads(self.call("POST", f"/uploads/{name}/lines", body))
 
@@ -77,6 +89,12 @@ class Service:
                 assert refusal.code in (404, 503)  # A server that's overloaded sheds reads.
             time.sleep(0.1)
         raise SystemExit(f"{name} stayed as {upload}")
+
+
+def at_once(work, items):
+    """Gives each item a thread, and returns the results. Fails if any of them does."""
+    with ThreadPoolExecutor(len(items)) as pool:
+        return list(pool.map(work, items))
 
 
 def status_of(link):
@@ -115,6 +133,10 @@ class File:
         # As a little-endian number, a short block is the same as one that's padded with zeros.
         starts = range(0, len(content), block_size)
         self.blocks = [int.from_bytes(content[at:at + block_size], "little") for at in starts]
+
+    def each_block(self):
+        """Returns a mix for each block alone."""
+        return [[number] for number in range(len(self.blocks))]
 
     def packet(self, numbers):
         mixed = 0

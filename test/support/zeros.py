@@ -13,10 +13,13 @@ class Zeros:
         self.block_count = length // block_size
         self.data = base64.b64encode(bytes(block_size)).decode()
 
+    def packet(self, numbers):
+        return {"blocks": list(numbers), "data": self.data}
+
     def mixed(self, count):
         """Each packet names 24 or 25 random blocks, as the service's own do."""
         mixes = [rng.sample(range(self.block_count), rng.choice([24, 25])) for _ in range(count)]
-        return [{"blocks": blocks, "data": self.data} for blocks in mixes]
+        return [self.packet(mix) for mix in mixes]
 
     def send(self, service, name, count):
         return service.send(name, self.declaration, self.mixed(count))["upload"]
