@@ -24,9 +24,10 @@ pub fn write(id: Uuid, solver: Solver) {
   })
 }
 
-// Returns none if the upload has no file that can be read.
+// Returns none if the upload has no file that can be read. Unlike a write, a read lets other tasks
+// run by itself. Inside `cores.without_blocking`, one of a large file now and then never returned.
 pub fn read(id: Uuid) -> List<u8>? {
-  cores.without_blocking(() => io.read(path_of(id))) catch _ { none }
+  io.read(path_of(id)) catch _ { none }
 }
 
 pub fn remove(id: Uuid) { on_disk(() => io.remove(path_of(id), durable: false)) }
